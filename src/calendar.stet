@@ -1,0 +1,53 @@
+// Days, and the lengths of time that contracts count in.
+import json { Json }
+import time { Date }
+
+// A date as a count of days, so that dates can be added and subtracted.
+pub type Day = time.DayNumber
+
+// The calendar runs from the year 0 to the year 9999, and no length of time is longer than it.
+pub const last_day: Day = 2_932_896
+pub type Days = Int where 0 <= it <= 3_652_425
+pub type Months = Int where 0 <= it <= 120_000
+
+pub type Period = days(Days) | months(Months)
+pub Period is Json
+
+// Returns the last day of a period that is counted from `from`. One month from January 31 is the
+// last day of February. A period that outlasts the calendar includes all that's left of it.
+pub fn Period.end(self, from: Day) -> Day {
+  claim result >= from
+  claim if self is :days(count) { result == min(from + count, last_day) }
+
+  match self {
+    :days(count) => min(from + count, last_day)
+    :months(count) => {
+      date = Date.from_day_number(from)
+      later = date.plus_months(count) else return last_day
+      proof time.date_round_trip_from_day(from)
+      proof time.epoch_day_is_monotonic(later, date)
+      later.day_number()
+    }
+  }
+}
+
+// Counts the monthly anniversaries of `start` up to and including `day`. In a month that is too
+// short, the anniversary is its last day, which is where this differs from `Date.months_until`.
+pub fn whole_months(start: Day, day: Day) -> Months {
+  require start <= day
+
+  from = Date.from_day_number(start)
+  to = Date.from_day_number(day)
+  months = (to.year - from.year) * 12 + to.month - from.month
+  anniversary = min(from.day, time.days_in_month(to.year, to.month))
+  if to.day >= anniversary { months } else { months - 1 }
+}
+
+pub proof fn months_never_go_back(start: Day, earlier: Day, later: Day) {
+  require start <= earlier <= later
+  claim whole_months(start, earlier) <= whole_months(start, later)
+
+  time.date_round_trip_from_day(earlier)
+  time.date_round_trip_from_day(later)
+  time.epoch_day_is_monotonic(Date.from_day_number(later), Date.from_day_number(earlier))
+}
