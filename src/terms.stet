@@ -1,0 +1,48 @@
+// What a grant promises, as the administrator supplies it.
+import json { Json }
+import time { Date }
+import ./calendar { Months }
+
+pub type Name = Text where not it.is_blank(), "can't be blank"
+pub type Shares = Int where it >= 0
+pub type SomeShares = Int where it >= 1
+pub type Interval = Months where it >= 1
+
+pub data Grant {
+  id: Name,
+  employee: Name,
+  shares: SomeShares,
+  granted: Date,
+  vesting_start: Date? = none,  // Service counts from `granted` unless this says otherwise.
+  expires: Date,                // This is the last day on which a share can vest or be bought.
+  tranches: List<Tranche>,
+} where granted <= expires, "expires before it's granted"
+
+pub Grant is Json
+
+// A part of a grant with a schedule of its own. It vests evenly over `months` of service, in an
+// installment `every` so many months. Installments that fall due before the `cliff` wait for it.
+pub data Tranche { shares: SomeShares, months: Months, every: Interval = 1, cliff: Months = 0 }
+
+// Returns how many shares the schedule has released after this many whole months of service.
+// It's the running total that is rounded down, so fractions of a share aren't lost along the way.
+pub fn Tranche.scheduled(self, served: Size) -> Shares {
+  claim result <= @shares
+  claim if served < @cliff { result == 0 }
+  claim if served >= max(@cliff, @months) { result == @shares }
+
+  // On the day of an installment, the employee is less than one share behind their exact part.
+  claim if @cliff <= served < @months and served % @every == 0 {
+    result * @months <= @shares * served < (result + 1) * @months
+  }
+
+  if served < @cliff { return 0 }
+  if served >= @months { return @shares }
+  last_installment = served - served % @every
+  @shares.mul_div(last_installment, @months, :floor) else never
+}
+
+pub proof fn schedule_never_goes_back(tranche: Tranche, earlier: Size, later: Size) {
+  require earlier <= later
+  claim tranche.scheduled(earlier) <= tranche.scheduled(later)
+}
