@@ -1,7 +1,32 @@
 // Values that the tests of several modules start from.
 import time { Date }
 import ./calendar { Day }
+import ./position { Position }
+import ./terms { Grant, Tranche }
 
 pub fn date(text: Str) -> Date { Date.parse(text) else panic("a test's date is valid") }
 
 pub fn day(text: Str) -> Day { date(text).day_number() }
+
+// 4,800 shares that vest monthly over four years, with a one-year cliff.
+pub fn usual_grant() -> Grant {
+  Grant {
+    id: "G1",
+    employee: "Ann",
+    shares: 4800,
+    granted: date("2024-01-15"),
+    expires: date("2034-01-14"),
+    tranches: [Tranche { shares: 4800, months: 48, cliff: 12 }],
+  }
+}
+
+// Lists the unvested, exercisable, exercised, expired and forfeited shares.
+pub fn counts(position: Position) -> List<Int> {
+  [
+    position.unvested,
+    position.exercisable,
+    position.exercised,
+    position.expired,
+    position.forfeited,
+  ]
+}

@@ -1,0 +1,46 @@
+import ./samples { counts, date, day, usual_grant }
+import ./terms { Tranche }
+
+// Lists the unvested, exercisable, exercised, expired and forfeited shares.
+fn Account.on(self, text: Str) -> List<Int> { counts(@position(day(text))) }
+
+test "shares vest from the cliff on, and expire with the grant" {
+  account = Account.open(usual_grant())
+  expect account.on("2025-01-14") == [4800, 0, 0, 0, 0]
+  expect account.on("2025-01-15") == [3600, 1200, 0, 0, 0]
+  expect account.on("2025-02-15") == [3500, 1300, 0, 0, 0]
+  expect account.on("2034-01-14") == [0, 4800, 0, 0, 0]
+  expect account.on("2034-01-15") == [0, 0, 0, 4800, 0]
+}
+
+test "what hasn't vested when the grant expires is forfeited" {
+  account = Account.open(Grant { ..usual_grant(), expires: date("2025-02-14") })
+  expect account.on("2025-02-14") == [3600, 1200, 0, 0, 0]
+  expect account.on("2025-02-15") == [0, 0, 0, 1200, 3600]
+}
+
+test "service before the grant date vests on that date" {
+  account = Account.open(Grant { ..usual_grant(), vesting_start: date("2022-07-01") })
+  expect account.on("2024-01-14") == [4800, 0, 0, 0, 0]
+  expect account.on("2024-01-15") == [3000, 1800, 0, 0, 0]
+}
+
+test "tranches make a back-loaded schedule" {
+  tranches: List<Tranche> = [
+    Tranche { shares: 800, months: 0, cliff: 12 },
+    Tranche { shares: 4000, months: 0, cliff: 24 },
+  ]
+  account = Account.open(Grant { ..usual_grant(), tranches })
+  expect account.on("2026-01-14") == [4000, 800, 0, 0, 0]
+  expect account.on("2026-01-15") == [0, 4800, 0, 0, 0]
+}
+
+test "the tranches have to add up to the grant" {
+  expect Account.open(Grant {
+    ..usual_grant(),
+    shares: each(4799, 4801),
+  }) fails :tranches_dont_add_up
+
+  huge = Tranche { shares: Int.max_value(), months: 48 }
+  expect Account.open(Grant { ..usual_grant(), tranches: [huge, huge] }) fails :tranches_dont_add_up
+}
