@@ -1,21 +1,28 @@
 // One grant's account. It records what has happened, and works out from that where the shares
 // stand on any later day, so the mere passing of time never has to be recorded.
+import time { Date }
 import ./calendar { Day }
+import ./events { Event }
 import ./lots { Lot }
 import ./position { Position }
 import ./refusals { Refusal }
 import ./service { Service }
-import ./terms { Grant, Shares }
+import ./terms { Grant, Shares, SomeShares }
 
 pub type Account {
   pub readonly grant: Grant,
   granted: Day,
+  pub readonly today: Day = calendar.first_day,  // This is the day of the latest event.
   service: Service,
   lots: List<Lot>,
+  pub readonly exercised: Shares = 0,
   forfeits_on: Int,          // Whatever is unvested on this day is forfeited.
   pub readonly buy_by: Day,  // Whatever is exercisable after this day expires.
 }
   claim @lots.sum(lot => lot.tranche.shares) == @grant.shares
+  // Nobody exercises more than has vested.
+  claim @exercised <= @vested_by(@today)
+
   // Vesting has stopped by the time that shares are forfeited or expire.
   claim max(@granted, @service.ends) <= min(@forfeits_on, @buy_by)
 
@@ -37,30 +44,84 @@ pub fn Account.open(take grant: Grant) -> Account fails Refusal {
 }
 
 // Service before the grant date counts, but what it earned only vests once the grant is made.
-fn Account.vested(self, day: Day) -> Shares {
-  if day < @granted { return 0 }
-  served = @service.months(day)
-  @lots.sum(lot => lot.vested(served))
+spec fn Account.vested_by(self, day: Day) -> Int {
+  if day < @granted { 0 } else { @lots.sum(lot => lot.vested(@service.months(day))) }
 }
 
-// Returns where the shares stand at the end of `day`.
+fn Account.vested(self, day: Day) -> Shares {
+  claim never panics
+  claim result == @vested_by(day) and result <= @grant.shares
+
+  if day < @granted { return 0 }
+  served = @service.months(day)
+  var total = 0
+  for at, lot in @lots {
+    invariant total == @lots[..at].sum(each => each.vested(served))
+    invariant 0 <= total <= @grant.shares - @lots[at..].sum(each => each.tranche.shares)
+
+    total += lot.vested(served)
+  }
+
+  total
+}
+
+// Returns where the shares stand at the end of `day`, if nothing else happens until then.
 pub fn Account.position(self, day: Day) -> Position {
-  claim result.granted == @grant.shares
+  require day >= @today
+  claim never panics
+  claim result.granted == @grant.shares and result.exercised == @exercised
   claim if day > @buy_by { result.exercisable == 0 }
 
+  proof vesting_never_goes_back(self, @today, day)
   vested = @vested(day)
   Position.of(
     @grant.shares,
     vested,
-    exercised: 0,
-    expired: if day > @buy_by { vested } else { 0 },
+    @exercised,
+    expired: if day > @buy_by { vested - @exercised } else { 0 },
     forfeited: if day >= @forfeits_on { @grant.shares - vested } else { 0 },
   )
 }
 
+// Records an event of this grant. Events have to be applied in the order of their dates.
+pub fn Account.apply(edit self, event: Event) fails Refusal {
+  require event.day() >= @today
+  claim @today == event.day() and @grant == old @grant
+
+  // No event takes a share back, and one that's refused moves none.
+  claim @position(@today).can_follow((old self).position(@today))
+  claim if fails { identical(self, Account { ..old self, today: @today }) }
+
+  proof vesting_never_goes_back(self, @today, event.day())
+  @today = event.day()
+  match event {
+    :exercise(exercise) => @exercise(exercise.shares)
+  }
+}
+
+fn Account.exercise(edit self, shares: SomeShares) fails Refusal {
+  claim succeeds == (shares <= (old self).position(@today).exercisable)
+  claim @exercised == old @exercised + if succeeds { shares } else { 0 }
+  claim if succeeds {
+    @granted <= @today <= @buy_by and @exercised <= @vested_by(@today)
+  }
+
+  if @today > @buy_by { fail :window_closed(Date.from_day_number(@buy_by)) }
+  exercisable = @position(@today).exercisable
+  if shares > exercisable { fail :not_exercisable(exercisable) }
+  @exercised += shares
+}
+
 pub proof fn time_takes_nothing_back(account: Account, earlier: Day, later: Day) {
-  require earlier <= later
+  require account.today <= earlier <= later
   claim account.position(later).can_follow(account.position(earlier))
+
+  vesting_never_goes_back(account, earlier, later)
+}
+
+proof fn vesting_never_goes_back(account: Account, earlier: Day, later: Day) {
+  require earlier <= later
+  claim account.vested_by(earlier) <= account.vested_by(later)
 
   service.service_never_goes_back(account.service, earlier, later)
   spec before = account.service.months(earlier)

@@ -1,4 +1,4 @@
-import ./samples { counts, date, day, usual_grant }
+import ./samples { counts, date, day, exercise, usual_grant }
 import ./terms { Tranche }
 
 // Lists the unvested, exercisable, exercised, expired and forfeited shares.
@@ -43,4 +43,21 @@ test "the tranches have to add up to the grant" {
 
   huge = Tranche { shares: Int.max_value(), months: 48 }
   expect Account.open(Grant { ..usual_grant(), tranches: [huge, huge] }) fails :tranches_dont_add_up
+}
+
+test "vested shares can be bought, and only once" {
+  var account = Account.open(usual_grant())
+  expect account.apply(exercise("2025-01-14", 1)) fails :not_exercisable(0)
+  expect account.apply(exercise("2025-01-15", 1201)) fails :not_exercisable(1200)
+  account.apply(exercise("2025-01-15", 1000))
+  expect account.apply(exercise("2025-01-15", 201)) fails :not_exercisable(200)
+  account.apply(exercise("2025-02-15", 300))
+  expect account.on("2025-02-15") == [3500, 0, 1300, 0, 0]
+}
+
+test "shares can be bought until the grant expires, and those don't expire" {
+  var account = Account.open(usual_grant())
+  account.apply(exercise("2034-01-14", 800))
+  expect account.apply(exercise("2034-01-15", 1)) fails :window_closed(date("2034-01-14"))
+  expect account.on("2034-01-15") == [0, 0, 800, 4000, 0]
 }

@@ -1,6 +1,6 @@
 import ./samples { day }
 
-expect last_day == day("9999-12-31")
+expect first_day == day("0000-01-01") and last_day == day("9999-12-31")
 
 test "a period ends that many days or months later" {
   expect Period.days(0).end(day("2025-01-31")) == day("2025-01-31")

@@ -1,6 +1,7 @@
 // Values that the tests of several modules start from.
 import time { Date }
 import ./calendar { Day }
+import ./events { Event, Exercise }
 import ./position { Position }
 import ./terms { Grant, Tranche }
 
@@ -18,6 +19,10 @@ pub fn usual_grant() -> Grant {
     expires: date("2034-01-14"),
     tranches: [Tranche { shares: 4800, months: 48, cliff: 12 }],
   }
+}
+
+pub fn exercise(on: Str, shares: Int, grant: Str = "G1") -> Event {
+  :exercise(Exercise { date: date(on), grant, shares })
 }
 
 // Lists the unvested, exercisable, exercised, expired and forfeited shares.
