@@ -83,6 +83,34 @@ pub fn Account.position(self, day: Day) -> Position {
   )
 }
 
+// Returns the first day after `day` on which the position differs, if nothing else happens. Shares
+// only move one way, so a position that has changed never comes back, and a binary search will do.
+pub fn Account.next_change(self, day: Day) -> Day? {
+  require day >= @today
+  claim if result is some(next) { next > day and @position(next) != @position(day) }
+  claim every quiet in day..(result else calendar.last_day + 1) {
+    @position(quiet) == @position(day)
+  }
+
+  now = @position(day)
+  if @position(calendar.last_day) == now {
+    proof quiet_between(self, day, calendar.last_day)
+    return none
+  }
+
+  var same: Int = day, changed: Int = calendar.last_day
+  while changed - same > 1 {
+    invariant day <= same < changed <= calendar.last_day
+    invariant @position(same) == now and @position(changed) != now
+
+    middle = same + (changed - same) / 2
+    if @position(middle) == now { same = middle } else { changed = middle }
+  }
+
+  proof quiet_between(self, day, same)
+  changed
+}
+
 // Records an event of this grant. Events have to be applied in the order of their dates.
 pub fn Account.apply(edit self, event: Event) fails Refusal {
   require event.day() >= @today
@@ -117,6 +145,14 @@ pub proof fn time_takes_nothing_back(account: Account, earlier: Day, later: Day)
   claim account.position(later).can_follow(account.position(earlier))
 
   vesting_never_goes_back(account, earlier, later)
+}
+
+proof fn quiet_between(account: Account, first: Day, last: Day) {
+  require account.today <= first <= last and account.position(first) == account.position(last)
+  claim every day in first..=last { account.position(day) == account.position(first) } by {
+    time_takes_nothing_back(account, first, day)
+    time_takes_nothing_back(account, day, last)
+  }
 }
 
 proof fn vesting_never_goes_back(account: Account, earlier: Day, later: Day) {

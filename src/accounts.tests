@@ -61,3 +61,23 @@ test "shares can be bought until the grant expires, and those don't expire" {
   expect account.apply(exercise("2034-01-15", 1)) fails :window_closed(date("2034-01-14"))
   expect account.on("2034-01-15") == [0, 0, 800, 4000, 0]
 }
+
+test "the next change is the cliff, then each installment, then the expiry" {
+  account = Account.open(usual_grant())
+  expect account.next_change(day("2024-01-15")) == day("2025-01-15")
+  expect account.next_change(day("2025-01-15")) == day("2025-02-15")
+  expect account.next_change(day("2028-01-15")) == day("2034-01-15")
+  expect account.next_change(day(each("2034-01-15", "9999-12-31"))) is none
+}
+
+test "an installment that rounds down to nothing isn't a change" {
+  tranches: List<Tranche> = [Tranche { shares: 2, months: 48 }]
+  account = Account.open(Grant { ..usual_grant(), shares: 2, tranches })
+  expect account.next_change(day("2024-01-15")) == day("2026-01-15")
+}
+
+test "nothing changes once every share is bought" {
+  var account = Account.open(usual_grant())
+  account.apply(exercise("2028-01-15", 4800))
+  expect account.next_change(day("2028-01-15")) is none
+}
