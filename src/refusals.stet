@@ -1,19 +1,41 @@
 // The reasons why a grant or an event can't be accepted.
+import json
 import time { Date }
 import ./terms { Shares }
 
 pub type Refusal =
+  | id_taken
   | tranches_dont_add_up
+  | unknown_grant
   | not_exercisable(exercisable: Shares)
   | window_closed(last_day: Date)
 
 Refusal is Shown {
   fn text(self) -> Text {
     match self {
+      :id_taken => "an earlier grant has the same id"
       :tranches_dont_add_up => "the tranches don't add up to the grant's shares"
+      :unknown_grant => "no grant has that id"
       :not_exercisable(exercisable) =>
         "only {exercisable.with_noun("share", "shares")} can be exercised on that date"
       :window_closed(last_day) => "the last day to exercise was {last_day}"
     }
+  }
+}
+
+// An index into one of the ledger's two lists.
+pub type Place = grant(Size) | event(Size)
+
+pub data Refused { place: Place, grant: Text? = none, reason: Refusal }
+
+Refused is Shown {
+  fn text(self) -> Text {
+    var place = match @place {
+      :grant(index) => "grants[{index}]"
+      :event(index) => "events[{index}]"
+    }
+
+    if @grant is some(id) { place.add(", grant {json.quote(id)}") }
+    "{place}: {@reason}"
   }
 }

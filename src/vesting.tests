@@ -1,0 +1,57 @@
+import ./samples { counts, date, exercise, usual_grant }
+
+fn bob_grant() -> Grant {
+  Grant { ..usual_grant(), id: "G2", employee: "Bob", granted: date("2024-06-01") }
+}
+
+// Ann's grant is dated 2024-01-15, and Bob's 2024-06-01.
+fn ledger_of(events: [Event]) -> Ledger {
+  Ledger { grants: [usual_grant(), bob_grant()], events: copy events }
+}
+
+// Lists each grant's unvested, exercisable, exercised, expired and forfeited shares.
+fn Ledger.on(self, text: Str) -> List<List<Int>> {
+  @statement(date(text)).standings.map(standing => counts(standing.position))
+}
+
+fn Ledger.refusal(self) -> Text {
+  _ = @statement(date("2024-01-01")) catch refused { return "{refused}" }
+  "none"
+}
+
+test "events reach their own grants, in date order, up to the statement's date" {
+  ledger = ledger_of([
+    exercise("2025-07-01", 500),
+    exercise("2025-06-01", 100, "G2"),
+    exercise("2025-01-15", 1200),
+  ])
+  expect ledger.on("2025-06-30") == [[3100, 500, 1200, 0, 0], [3600, 1100, 100, 0, 0]]
+  expect ledger.on("2025-07-01") == [[3100, 0, 1700, 0, 0], [3500, 1200, 100, 0, 0]]
+}
+
+test "a grant appears on its date, and that is a change" {
+  statement = ledger_of([]).statement(date("2024-05-31"))
+  expect statement.standings.map(standing => standing.grant) == ["G1"]
+  expect statement.next_change == date("2024-06-01")
+  expect ledger_of([]).statement(date("2024-06-01")).next_change == date("2025-01-15")
+}
+
+test "an event that is already recorded can be the next change" {
+  ledger = ledger_of([exercise("2025-01-20", 1), exercise("2025-01-25", 1)])
+  expect ledger.statement(date("2025-01-15")).next_change == date("2025-01-20")
+  expect ledger.statement(date("2025-01-14")).next_change == date("2025-01-15")
+}
+
+test "an empty ledger never changes" {
+  expect Ledger { grants: [] }.statement(date("2025-01-01")).next_change is none
+}
+
+test "a refusal says where the mistake is, even after the statement's date" {
+  expect ledger_of([exercise("2025-02-01", 1), exercise("2025-01-15", 1200)]).refusal()
+    == `events[0], grant "G1": only 0 shares can be exercised on that date`
+  expect ledger_of([exercise("2025-02-01", 1, "G3")]).refusal() == "events[0]: no grant has that id"
+  expect Ledger { grants: [usual_grant(), usual_grant()] }.refusal()
+    == `grants[1], grant "G1": an earlier grant has the same id`
+  expect Ledger { grants: [Grant { ..usual_grant(), shares: 1 }] }.refusal()
+    == `grants[0], grant "G1": the tranches don't add up to the grant's shares`
+}
