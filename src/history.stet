@@ -1,4 +1,5 @@
 // Replays the events of one grant, and reports on one day of its history.
+import json { Json }
 import time { Date }
 import ./accounts { Account }
 import ./calendar { Day }
@@ -11,6 +12,7 @@ import ./terms { Name }
 pub data Entry { index: Size, event: Event }
 
 pub data Standing { grant: Name, employee: Name, position: Position, next_change: Date? }
+pub Standing is Json { writes_null = true }
 
 // The entries have to be in date order. Those after `as_of` don't affect the position, but they
 // are checked like the rest, and they can bring the next change forward or put it off.

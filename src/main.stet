@@ -2,6 +2,7 @@
 // command line is wrong or the ledger can't be read, and with 3 if the output was lost.
 import cli
 import io
+import json
 import system
 import time { Date }
 import ./report
@@ -11,9 +12,12 @@ import ./vesting { Ledger }
 data Options {
   ledger: cli.FileOrDash,  // a JSON file, or - for standard input
   as_of: Date,             // report on the end of this day, written as YYYY-MM-DD
+  as_json: Bool,           // print JSON in place of a table
 }
 
-Options is cli.Cli { ledger as "LEDGER", as_of as "--as-of DATE" }
+Options is cli.Cli {
+  ledger as "LEDGER", as_of as "--as-of DATE", as_json as "--json"
+}
 
 fn complain(exit_code: u8, message: Str) -> u8 {
   io.report(exit_code, "vesting: {system.unquoted_line(message)}")
@@ -27,9 +31,8 @@ fn main() -> u8 {
 
   ledger = Ledger.from_json(source) catch e { return complain(1, "{e}") }
   statement = ledger.statement(options.as_of) catch e { return complain(1, "{e}") }
-  io.write_stdout(report.as_table(statement)) catch e {
-    return complain(3, "the output is incomplete: {e}")
-  }
+  output = if options.as_json { json.encode(statement) + "\n" } else { report.as_table(statement) }
+  io.write_stdout(output) catch e { return complain(3, "the output is incomplete: {e}") }
 
   0
 }

@@ -36,6 +36,16 @@ test "a statement is printed as a table" with scenarios {
   })
 }
 
+test "a statement is printed as JSON" with scenarios {
+  stdout = `{"as_of":"2034-01-15","standings":[{"grant":"G1","employee":"Ann","position":`
+    + `{"granted":4800,"unvested":0,"exercisable":0,"exercised":1000,"expired":3800,"forfeited":0},`
+    + `"next_change":null}],"next_change":null}`
+    + "\n"
+  with_tool(() => {
+    expect run_command("small.json --as-of 2034-01-15 --json") == CommandResult { stdout }
+  })
+}
+
 test "a mistake in the ledger is named, and nothing is printed" with scenarios {
   with_tool(() => {
     expect_refused(

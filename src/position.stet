@@ -1,4 +1,5 @@
 // Where the shares of one grant stand on one day.
+import json { Json }
 import ./terms { Shares }
 
 pub type Position {
@@ -10,6 +11,8 @@ pub type Position {
   pub readonly forfeited: Shares,  // These can no longer vest.
 }
   claim @unvested + @exercisable + @exercised + @expired + @forfeited == @granted
+
+pub Position is Json
 
 // Makes a position from the running totals. The other two numbers are what those leave over.
 pub fn Position.of(

@@ -18,6 +18,8 @@ pub data Statement {
   next_change: Date?,         // This is when a standing next changes, or a new one appears.
 }
 
+pub Statement is Json { writes_null = true }
+
 // A field that isn't known is refused, so that a misspelled "cliff" can't go unnoticed.
 pub fn Ledger.from_json(source: [u8]) -> Ledger fails json.Error {
   json.decode_strict<Ledger>(source)
