@@ -1,7 +1,7 @@
 // One grant's account. It records what has happened, and works out from that where the shares
 // stand on any later day, so the mere passing of time never has to be recorded.
 import time { Date }
-import ./calendar { Day }
+import ./calendar { Day, DayAfter }
 import ./events { Event }
 import ./lots { Lot }
 import ./position { Position }
@@ -16,7 +16,7 @@ pub type Account {
   service: Service,
   lots: List<Lot>,
   pub readonly exercised: Shares = 0,
-  forfeits_on: Int,          // Whatever is unvested on this day is forfeited.
+  forfeits_on: DayAfter,     // Whatever is unvested on this day is forfeited.
   pub readonly buy_by: Day,  // Whatever is exercisable after this day expires.
 }
   claim @lots.sum(lot => lot.tranche.shares) == @grant.shares
@@ -123,8 +123,18 @@ pub fn Account.apply(edit self, event: Event) fails Refusal {
   proof vesting_never_goes_back(self, @today, event.day())
   @today = event.day()
   match event {
+    :leave(leave) => @take_leave(leave.through?.day_number() else calendar.last_day)
     :exercise(exercise) => @exercise(exercise.shares)
   }
+}
+
+// Only the schedule waits for the employee. Every deadline keeps its date.
+fn Account.take_leave(edit self, through: Day) fails Refusal {
+  require through >= @today
+  claim @position(@today) == (old self).position(@today)
+
+  if @service.is_on_leave(@today) { fail :already_on_leave }
+  @service.pause(@today, through)
 }
 
 fn Account.exercise(edit self, shares: SomeShares) fails Refusal {

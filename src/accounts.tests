@@ -1,8 +1,14 @@
-import ./samples { counts, date, day, exercise, usual_grant }
+import ./samples { counts, date, day, exercise, leave, usual_grant }
 import ./terms { Tranche }
 
 // Lists the unvested, exercisable, exercised, expired and forfeited shares.
 fn Account.on(self, text: Str) -> List<Int> { counts(@position(day(text))) }
+
+fn account_after(events: [Event], grant: Grant = usual_grant()) -> Account {
+  var account = Account.open(grant)
+  for event in events { account.apply(event) }
+  account
+}
 
 test "shares vest from the cliff on, and expire with the grant" {
   account = Account.open(usual_grant())
@@ -80,4 +86,35 @@ test "nothing changes once every share is bought" {
   var account = Account.open(usual_grant())
   account.apply(exercise("2028-01-15", 4800))
   expect account.next_change(day("2028-01-15")) is none
+}
+
+test "unpaid days put off the cliff and each installment, but not the expiry" {
+  account = account_after([leave("2024-03-01", "2024-03-07"), leave("2024-03-08", "2024-03-10")])
+  expect account.next_change(day("2024-03-08")) == day("2025-01-25")
+  expect account.on("2025-01-25") == [3600, 1200, 0, 0, 0]
+  expect account.next_change(day("2028-01-15")) == day("2028-01-25")
+  expect account.next_change(day("2028-01-25")) == day("2034-01-15")
+}
+
+test "an installment on the first day of a leave has been earned" {
+  expect account_after([leave("2025-01-15", "2025-01-31")]).on("2025-01-15")[1] == 1200
+  expect account_after([leave("2025-01-14", "2025-01-31")]).next_change(day("2025-01-14"))
+    == day("2025-02-02")
+}
+
+test "unpaid days before the vesting start don't count" {
+  account = account_after([leave("2023-12-01", "2024-01-16")])
+  expect account.next_change(day("2024-01-15")) == day("2025-01-17")
+}
+
+test "a leave with no end stops vesting, but not exercise" {
+  account = account_after([leave("2025-02-01", none), exercise("2030-01-01", 200)])
+  expect account.on("2034-01-14") == [3600, 1000, 200, 0, 0]
+  expect account.on("2034-01-15") == [0, 0, 200, 1000, 3600]
+}
+
+test "leaves can't overlap" {
+  second = leave("2024-03-07", "2024-03-10")
+  expect account_after([leave("2024-03-01", "2024-03-07"), second]) fails :already_on_leave
+  expect account_after([leave("2024-03-01", none), second]) fails :already_on_leave
 }

@@ -11,6 +11,9 @@ pub const last_day: Day = 2_932_896
 pub type Days = Int where 0 <= it <= 3_652_425
 pub type Months = Int where 0 <= it <= 120_000
 
+// The day after some day, which may be just past the end of the calendar.
+pub type DayAfter = Int where first_day <= it <= last_day + 1
+
 pub type Period = days(Days) | months(Months)
 pub Period is Json
 

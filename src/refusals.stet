@@ -7,6 +7,8 @@ pub type Refusal =
   | id_taken
   | tranches_dont_add_up
   | unknown_grant
+  | unknown_employee
+  | already_on_leave
   | not_exercisable(exercisable: Shares)
   | window_closed(last_day: Date)
 
@@ -16,6 +18,8 @@ Refusal is Shown {
       :id_taken => "an earlier grant has the same id"
       :tranches_dont_add_up => "the tranches don't add up to the grant's shares"
       :unknown_grant => "no grant has that id"
+      :unknown_employee => "that employee has no grant"
+      :already_on_leave => "the leave begins before an earlier one has ended"
       :not_exercisable(exercisable) =>
         "only {exercisable.with_noun("share", "shares")} can be exercised on that date"
       :window_closed(last_day) => "the last day to exercise was {last_day}"

@@ -1,7 +1,7 @@
 // Values that the tests of several modules start from.
 import time { Date }
 import ./calendar { Day }
-import ./events { Event, Exercise }
+import ./events { Event, Exercise, Leave }
 import ./position { Position }
 import ./terms { Grant, Tranche }
 
@@ -19,6 +19,10 @@ pub fn usual_grant() -> Grant {
     expires: date("2034-01-14"),
     tranches: [Tranche { shares: 4800, months: 48, cliff: 12 }],
   }
+}
+
+pub fn leave(from: Str, through: Str?, employee: Str = "Ann") -> Event {
+  :leave(Leave { date: date(from), employee, through: through.map(text => date(text)) })
 }
 
 pub fn exercise(on: Str, shares: Int, grant: Str = "G1") -> Event {

@@ -1,14 +1,40 @@
-// The clock that a grant's schedules run on.
-import ./calendar { Day, Months, whole_months }
+// The clock that a grant's schedules run on. It stands still during unpaid leave.
+import ./calendar { Day, DayAfter, Months, whole_months }
 
-pub type Service { start: Day, pub readonly ends: Day }
+pub type Service {
+  start: Day,
+  banked: Day,  // This is what `reached` was when the latest leave began.
+  back_on: DayAfter = calendar.first_day,  // This is the day after the latest leave.
+  pub readonly ends: Day,
+}
+  claim @start <= @banked <= max(@start, @back_on)
 
-pub fn Service.new(start: Day, ends: Day) -> Service { Service { start, ends } }
+pub fn Service.new(start: Day, ends: Day) -> Service { Service { start, banked: start, ends } }
 
-// Returns the date on the original schedule that the employee has reached by `day`.
-pub fn Service.reached(self, day: Day) -> Day { max(@start, min(day, @ends)) }
+// Returns the date on the original schedule that the employee has reached by `day`, which can't be
+// before the latest leave began. Only the days before `day` count, so an installment that's due on
+// the first day of a leave has been earned.
+pub fn Service.reached(self, day: Day) -> Day {
+  @banked + max(0, min(day, @ends) - max(@start, @back_on))
+}
 
 pub fn Service.months(self, day: Day) -> Months { whole_months(@start, @reached(day)) }
+
+pub fn Service.is_on_leave(self, day: Day) -> Bool { day < @back_on }
+
+// Records an unpaid leave from `first` to `last`, including both.
+pub fn Service.pause(edit self, first: Day, last: Day) {
+  require first <= last and not @is_on_leave(first)
+  claim @ends == old @ends and @months(first) == (old self).months(first)
+
+  // Every later day is set back by exactly the unpaid days that would have counted as service.
+  claim every day in first..=calendar.last_day {
+    unpaid = max(0, min(last + 1, min(day, @ends)) - max(first, @start))
+    @reached(day) == (old self).reached(day) - unpaid
+  }
+
+  self = Service { ..self, banked: @reached(first), back_on: last + 1 }
+}
 
 pub proof fn service_never_goes_back(service: Service, earlier: Day, later: Day) {
   require earlier <= later

@@ -5,12 +5,13 @@ import ./history { Entry }
 import ./refusals { Refusal, Refused }
 import ./terms { Grant }
 
-type Topic = grant(id: Text)
+type Topic = grant(id: Text) | employee(name: Text)
 
 // Says what is wrong with an event about this topic, if no grant follows it.
 fn Topic.refusal(self) -> Refusal {
   match self {
     :grant(_) => :unknown_grant
+    :employee(_) => :unknown_employee
   }
 }
 
@@ -33,10 +34,13 @@ pub fn Index.new(grants: [Grant], events: [Event]) -> Index fails Refused {
   index
 }
 
-fn Index.topics_of(self, grant: Grant) -> List<Topic> { [:grant(grant.id)] }
+fn Index.topics_of(self, grant: Grant) -> List<Topic> {
+  [:grant(grant.id), :employee(grant.employee)]
+}
 
 fn Index.topic_of(self, event: Event) -> Topic {
   match event {
+    :leave(leave) => :employee(leave.employee)
     :exercise(exercise) => :grant(exercise.grant)
   }
 }

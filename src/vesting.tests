@@ -1,4 +1,4 @@
-import ./samples { counts, date, exercise, usual_grant }
+import ./samples { counts, date, exercise, leave, usual_grant }
 
 fn bob_grant() -> Grant {
   Grant { ..usual_grant(), id: "G2", employee: "Bob", granted: date("2024-06-01") }
@@ -40,6 +40,14 @@ test "an event that is already recorded can be the next change" {
   ledger = ledger_of([exercise("2025-01-20", 1), exercise("2025-01-25", 1)])
   expect ledger.statement(date("2025-01-15")).next_change == date("2025-01-20")
   expect ledger.statement(date("2025-01-14")).next_change == date("2025-01-15")
+}
+
+test "a recorded leave puts off the next change of that employee's grants alone" {
+  statement = ledger_of([leave("2024-12-01", "2024-12-31")]).statement(date("2024-06-01"))
+  expect statement.standings[0].next_change == date("2025-02-15")
+  expect statement.standings[1].next_change == date("2025-06-01")
+  expect ledger_of([leave("2024-12-01", none, "Cy")]).refusal()
+    == "events[0]: that employee has no grant"
 }
 
 test "an empty ledger never changes" {
