@@ -2,7 +2,7 @@
 // stand on any later day, so the mere passing of time never has to be recorded.
 import time { Date }
 import ./calendar { Day, DayAfter }
-import ./events { Event }
+import ./events { Departure, Event }
 import ./lots { Lot }
 import ./position { Position }
 import ./refusals { Refusal }
@@ -16,6 +16,7 @@ pub type Account {
   service: Service,
   lots: List<Lot>,
   pub readonly exercised: Shares = 0,
+  pub readonly departure: Departure? = none,
   forfeits_on: DayAfter,     // Whatever is unvested on this day is forfeited.
   pub readonly buy_by: Day,  // Whatever is exercisable after this day expires.
 }
@@ -35,7 +36,7 @@ pub fn Account.open(take grant: Grant) -> Account fails Refusal {
   expires = grant.expires.day_number()
   Account {
     granted,
-    service: Service.new((grant.vesting_start else grant.granted).day_number(), expires),
+    service: Service.new(grant.service_start().day_number(), expires),
     lots: grant.tranches.map(tranche => Lot.new(tranche)),
     forfeits_on: expires + 1,
     buy_by: expires,
@@ -124,6 +125,7 @@ pub fn Account.apply(edit self, event: Event) fails Refusal {
   @today = event.day()
   match event {
     :leave(leave) => @take_leave(leave.through?.day_number() else calendar.last_day)
+    :departure(departure) => @depart(departure)
     :exercise(exercise) => @exercise(exercise.shares)
   }
 }
@@ -135,6 +137,24 @@ fn Account.take_leave(edit self, through: Day) fails Refusal {
 
   if @service.is_on_leave(@today) { fail :already_on_leave }
   @service.pause(@today, through)
+}
+
+fn Account.depart(edit self, departure: Departure) fails Refusal {
+  require departure.date.day_number() == @today
+  claim succeeds == (old @departure is none and @today >= @granted)
+  claim if succeeds {
+    @service.ends <= @today
+      and @position(@today).unvested == 0
+      and @position(@today).vested() == (old self).position(@today).vested()
+      and @buy_by == min(old @buy_by, @grant.windows.after(departure.reason).end(@today))
+  }
+
+  if @departure is not none { fail :already_left }
+  if @today < @granted { fail :left_before_grant }
+  @service.stop(@today)
+  @departure = departure
+  @forfeits_on = min(@forfeits_on, @today)
+  @buy_by = min(@buy_by, @grant.windows.after(departure.reason).end(@today))
 }
 
 fn Account.exercise(edit self, shares: SomeShares) fails Refusal {

@@ -1,5 +1,5 @@
-import ./samples { counts, date, day, exercise, leave, usual_grant }
-import ./terms { Tranche }
+import ./samples { counts, date, day, departure, exercise, leave, usual_grant }
+import ./terms { Reason, Tranche, Windows }
 
 // Lists the unvested, exercisable, exercised, expired and forfeited shares.
 fn Account.on(self, text: Str) -> List<Int> { counts(@position(day(text))) }
@@ -117,4 +117,42 @@ test "leaves can't overlap" {
   second = leave("2024-03-07", "2024-03-10")
   expect account_after([leave("2024-03-01", "2024-03-07"), second]) fails :already_on_leave
   expect account_after([leave("2024-03-01", none), second]) fails :already_on_leave
+}
+
+test "a departure forfeits what is unvested, and the rest expires when its window closes" {
+  var account = account_after([departure("2025-03-15", :resigned)])
+  expect account.on("2025-03-15") == [0, 1400, 0, 0, 3400]
+  expect account.next_change(day("2025-03-15")) == day("2025-06-14")
+  account.apply(exercise("2025-06-13", 400))
+  expect account.apply(exercise("2025-06-14", 1)) fails :window_closed(date("2025-06-13"))
+  expect account.on("2025-06-14") == [0, 0, 400, 1000, 3400]
+}
+
+test "leaving a day before the cliff forfeits everything" {
+  account = account_after([departure("2025-01-14", each(Reason.all))])
+  expect account.on("2025-01-14") == [0, 0, 0, 0, 4800]
+  expect account.next_change(day("2025-01-14")) is none
+}
+
+test "each reason has its own window" {
+  expect Reason.all.map(reason => account_after([departure("2025-03-15", reason)]).buy_by)
+    == ["2025-06-13", "2025-06-13", "2025-03-15", "2026-03-15", "2026-03-15"].map(text => day(text))
+
+  windows = Windows {
+    resigned: :days(1),
+    dismissed: :days(2),
+    dismissed_for_cause: :days(3),
+    disabled: :days(4),
+    died: :days(5),
+  }
+
+  for at, reason in Reason.all {
+    account = account_after([departure("2025-03-15", reason)], Grant { ..usual_grant(), windows })
+    expect account.buy_by == day("2025-03-16") + at
+  }
+}
+
+test "a window never outlasts the grant" {
+  account = account_after([departure(each("2034-01-01", "2034-02-01"), :died)])
+  expect account.on("2034-02-01") == [0, 0, 0, 4800, 0]
 }

@@ -2,22 +2,34 @@
 import json { Json }
 import time { Date }
 import ./calendar { Day }
-import ./terms { Name, SomeShares }
+import ./terms { Name, Reason, SomeShares }
 
-pub type Event = leave(Leave) | exercise(Exercise)
+pub type Event = leave(Leave) | departure(Departure) | exercise(Exercise)
 pub Event is Json { tag = :member("type") }
 
 // An unpaid leave from `date` to `through`, including both. Without `through`, it's still going on.
 pub data Leave { date: Date, employee: Name, through: Date? = none }
   where date <= (through else date), "ends before it begins"
 
+// The date is the last day of service.
+pub data Departure { date: Date, employee: Name, reason: Reason }
+
 pub data Exercise { date: Date, grant: Name, shares: SomeShares }
 
 pub fn Event.day(self) -> Day {
   date = match self {
     :leave(leave) => leave.date
+    :departure(departure) => departure.date
     :exercise(exercise) => exercise.date
   }
 
   date.day_number()
+}
+
+// Events of one day take effect in this order, however the administrator lists them. It gives an
+// employee the benefit of all that happens on their last day.
+pub table rank_in_day(event: Event) -> Int {
+  :leave(_)     => 0
+  :departure(_) => 1
+  :exercise(_)  => 2
 }

@@ -9,6 +9,8 @@ pub type Refusal =
   | unknown_grant
   | unknown_employee
   | already_on_leave
+  | already_left
+  | left_before_grant
   | not_exercisable(exercisable: Shares)
   | window_closed(last_day: Date)
 
@@ -18,8 +20,11 @@ Refusal is Shown {
       :id_taken => "an earlier grant has the same id"
       :tranches_dont_add_up => "the tranches don't add up to the grant's shares"
       :unknown_grant => "no grant has that id"
-      :unknown_employee => "that employee has no grant"
+      :unknown_employee => "that employee has no grant by that date"
       :already_on_leave => "the leave begins before an earlier one has ended"
+      :already_left => "that employee had already left"
+      :left_before_grant =>
+        "the employee left after the vesting start, but before the grant was made"
       :not_exercisable(exercisable) =>
         "only {exercisable.with_noun("share", "shares")} can be exercised on that date"
       :window_closed(last_day) => "the last day to exercise was {last_day}"

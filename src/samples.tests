@@ -1,9 +1,9 @@
 // Values that the tests of several modules start from.
 import time { Date }
 import ./calendar { Day }
-import ./events { Event, Exercise, Leave }
+import ./events { Departure, Event, Exercise, Leave }
 import ./position { Position }
-import ./terms { Grant, Tranche }
+import ./terms { Grant, Reason, Tranche }
 
 pub fn date(text: Str) -> Date { Date.parse(text) else panic("a test's date is valid") }
 
@@ -23,6 +23,10 @@ pub fn usual_grant() -> Grant {
 
 pub fn leave(from: Str, through: Str?, employee: Str = "Ann") -> Event {
   :leave(Leave { date: date(from), employee, through: through.map(text => date(text)) })
+}
+
+pub fn departure(on: Str, reason: Reason, employee: Str = "Ann") -> Event {
+  :departure(Departure { date: date(on), employee, reason })
 }
 
 pub fn exercise(on: Str, shares: Int, grant: Str = "G1") -> Event {

@@ -36,6 +36,13 @@ pub fn Service.pause(edit self, first: Day, last: Day) {
   self = Service { ..self, banked: @reached(first), back_on: last + 1 }
 }
 
+// Ends the service on `last`, unless it has ended already.
+pub fn Service.stop(edit self, last: Day) {
+  claim @ends == min(old @ends, last) and @months(last) == (old self).months(last)
+
+  @ends = min(@ends, last)
+}
+
 pub proof fn service_never_goes_back(service: Service, earlier: Day, later: Day) {
   require earlier <= later
   claim service.months(earlier) <= service.months(later)

@@ -1,7 +1,7 @@
 // What a grant promises, as the administrator supplies it.
 import json { Json }
 import time { Date }
-import ./calendar { Months }
+import ./calendar { Months, Period }
 
 pub type Name = Text where not it.is_blank(), "can't be blank"
 pub type Shares = Int where it >= 0
@@ -16,9 +16,34 @@ pub data Grant {
   vesting_start: Date? = none,  // Service counts from `granted` unless this says otherwise.
   expires: Date,                // This is the last day on which a share can vest or be bought.
   tranches: List<Tranche>,
+  windows: Windows = Windows {},
 } where granted <= expires, "expires before it's granted"
 
 pub Grant is Json
+
+pub fn Grant.service_start(self) -> Date { @vesting_start else @granted }
+
+// Why an employee left. `dismissed` means without cause.
+pub type Reason = resigned | dismissed | dismissed_for_cause | disabled | died
+
+// How long vested shares can still be bought after a departure, for each reason.
+pub data Windows {
+  resigned: Period = :days(90),
+  dismissed: Period = :days(90),
+  dismissed_for_cause: Period = :days(0),
+  disabled: Period = :months(12),
+  died: Period = :months(12),
+}
+
+pub fn Windows.after(self, reason: Reason) -> Period {
+  match reason {
+    :resigned => @resigned
+    :dismissed => @dismissed
+    :dismissed_for_cause => @dismissed_for_cause
+    :disabled => @disabled
+    :died => @died
+  }
+}
 
 // A part of a grant with a schedule of its own. It vests evenly over `months` of service, in an
 // installment `every` so many months. Installments that fall due before the `cliff` wait for it.

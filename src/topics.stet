@@ -1,25 +1,27 @@
 // Finds the events that concern each grant. Every event is about one topic, and every grant
 // follows a few.
-import ./events { Event }
+import ./calendar { Day }
+import ./events { Event, rank_in_day }
 import ./history { Entry }
 import ./refusals { Refusal, Refused }
 import ./terms { Grant }
 
-type Topic = grant(id: Text) | employee(name: Text)
+type Topic = grant(id: Text) | job(employee: Text, earlier_jobs: Size)
 
 // Says what is wrong with an event about this topic, if no grant follows it.
 fn Topic.refusal(self) -> Refusal {
   match self {
     :grant(_) => :unknown_grant
-    :employee(_) => :unknown_employee
+    :job(_, 0) => :unknown_employee
+    :job(_, _) => :already_left
   }
 }
 
-pub type Index { entries: Map<Topic, List<Entry>> = Map() }
+pub type Index { departures: Map<Text, List<Day>>, entries: Map<Topic, List<Entry>> = Map() }
 
 // An event that reaches no grant is refused, since it would be lost through a misspelled name.
 pub fn Index.new(grants: [Grant], events: [Event]) -> Index fails Refused {
-  var index = Index {}
+  var index = Index { departures: departures_by_employee(events) }
   for grant in grants {
     for topic in index.topics_of(grant) { index.entries[topic] = [] }
   }
@@ -35,14 +37,34 @@ pub fn Index.new(grants: [Grant], events: [Event]) -> Index fails Refused {
 }
 
 fn Index.topics_of(self, grant: Grant) -> List<Topic> {
-  [:grant(grant.id), :employee(grant.employee)]
+  first_day = min(grant.granted, grant.service_start()).day_number()
+  [:grant(grant.id), @job(grant.employee, first_day)]
 }
 
 fn Index.topic_of(self, event: Event) -> Topic {
   match event {
-    :leave(leave) => :employee(leave.employee)
+    :leave(leave) => @job(leave.employee, event.day())
+    :departure(departure) => @job(departure.employee, event.day())
     :exercise(exercise) => :grant(exercise.grant)
   }
+}
+
+// Someone who is hired again has a new job, which the old one's leaves and departure don't touch.
+fn Index.job(self, employee: Str, day: Day) -> Topic {
+  departures = @departures.get(employee) else return :job(employee, 0)
+  :job(employee, departures.partition_point(departure => departure < day))
+}
+
+fn departures_by_employee(events: [Event]) -> Map<Text, List<Day>> {
+  var departures = Map<Text, List<Day>>()
+  for event in events {
+    if event is :departure(departure) {
+      departures.get_or_insert(departure.employee, []).push(event.day())
+    }
+  }
+
+  for _, edit days in departures { days.sort() }
+  departures
 }
 
 // Returns the events of one of the indexed grants, in the order in which they take effect.
@@ -52,6 +74,6 @@ pub fn Index.history(self, grant: Grant) -> List<Entry> {
     history.extend(@entries.get(topic) else panic("the grant was indexed"))
   }
 
-  history.sort_by(entry => entry.event.day())
+  history.sort_by(entry => (entry.event.day(), rank_in_day(entry.event)))
   history
 }

@@ -1,4 +1,4 @@
-import ./samples { counts, date, exercise, leave, usual_grant }
+import ./samples { counts, date, departure, exercise, leave, usual_grant }
 
 fn bob_grant() -> Grant {
   Grant { ..usual_grant(), id: "G2", employee: "Bob", granted: date("2024-06-01") }
@@ -47,7 +47,36 @@ test "a recorded leave puts off the next change of that employee's grants alone"
   expect statement.standings[0].next_change == date("2025-02-15")
   expect statement.standings[1].next_change == date("2025-06-01")
   expect ledger_of([leave("2024-12-01", none, "Cy")]).refusal()
-    == "events[0]: that employee has no grant"
+    == "events[0]: that employee has no grant by that date"
+}
+
+test "someone who is hired again starts afresh, and the old grant stays closed" {
+  ledger = Ledger {
+    grants: [usual_grant(), Grant { ..usual_grant(), id: "G3", granted: date("2026-01-01") }],
+    events: [
+      departure("2027-02-01", :died),
+      leave("2025-02-01", none),
+      departure("2025-04-01", :resigned),
+    ],
+  }
+
+  expect ledger.on("2027-02-01") == [[0, 0, 0, 1200, 3600], [0, 1300, 0, 0, 3500]]
+}
+
+test "nothing more can happen to a job that has ended" {
+  left = departure("2025-04-01", :resigned)
+  expect ledger_of([left, each(leave("2025-04-02", none), departure("2025-04-02", :died))])
+      .refusal()
+    == "events[1]: that employee had already left"
+  expect ledger_of([left, left]).refusal()
+    == `events[1], grant "G1": that employee had already left`
+}
+
+test "a grant can't count service from a job that ended before it was made" {
+  grant = Grant { ..usual_grant(), vesting_start: date("2023-01-01") }
+  expect Ledger { grants: [grant], events: [departure("2023-12-01", :resigned)] }.statement(
+    date("2025-01-01")
+  ) fails Refused { reason: :left_before_grant, .. }
 }
 
 test "an empty ledger never changes" {
