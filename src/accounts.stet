@@ -26,6 +26,7 @@ pub type Account {
 
   // Vesting has stopped by the time that shares are forfeited or expire.
   claim max(@granted, @service.ends) <= min(@forfeits_on, @buy_by)
+  claim if @departure is none { @forfeits_on == @service.ends + 1 }
 
 pub fn Account.open(take grant: Grant) -> Account fails Refusal {
   if grant.tranches.sum(tranche => i128(tranche.shares)) != grant.shares {
@@ -49,21 +50,26 @@ spec fn Account.vested_by(self, day: Day) -> Int {
   if day < @granted { 0 } else { @lots.sum(lot => lot.vested(@service.months(day))) }
 }
 
-fn Account.vested(self, day: Day) -> Shares {
+spec fn Account.missed_by(self, day: Day) -> Int { @lots.sum(lot => lot.missed(day)) }
+
+// Adds up the lots' vested shares, and those that have missed their milestones.
+fn Account.totals(self, day: Day) -> (Shares, Shares) {
   claim never panics
-  claim result == @vested_by(day) and result <= @grant.shares
+  claim result.0 == @vested_by(day) and result.1 == @missed_by(day)
+  claim result.0 + result.1 <= @grant.shares
 
-  if day < @granted { return 0 }
   served = @service.months(day)
-  var total = 0
+  var vested = 0, missed = 0
   for at, lot in @lots {
-    invariant total == @lots[..at].sum(each => each.vested(served))
-    invariant 0 <= total <= @grant.shares - @lots[at..].sum(each => each.tranche.shares)
+    invariant vested == @lots[..at].sum(each => each.vested(served)) and vested >= 0
+    invariant missed == @lots[..at].sum(each => each.missed(day)) and missed >= 0
+    invariant vested + missed <= @grant.shares - @lots[at..].sum(each => each.tranche.shares)
 
-    total += lot.vested(served)
+    vested += lot.vested(served)
+    missed += lot.missed(day)
   }
 
-  total
+  (if day < @granted { 0 } else { vested }, missed)
 }
 
 // Returns where the shares stand at the end of `day`, if nothing else happens until then.
@@ -74,13 +80,13 @@ pub fn Account.position(self, day: Day) -> Position {
   claim if day > @buy_by { result.exercisable == 0 }
 
   proof vesting_never_goes_back(self, @today, day)
-  vested = @vested(day)
+  (vested, missed) = @totals(day)
   Position.of(
     @grant.shares,
     vested,
     @exercised,
     expired: if day > @buy_by { vested - @exercised } else { 0 },
-    forfeited: if day >= @forfeits_on { @grant.shares - vested } else { 0 },
+    forfeited: if day >= @forfeits_on { @grant.shares - vested } else { missed },
   )
 }
 
@@ -125,6 +131,7 @@ pub fn Account.apply(edit self, event: Event) fails Refusal {
   @today = event.day()
   match event {
     :leave(leave) => @take_leave(leave.through?.day_number() else calendar.last_day)
+    :milestone(milestone) => @reach(milestone.name)
     :departure(departure) => @depart(departure)
     :exercise(exercise) => @exercise(exercise.shares)
   }
@@ -137,6 +144,18 @@ fn Account.take_leave(edit self, through: Day) fails Refusal {
 
   if @service.is_on_leave(@today) { fail :already_on_leave }
   @service.pause(@today, through)
+}
+
+// Someone on leave is still in service.
+fn Account.is_in_service(self) -> Bool { @departure is none and @today <= @service.ends }
+
+fn Account.reach(edit self, milestone: Str) {
+  claim @position(@today).can_follow((old self).position(@today))
+  claim identical(self, Account { ..old self, lots: @lots })
+  claim if not @is_in_service() { @lots == old @lots }
+
+  if not @is_in_service() { return }
+  for edit lot in @lots { lot.reach(milestone, @today) }
 }
 
 fn Account.depart(edit self, departure: Departure) fails Refusal {

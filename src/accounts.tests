@@ -1,4 +1,6 @@
-import ./samples { counts, date, day, departure, exercise, leave, usual_grant }
+import ./samples {
+  counts, date, day, departure, exercise, launch_grant, leave, milestone, usual_grant,
+}
 import ./terms { Reason, Tranche, Windows }
 
 // Lists the unvested, exercisable, exercised, expired and forfeited shares.
@@ -155,4 +157,30 @@ test "each reason has its own window" {
 test "a window never outlasts the grant" {
   account = account_after([departure(each("2034-01-01", "2034-02-01"), :died)])
   expect account.on("2034-02-01") == [0, 0, 0, 4800, 0]
+}
+
+test "a tranche catches up with its schedule when its milestone is reached" {
+  expect account_after([], launch_grant()).on("2025-12-31") == [3700, 2300, 0, 0, 0]
+  account = account_after([milestone("2025-12-31")], launch_grant())
+  expect account.on("2025-12-31") == [3125, 2875, 0, 0, 0]
+  expect account.on("2028-01-15") == [0, 6000, 0, 0, 0]
+}
+
+test "a milestone doesn't shorten the waiting period" {
+  account = account_after([milestone("2024-02-01")], launch_grant())
+  expect account.next_change(day("2024-02-01")) == day("2025-01-15")
+}
+
+test "a tranche is forfeited the day after its deadline, for good" {
+  expect account_after([], launch_grant()).next_change(day("2025-12-15")) == day("2026-01-01")
+  wrong = each(milestone("2026-01-01"), milestone("2025-06-01", "profit"))
+  expect account_after([wrong], launch_grant()).on("2026-01-01") == [2500, 2300, 0, 0, 1200]
+}
+
+test "a milestone counts during a leave, but not after a departure" {
+  away = account_after([leave("2025-02-01", none), milestone("2025-03-01")], launch_grant())
+  expect away.on("2025-03-01") == [4500, 1500, 0, 0, 0]
+  gone =
+    account_after([departure("2025-02-01", :resigned), milestone("2025-03-01")], launch_grant())
+  expect gone.on("2025-03-01") == [0, 1200, 0, 0, 4800]
 }

@@ -4,12 +4,15 @@ import time { Date }
 import ./calendar { Day }
 import ./terms { Name, Reason, SomeShares }
 
-pub type Event = leave(Leave) | departure(Departure) | exercise(Exercise)
+pub type Event = leave(Leave) | milestone(Milestone) | departure(Departure) | exercise(Exercise)
 pub Event is Json { tag = :member("type") }
 
 // An unpaid leave from `date` to `through`, including both. Without `through`, it's still going on.
 pub data Leave { date: Date, employee: Name, through: Date? = none }
   where date <= (through else date), "ends before it begins"
+
+// A milestone counts for every grant that names it.
+pub data Milestone { date: Date, name: Name }
 
 // The date is the last day of service.
 pub data Departure { date: Date, employee: Name, reason: Reason }
@@ -19,6 +22,7 @@ pub data Exercise { date: Date, grant: Name, shares: SomeShares }
 pub fn Event.day(self) -> Day {
   date = match self {
     :leave(leave) => leave.date
+    :milestone(milestone) => milestone.date
     :departure(departure) => departure.date
     :exercise(exercise) => exercise.date
   }
@@ -30,6 +34,7 @@ pub fn Event.day(self) -> Day {
 // employee the benefit of all that happens on their last day.
 pub table rank_in_day(event: Event) -> Int {
   :leave(_)     => 0
-  :departure(_) => 1
-  :exercise(_)  => 2
+  :milestone(_) => 1
+  :departure(_) => 2
+  :exercise(_)  => 3
 }

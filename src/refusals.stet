@@ -8,6 +8,7 @@ pub type Refusal =
   | tranches_dont_add_up
   | unknown_grant
   | unknown_employee
+  | unknown_milestone
   | already_on_leave
   | already_left
   | left_before_grant
@@ -21,6 +22,7 @@ Refusal is Shown {
       :tranches_dont_add_up => "the tranches don't add up to the grant's shares"
       :unknown_grant => "no grant has that id"
       :unknown_employee => "that employee has no grant by that date"
+      :unknown_milestone => "no grant has a condition with that milestone"
       :already_on_leave => "the leave begins before an earlier one has ended"
       :already_left => "that employee had already left"
       :left_before_grant =>

@@ -1,9 +1,9 @@
 // Values that the tests of several modules start from.
 import time { Date }
 import ./calendar { Day }
-import ./events { Departure, Event, Exercise, Leave }
+import ./events { Departure, Event, Exercise, Leave, Milestone }
 import ./position { Position }
-import ./terms { Grant, Reason, Tranche }
+import ./terms { Condition, Grant, Reason, Tranche }
 
 pub fn date(text: Str) -> Date { Date.parse(text) else panic("a test's date is valid") }
 
@@ -21,8 +21,20 @@ pub fn usual_grant() -> Grant {
   }
 }
 
+// The usual grant, and 1,200 more shares that also need a launch by the end of 2025.
+pub fn launch_grant() -> Grant {
+  condition = Condition { milestone: "launch", deadline: date("2025-12-31") }
+  var grant = Grant { ..usual_grant(), shares: 6000 }
+  grant.tranches.push(Tranche { shares: 1200, months: 48, cliff: 12, condition })
+  grant
+}
+
 pub fn leave(from: Str, through: Str?, employee: Str = "Ann") -> Event {
   :leave(Leave { date: date(from), employee, through: through.map(text => date(text)) })
+}
+
+pub fn milestone(on: Str, name: Str = "launch") -> Event {
+  :milestone(Milestone { date: date(on), name })
 }
 
 pub fn departure(on: Str, reason: Reason, employee: Str = "Ann") -> Event {

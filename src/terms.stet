@@ -1,7 +1,7 @@
 // What a grant promises, as the administrator supplies it.
 import json { Json }
 import time { Date }
-import ./calendar { Months, Period }
+import ./calendar { Day, Months, Period }
 
 pub type Name = Text where not it.is_blank(), "can't be blank"
 pub type Shares = Int where it >= 0
@@ -47,7 +47,23 @@ pub fn Windows.after(self, reason: Reason) -> Period {
 
 // A part of a grant with a schedule of its own. It vests evenly over `months` of service, in an
 // installment `every` so many months. Installments that fall due before the `cliff` wait for it.
-pub data Tranche { shares: SomeShares, months: Months, every: Interval = 1, cliff: Months = 0 }
+pub data Tranche {
+  shares: SomeShares,
+  months: Months,
+  every: Interval = 1,
+  cliff: Months = 0,
+  condition: Condition? = none,
+}
+
+// A performance condition: the tranche can't vest until the milestone is reached, and is forfeited
+// if that hasn't happened by the end of the `deadline`.
+pub data Condition { milestone: Name, deadline: Date? = none }
+
+pub fn Tranche.needs(self, milestone: Str) -> Bool {
+  @condition is some(condition) and condition.milestone == milestone
+}
+
+pub fn Tranche.deadline(self) -> Day { @condition?.deadline?.day_number() else calendar.last_day }
 
 // Returns how many shares the schedule has released after this many whole months of service.
 // It's the running total that is rounded down, so fractions of a share aren't lost along the way.

@@ -6,7 +6,7 @@ import ./history { Entry }
 import ./refusals { Refusal, Refused }
 import ./terms { Grant }
 
-type Topic = grant(id: Text) | job(employee: Text, earlier_jobs: Size)
+type Topic = grant(id: Text) | job(employee: Text, earlier_jobs: Size) | milestone(name: Text)
 
 // Says what is wrong with an event about this topic, if no grant follows it.
 fn Topic.refusal(self) -> Refusal {
@@ -14,6 +14,7 @@ fn Topic.refusal(self) -> Refusal {
     :grant(_) => :unknown_grant
     :job(_, 0) => :unknown_employee
     :job(_, _) => :already_left
+    :milestone(_) => :unknown_milestone
   }
 }
 
@@ -36,14 +37,22 @@ pub fn Index.new(grants: [Grant], events: [Event]) -> Index fails Refused {
   index
 }
 
-fn Index.topics_of(self, grant: Grant) -> List<Topic> {
+fn Index.topics_of(self, grant: Grant) -> Set<Topic> {
   first_day = min(grant.granted, grant.service_start()).day_number()
-  [:grant(grant.id), @job(grant.employee, first_day)]
+  var topics = Set<Topic>()
+  topics.add(:grant(grant.id))
+  topics.add(@job(grant.employee, first_day))
+  for tranche in grant.tranches {
+    if tranche.condition is some(condition) { topics.add(:milestone(condition.milestone)) }
+  }
+
+  topics
 }
 
 fn Index.topic_of(self, event: Event) -> Topic {
   match event {
     :leave(leave) => @job(leave.employee, event.day())
+    :milestone(milestone) => :milestone(milestone.name)
     :departure(departure) => @job(departure.employee, event.day())
     :exercise(exercise) => :grant(exercise.grant)
   }

@@ -1,4 +1,4 @@
-import ./samples { counts, date, departure, exercise, leave, usual_grant }
+import ./samples { counts, date, departure, exercise, launch_grant, leave, milestone, usual_grant }
 
 fn bob_grant() -> Grant {
   Grant { ..usual_grant(), id: "G2", employee: "Bob", granted: date("2024-06-01") }
@@ -77,6 +77,20 @@ test "a grant can't count service from a job that ended before it was made" {
   expect Ledger { grants: [grant], events: [departure("2023-12-01", :resigned)] }.statement(
     date("2025-01-01")
   ) fails Refused { reason: :left_before_grant, .. }
+}
+
+test "a milestone on the last day of service counts, however the events are listed" {
+  events: List<Event> = [
+    exercise("2025-02-01", 1500),
+    departure("2025-02-01", :dismissed_for_cause),
+    milestone("2025-02-01"),
+  ]
+  expect Ledger { grants: [launch_grant()], events }.on("2025-02-01") == [[0, 0, 1500, 0, 4500]]
+}
+
+test "a milestone that no grant names is refused" {
+  expect Ledger { grants: [launch_grant()], events: [milestone("2025-02-01", "lunch")] }.refusal()
+    == "events[0]: no grant has a condition with that milestone"
 }
 
 test "an empty ledger never changes" {
