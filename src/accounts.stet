@@ -2,6 +2,7 @@
 // stand on any later day, so the mere passing of time never has to be recorded.
 import time { Date }
 import ./calendar { Day, DayAfter }
+import ./clauses { SpeedUp }
 import ./events { Departure, Event }
 import ./lots { Lot }
 import ./position { Position }
@@ -16,6 +17,7 @@ pub type Account {
   service: Service,
   lots: List<Lot>,
   pub readonly exercised: Shares = 0,
+  pub readonly sale: Day? = none,  // This is the latest sale since the grant was made.
   pub readonly departure: Departure? = none,
   forfeits_on: DayAfter,     // Whatever is unvested on this day is forfeited.
   pub readonly buy_by: Day,  // Whatever is exercisable after this day expires.
@@ -132,6 +134,7 @@ pub fn Account.apply(edit self, event: Event) fails Refusal {
   match event {
     :leave(leave) => @take_leave(leave.through?.day_number() else calendar.last_day)
     :milestone(milestone) => @reach(milestone.name)
+    :sale(_) => @sell()
     :departure(departure) => @depart(departure)
     :exercise(exercise) => @exercise(exercise.shares)
   }
@@ -156,6 +159,26 @@ fn Account.reach(edit self, milestone: Str) {
 
   if not @is_in_service() { return }
   for edit lot in @lots { lot.reach(milestone, @today) }
+}
+
+fn Account.sell(edit self) {
+  claim @position(@today).can_follow((old self).position(@today))
+
+  if @today < @granted { return }
+  if @grant.single_trigger is some(clause) and @sale is none and @is_in_service() {
+    @speed_up(clause.vests, clause.waives_conditions)
+  }
+
+  @sale = @today
+}
+
+fn Account.speed_up(edit self, by: SpeedUp, waives_conditions: Bool) {
+  claim identical(self, Account { ..old self, lots: @lots })
+  claim @vested_by(@today) >= (old self).vested_by(@today)
+  claim @missed_by(@today) == (old self).missed_by(@today)
+
+  served = @service.months(@today)
+  @lots = @lots.map(lot => lot.sped_up(by, waives_conditions, served, @today))
 }
 
 fn Account.depart(edit self, departure: Departure) fails Refusal {

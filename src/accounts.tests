@@ -1,5 +1,6 @@
+import ./clauses { SingleTrigger }
 import ./samples {
-  counts, date, day, departure, exercise, launch_grant, leave, milestone, usual_grant,
+  counts, date, day, departure, exercise, launch_grant, leave, milestone, sale, usual_grant,
 }
 import ./terms { Reason, Tranche, Windows }
 
@@ -183,4 +184,43 @@ test "a milestone counts during a leave, but not after a departure" {
   gone =
     account_after([departure("2025-02-01", :resigned), milestone("2025-03-01")], launch_grant())
   expect gone.on("2025-03-01") == [0, 1200, 0, 0, 4800]
+}
+
+fn single(vests: SpeedUp, waives_conditions: Bool = false, grant: Grant = usual_grant()) -> Grant {
+  Grant { ..grant, single_trigger: SingleTrigger { vests, waives_conditions } }
+}
+
+test "a sale vests a part of what is unvested, and the schedule then finishes early" {
+  account = account_after([sale("2025-01-20")], single(:percent(50)))
+  expect account.on("2025-01-20") == [1800, 3000, 0, 0, 0]
+  expect account.on("2025-02-15") == [1700, 3100, 0, 0, 0]
+  expect account.on("2026-07-15") == [0, 4800, 0, 0, 0]
+}
+
+test "extra months of service count toward the cliff" {
+  expect account_after([sale("2024-04-20")], single(:months(12))).on("2024-04-20")[1] == 1500
+  expect account_after([sale("2024-04-20")], single(:months(6))).next_change(day("2024-04-20"))
+    == day("2024-07-15")
+}
+
+test "a single trigger fires once, and only for a grant that is running" {
+  grant = single(:percent(50))
+  expect account_after([sale("2024-02-01"), sale("2024-03-01")], grant).on("2024-03-01")[1] == 2400
+  expect account_after([sale("2024-01-14")], grant).on("2024-03-01")[1] == 0
+  expect account_after([sale("2024-01-14"), sale("2024-01-15")], grant).on("2024-03-01")[1] == 2400
+  expect account_after([departure("2024-02-01", :dismissed), sale("2024-03-01")], grant)
+      .on("2024-03-01")
+    == [0, 0, 0, 0, 4800]
+  expect account_after([sale("2024-03-01")]).on("2024-03-01")[1] == 0
+}
+
+test "a tranche still needs its milestone, unless the clause waives that in time" {
+  var kept = account_after([sale("2025-01-01")], single(:percent(100), false, launch_grant()))
+  expect kept.on("2025-01-01") == [1200, 4800, 0, 0, 0]
+  kept.apply(milestone("2025-02-01"))
+  expect kept.on("2025-02-01") == [0, 6000, 0, 0, 0]
+
+  waiving = single(:percent(100), true, launch_grant())
+  expect account_after([sale("2025-12-31")], waiving).on("2026-01-01") == [0, 6000, 0, 0, 0]
+  expect account_after([sale("2026-01-01")], waiving).on("2026-01-01") == [0, 4800, 0, 0, 1200]
 }

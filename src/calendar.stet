@@ -8,8 +8,9 @@ pub type Day = time.DayNumber
 // The calendar runs from the year 0 to the year 9999, and no length of time is longer than it.
 pub const first_day: Day = -719_528
 pub const last_day: Day = 2_932_896
+pub const all_months = 120_000
 pub type Days = Int where 0 <= it <= 3_652_425
-pub type Months = Int where 0 <= it <= 120_000
+pub type Months = Int where 0 <= it <= all_months
 
 // The day after some day, which may be just past the end of the calendar.
 pub type DayAfter = Int where first_day <= it <= last_day + 1

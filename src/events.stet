@@ -4,7 +4,13 @@ import time { Date }
 import ./calendar { Day }
 import ./terms { Name, Reason, SomeShares }
 
-pub type Event = leave(Leave) | milestone(Milestone) | departure(Departure) | exercise(Exercise)
+pub type Event =
+  | leave(Leave)
+  | milestone(Milestone)
+  | sale(Sale)
+  | departure(Departure)
+  | exercise(Exercise)
+
 pub Event is Json { tag = :member("type") }
 
 // An unpaid leave from `date` to `through`, including both. Without `through`, it's still going on.
@@ -13,6 +19,8 @@ pub data Leave { date: Date, employee: Name, through: Date? = none }
 
 // A milestone counts for every grant that names it.
 pub data Milestone { date: Date, name: Name }
+
+pub data Sale { date: Date }
 
 // The date is the last day of service.
 pub data Departure { date: Date, employee: Name, reason: Reason }
@@ -23,6 +31,7 @@ pub fn Event.day(self) -> Day {
   date = match self {
     :leave(leave) => leave.date
     :milestone(milestone) => milestone.date
+    :sale(sale) => sale.date
     :departure(departure) => departure.date
     :exercise(exercise) => exercise.date
   }
@@ -35,6 +44,7 @@ pub fn Event.day(self) -> Day {
 pub table rank_in_day(event: Event) -> Int {
   :leave(_)     => 0
   :milestone(_) => 1
-  :departure(_) => 2
-  :exercise(_)  => 3
+  :sale(_)      => 2
+  :departure(_) => 3
+  :exercise(_)  => 4
 }

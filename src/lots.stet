@@ -1,22 +1,33 @@
 // A tranche, together with what has happened to it.
-import ./calendar { Day }
+import ./calendar { Day, Months }
+import ./clauses { SpeedUp }
 import ./terms { Shares, Tranche }
 
 pub type Lot {
   pub readonly tranche: Tranche,
-  pub readonly is_waiting: Bool,  // This is true until the tranche's condition is met.
+  pub readonly is_waiting: Bool,  // This is true until the tranche's condition is met or waived.
+  extra_months: Months = 0,  // Clauses have added these to the employee's service.
+  extra_shares: Shares = 0,  // Clauses have brought these forward, from the end of the schedule.
 }
 
 pub fn Lot.new(take tranche: Tranche) -> Lot {
   Lot { is_waiting: tranche.condition is not none, tranche }
 }
 
+// Returns the shares that need no more service.
+fn Lot.earned(self, served: Months) -> Shares {
+  claim result <= @tranche.shares
+
+  scheduled = @tranche.scheduled(served + @extra_months)
+  scheduled + min(@extra_shares, @tranche.shares - scheduled)
+}
+
 // The schedule keeps running while a lot waits, so it catches up when its condition is met.
-pub fn Lot.vested(self, served: Size) -> Shares {
+pub fn Lot.vested(self, served: Months) -> Shares {
   claim result <= @tranche.shares
   claim if @is_waiting { result == 0 }
 
-  if @is_waiting { 0 } else { @tranche.scheduled(served) }
+  if @is_waiting { 0 } else { @earned(served) }
 }
 
 // Returns the shares that are lost by `day` because their milestone wasn't reached in time.
@@ -32,9 +43,35 @@ pub fn Lot.reach(edit self, milestone: Str, day: Day) {
   if @tranche.needs(milestone) and day <= @tranche.deadline() { @is_waiting = false }
 }
 
-pub proof fn lot_never_goes_back(lot: Lot, earlier: Size, later: Size) {
+// Returns the lot as it is once a clause has fired on `day`.
+pub fn Lot.sped_up(self, by: SpeedUp, waives_conditions: Bool, served: Months, day: Day) -> Lot {
+  claim never panics
+  claim result.tranche == @tranche and result.missed(day) == @missed(day)
+  claim result.vested(served) >= @vested(served)
+  claim if by is :percent(percent) {
+    result.earned(served) == @earned(served) + (@tranche.shares - @earned(served)) * percent / 100
+  }
+
+  is_waiting = @is_waiting and not (waives_conditions and day <= @tranche.deadline())
+  match by {
+    :percent(percent) => {
+      earned = @earned(served)
+      early = (@tranche.shares - earned).mul_div(percent, 100, :floor) else never
+      ahead = earned + early - @tranche.scheduled(served + @extra_months)
+      Lot { ..self, is_waiting, extra_shares: ahead }
+    }
+    :months(months) => {
+      // No schedule is longer than the calendar, so more months than that would add nothing.
+      extra_months = min(@extra_months + months, calendar.all_months)
+      proof terms.schedule_never_goes_back(@tranche, served + @extra_months, served + extra_months)
+      Lot { ..self, is_waiting, extra_months }
+    }
+  }
+}
+
+pub proof fn lot_never_goes_back(lot: Lot, earlier: Months, later: Months) {
   require earlier <= later
   claim lot.vested(earlier) <= lot.vested(later)
 
-  terms.schedule_never_goes_back(lot.tranche, earlier, later)
+  terms.schedule_never_goes_back(lot.tranche, earlier + lot.extra_months, later + lot.extra_months)
 }

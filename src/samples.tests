@@ -1,7 +1,7 @@
 // Values that the tests of several modules start from.
 import time { Date }
 import ./calendar { Day }
-import ./events { Departure, Event, Exercise, Leave, Milestone }
+import ./events { Departure, Event, Exercise, Leave, Milestone, Sale }
 import ./position { Position }
 import ./terms { Condition, Grant, Reason, Tranche }
 
@@ -36,6 +36,8 @@ pub fn leave(from: Str, through: Str?, employee: Str = "Ann") -> Event {
 pub fn milestone(on: Str, name: Str = "launch") -> Event {
   :milestone(Milestone { date: date(on), name })
 }
+
+pub fn sale(on: Str) -> Event { :sale(Sale { date: date(on) }) }
 
 pub fn departure(on: Str, reason: Reason, employee: Str = "Ann") -> Event {
   :departure(Departure { date: date(on), employee, reason })

@@ -2,6 +2,7 @@
 import json { Json }
 import time { Date }
 import ./calendar { Day, Months, Period }
+import ./clauses { SingleTrigger }
 
 pub type Name = Text where not it.is_blank(), "can't be blank"
 pub type Shares = Int where it >= 0
@@ -17,6 +18,7 @@ pub data Grant {
   expires: Date,                // This is the last day on which a share can vest or be bought.
   tranches: List<Tranche>,
   windows: Windows = Windows {},
+  single_trigger: SingleTrigger? = none,
 } where granted <= expires, "expires before it's granted"
 
 pub Grant is Json

@@ -6,21 +6,26 @@ import ./history { Entry }
 import ./refusals { Refusal, Refused }
 import ./terms { Grant }
 
-type Topic = grant(id: Text) | job(employee: Text, earlier_jobs: Size) | milestone(name: Text)
+type Topic =
+  | grant(id: Text)
+  | job(employee: Text, earlier_jobs: Size)
+  | milestone(name: Text)
+  | company
 
 // Says what is wrong with an event about this topic, if no grant follows it.
-fn Topic.refusal(self) -> Refusal {
+fn Topic.refusal(self) -> Refusal? {
   match self {
     :grant(_) => :unknown_grant
     :job(_, 0) => :unknown_employee
     :job(_, _) => :already_left
     :milestone(_) => :unknown_milestone
+    :company => none
   }
 }
 
 pub type Index { departures: Map<Text, List<Day>>, entries: Map<Topic, List<Entry>> = Map() }
 
-// An event that reaches no grant is refused, since it would be lost through a misspelled name.
+// An event with a name that no grant has is refused, or a misspelling would lose it silently.
 pub fn Index.new(grants: [Grant], events: [Event]) -> Index fails Refused {
   var index = Index { departures: departures_by_employee(events) }
   for grant in grants {
@@ -29,9 +34,11 @@ pub fn Index.new(grants: [Grant], events: [Event]) -> Index fails Refused {
 
   for at, event in events {
     topic = index.topic_of(event)
-    edit entries = index.entries.get(topic)
-      else fail Refused { place: :event(at), reason: topic.refusal() }
-    entries.push(Entry { index: at, event })
+    if edit index.entries.get(topic) is some(entries) {
+      entries.push(Entry { index: at, event })
+    } else if topic.refusal() is some(reason) {
+      fail Refused { place: :event(at), reason }
+    }
   }
 
   index
@@ -40,6 +47,7 @@ pub fn Index.new(grants: [Grant], events: [Event]) -> Index fails Refused {
 fn Index.topics_of(self, grant: Grant) -> Set<Topic> {
   first_day = min(grant.granted, grant.service_start()).day_number()
   var topics = Set<Topic>()
+  topics.add(:company)
   topics.add(:grant(grant.id))
   topics.add(@job(grant.employee, first_day))
   for tranche in grant.tranches {
@@ -53,6 +61,7 @@ fn Index.topic_of(self, event: Event) -> Topic {
   match event {
     :leave(leave) => @job(leave.employee, event.day())
     :milestone(milestone) => :milestone(milestone.name)
+    :sale(_) => :company
     :departure(departure) => @job(departure.employee, event.day())
     :exercise(exercise) => :grant(exercise.grant)
   }
