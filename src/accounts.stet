@@ -129,6 +129,17 @@ pub fn Account.apply(edit self, event: Event) fails Refusal {
   claim @position(@today).can_follow((old self).position(@today))
   claim if fails { identical(self, Account { ..old self, today: @today }) }
 
+  // Apart from a milestone, only a clause whose triggers have happened changes how shares vest.
+  claim if event is not :milestone(_) and @lots != old @lots {
+    (event is :sale(_) and (old self).awaits_single_trigger())
+      or (event is :departure(_) and @has_both_triggers())
+  }
+
+  // Those triggers are the events that were recorded, and no others.
+  claim @sale == old @sale or (event is :sale(_) and @sale == @today and @today >= @granted)
+  claim @departure == old @departure
+    or (old @departure is none and event is :departure(departure) and @departure == departure)
+
   proof vesting_never_goes_back(self, @today, event.day())
   @today = event.day()
   match event {
@@ -138,6 +149,18 @@ pub fn Account.apply(edit self, event: Event) fails Refusal {
     :departure(departure) => @depart(departure)
     :exercise(exercise) => @exercise(exercise.shares)
   }
+}
+
+spec fn Account.awaits_single_trigger(self) -> Bool {
+  @grant.single_trigger is not none and @sale is none and @departure is none
+}
+
+spec fn Account.has_both_triggers(self) -> Bool {
+  clause = @grant.double_trigger else return false
+  sale = @sale else return false
+  departure = @departure else return false
+  left = departure.date.day_number()
+  departure.reason is :dismissed and sale <= left <= clause.after_sale.end(sale)
 }
 
 // Only the schedule waits for the employee. Every deadline keeps its date.
@@ -184,15 +207,21 @@ fn Account.speed_up(edit self, by: SpeedUp, waives_conditions: Bool) {
 fn Account.depart(edit self, departure: Departure) fails Refusal {
   require departure.date.day_number() == @today
   claim succeeds == (old @departure is none and @today >= @granted)
+  claim @position(@today).can_follow((old self).position(@today))
   claim if succeeds {
     @service.ends <= @today
       and @position(@today).unvested == 0
-      and @position(@today).vested() == (old self).position(@today).vested()
       and @buy_by == min(old @buy_by, @grant.windows.after(departure.reason).end(@today))
   }
 
   if @departure is not none { fail :already_left }
   if @today < @granted { fail :left_before_grant }
+  if @grant.double_trigger is some(clause) and departure.reason is :dismissed and @is_in_service() {
+    if @sale is some(sale) and clause.covers(sale, @today) {
+      @speed_up(clause.vests, clause.waives_conditions)
+    }
+  }
+
   @service.stop(@today)
   @departure = departure
   @forfeits_on = min(@forfeits_on, @today)

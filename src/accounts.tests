@@ -1,4 +1,4 @@
-import ./clauses { SingleTrigger }
+import ./clauses { DoubleTrigger, SingleTrigger }
 import ./samples {
   counts, date, day, departure, exercise, launch_grant, leave, milestone, sale, usual_grant,
 }
@@ -223,4 +223,50 @@ test "a tranche still needs its milestone, unless the clause waives that in time
   waiving = single(:percent(100), true, launch_grant())
   expect account_after([sale("2025-12-31")], waiving).on("2026-01-01") == [0, 6000, 0, 0, 0]
   expect account_after([sale("2026-01-01")], waiving).on("2026-01-01") == [0, 4800, 0, 0, 1200]
+}
+
+// Everything vests on a dismissal up to a year after a sale.
+fn double() -> Grant {
+  clause = DoubleTrigger { vests: :percent(100), after_sale: :months(12) }
+  Grant { ..usual_grant(), double_trigger: clause }
+}
+
+test "a dismissal after a sale fires the double trigger, up to the last day of its window" {
+  sold = sale("2025-01-20")
+  inside = each("2025-01-20", "2026-01-20")
+  expect account_after([sold, departure(inside, :dismissed)], double()).on(inside)
+    == [0, 4800, 0, 0, 0]
+  expect account_after([sold, departure("2026-01-21", :dismissed)], double()).on("2026-01-21")
+    == [0, 2400, 0, 0, 2400]
+}
+
+test "one trigger alone does nothing" {
+  expect account_after([sale("2025-01-20")], double()).on("2025-01-20") == [3600, 1200, 0, 0, 0]
+  expect account_after([departure("2025-01-20", :dismissed)], double()).on("2025-01-20")
+    == [0, 1200, 0, 0, 3600]
+}
+
+test "no other kind of departure is a trigger" {
+  reason = each(Reason.resigned, Reason.dismissed_for_cause, Reason.disabled, Reason.died)
+  expect account_after([sale("2025-01-20"), departure("2025-01-21", reason)], double())
+      .on("2025-01-21")
+    == [0, 1200, 0, 0, 3600]
+}
+
+test "a second sale opens the window again, but one before the grant opens none" {
+  dismissed = departure("2026-03-01", :dismissed)
+  expect account_after([sale("2024-02-01"), sale("2026-02-01"), dismissed], double())
+      .on("2026-03-01")[1]
+    == 4800
+  expect account_after([sale("2024-01-14"), departure("2024-03-01", :dismissed)], double())
+      .on("2024-03-01")[1]
+    == 0
+}
+
+test "a grant can have both clauses" {
+  clause = DoubleTrigger { vests: :percent(50), after_sale: :days(30) }
+  grant = Grant { ..single(:percent(50)), double_trigger: clause }
+  expect account_after([sale("2024-02-01"), departure("2024-03-01", :dismissed)], grant)
+      .on("2024-03-01")
+    == [0, 3600, 0, 0, 1200]
 }

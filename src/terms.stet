@@ -2,7 +2,7 @@
 import json { Json }
 import time { Date }
 import ./calendar { Day, Months, Period }
-import ./clauses { SingleTrigger }
+import ./clauses { DoubleTrigger, SingleTrigger }
 
 pub type Name = Text where not it.is_blank(), "can't be blank"
 pub type Shares = Int where it >= 0
@@ -19,6 +19,7 @@ pub data Grant {
   tranches: List<Tranche>,
   windows: Windows = Windows {},
   single_trigger: SingleTrigger? = none,
+  double_trigger: DoubleTrigger? = none,
 } where granted <= expires, "expires before it's granted"
 
 pub Grant is Json
