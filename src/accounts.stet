@@ -10,6 +10,9 @@ import ./refusals { Refusal }
 import ./service { Service }
 import ./terms { Grant, Shares, SomeShares }
 
+// Shares that had vested before a sale gave a dismissed employee more. They keep their old window.
+type Batch { unbought: Shares = 0, buy_by: Day = calendar.first_day }
+
 pub type Account {
   pub readonly grant: Grant,
   granted: Day,
@@ -21,14 +24,28 @@ pub type Account {
   pub readonly departure: Departure? = none,
   forfeits_on: DayAfter,     // Whatever is unvested on this day is forfeited.
   pub readonly buy_by: Day,  // Whatever is exercisable after this day expires.
+  earlier: Batch = Batch {},
 }
   claim @lots.sum(lot => lot.tranche.shares) == @grant.shares
   // Nobody exercises more than has vested.
-  claim @exercised <= @vested_by(@today)
+  claim @exercised + @earlier.unbought <= @vested_by(@today)
 
   // Vesting has stopped by the time that shares are forfeited or expire.
   claim max(@granted, @service.ends) <= min(@forfeits_on, @buy_by)
-  claim if @departure is none { @forfeits_on == @service.ends + 1 }
+
+  // The grant's own dates apply until a departure, and nothing outlasts them.
+  claim @granted == @grant.granted.day_number()
+  claim max(@buy_by, @forfeits_on - 1) <= @grant.expires.day_number()
+  claim if @departure is some(departure) {
+    max(@granted, @service.ends) <= departure.date.day_number() <= @today
+  } else {
+    @service.ends == @buy_by == @forfeits_on - 1 == @grant.expires.day_number()
+  }
+
+  // Unvested shares outlast a departure only while a sale could still fire the double trigger.
+  claim if @is_held() { @has_both_triggers(sale: @forfeits_on - 1) }
+  claim if @today < @forfeits_on { @earlier.unbought == 0 }
+  claim if @sale is some(sale) { @granted <= sale <= @today }
 
 pub fn Account.open(take grant: Grant) -> Account fails Refusal {
   if grant.tranches.sum(tranche => i128(tranche.shares)) != grant.shares {
@@ -83,11 +100,19 @@ pub fn Account.position(self, day: Day) -> Position {
 
   proof vesting_never_goes_back(self, @today, day)
   (vested, missed) = @totals(day)
+  expired = if day > @buy_by {
+    vested - @exercised
+  } else if day > @earlier.buy_by {
+    @earlier.unbought
+  } else {
+    0
+  }
+
   Position.of(
     @grant.shares,
     vested,
     @exercised,
-    expired: if day > @buy_by { vested - @exercised } else { 0 },
+    expired,
     forfeited: if day >= @forfeits_on { @grant.shares - vested } else { missed },
   )
 }
@@ -132,7 +157,7 @@ pub fn Account.apply(edit self, event: Event) fails Refusal {
   // Apart from a milestone, only a clause whose triggers have happened changes how shares vest.
   claim if event is not :milestone(_) and @lots != old @lots {
     (event is :sale(_) and (old self).awaits_single_trigger())
-      or (event is :departure(_) and @has_both_triggers())
+      or (@sale is some(sale) and @has_both_triggers(sale) and (event is :sale(_) | :departure(_)))
   }
 
   // Those triggers are the events that were recorded, and no others.
@@ -155,12 +180,13 @@ spec fn Account.awaits_single_trigger(self) -> Bool {
   @grant.single_trigger is not none and @sale is none and @departure is none
 }
 
-spec fn Account.has_both_triggers(self) -> Bool {
+spec fn Account.has_both_triggers(self, sale: Day) -> Bool {
   clause = @grant.double_trigger else return false
-  sale = @sale else return false
   departure = @departure else return false
   left = departure.date.day_number()
-  departure.reason is :dismissed and sale <= left <= clause.after_sale.end(sale)
+  is_after_sale = sale <= left <= clause.after_sale.end(sale)
+  is_before_sale = clause.before_sale is some(window) and left <= sale <= window.end(left)
+  departure.reason is :dismissed and (is_after_sale or is_before_sale)
 }
 
 // Only the schedule waits for the employee. Every deadline keeps its date.
@@ -174,6 +200,9 @@ fn Account.take_leave(edit self, through: Day) fails Refusal {
 
 // Someone on leave is still in service.
 fn Account.is_in_service(self) -> Bool { @departure is none and @today <= @service.ends }
+
+// The employee has left, but their unvested shares are kept in case the company is sold.
+fn Account.is_held(self) -> Bool { @departure is not none and @today < @forfeits_on }
 
 fn Account.reach(edit self, milestone: Str) {
   claim @position(@today).can_follow((old self).position(@today))
@@ -189,6 +218,14 @@ fn Account.sell(edit self) {
 
   if @today < @granted { return }
   if @grant.single_trigger is some(clause) and @sale is none and @is_in_service() {
+    @speed_up(clause.vests, clause.waives_conditions)
+  }
+
+  if @grant.double_trigger is some(clause) and @departure is some(departure) and @is_held() {
+    // The dismissal's purchase window may be over, so the shares that vest now get their own.
+    @earlier = Batch { unbought: @totals(@today).0 - @exercised, buy_by: @buy_by }
+    @buy_by = @grant.last_day_to_buy(departure.reason, @today)
+    @forfeits_on = @today
     @speed_up(clause.vests, clause.waives_conditions)
   }
 
@@ -208,24 +245,24 @@ fn Account.depart(edit self, departure: Departure) fails Refusal {
   require departure.date.day_number() == @today
   claim succeeds == (old @departure is none and @today >= @granted)
   claim @position(@today).can_follow((old self).position(@today))
-  claim if succeeds {
-    @service.ends <= @today
-      and @position(@today).unvested == 0
-      and @buy_by == min(old @buy_by, @grant.windows.after(departure.reason).end(@today))
-  }
+  claim if succeeds { @buy_by == @grant.last_day_to_buy(departure.reason, @today) }
 
   if @departure is not none { fail :already_left }
   if @today < @granted { fail :left_before_grant }
+
+  var forfeits_on: DayAfter = @today
   if @grant.double_trigger is some(clause) and departure.reason is :dismissed and @is_in_service() {
-    if @sale is some(sale) and clause.covers(sale, @today) {
+    if @sale is some(sale) and @today <= clause.after_sale.end(sale) {
       @speed_up(clause.vests, clause.waives_conditions)
+    } else if clause.before_sale is some(window) {
+      forfeits_on = window.end(@today) + 1
     }
   }
 
   @service.stop(@today)
   @departure = departure
-  @forfeits_on = min(@forfeits_on, @today)
-  @buy_by = min(@buy_by, @grant.windows.after(departure.reason).end(@today))
+  @forfeits_on = min(@forfeits_on, forfeits_on)
+  @buy_by = @grant.last_day_to_buy(departure.reason, @today)
 }
 
 fn Account.exercise(edit self, shares: SomeShares) fails Refusal {
@@ -239,6 +276,9 @@ fn Account.exercise(edit self, shares: SomeShares) fails Refusal {
   exercisable = @position(@today).exercisable
   if shares > exercisable { fail :not_exercisable(exercisable) }
   @exercised += shares
+
+  // The shares that would expire first are bought first.
+  if @today <= @earlier.buy_by { @earlier.unbought -= min(shares, @earlier.unbought) }
 }
 
 pub proof fn time_takes_nothing_back(account: Account, earlier: Day, later: Day) {

@@ -270,3 +270,44 @@ test "a grant can have both clauses" {
       .on("2024-03-01")
     == [0, 3600, 0, 0, 1200]
 }
+
+// Half of what is unvested vests on a dismissal from three months before a sale. The purchase
+// window is 30 days, so it can close before the sale.
+fn double_with_look_back() -> Grant {
+  clause = DoubleTrigger { vests: :percent(50), before_sale: :months(3), after_sale: :months(12) }
+  Grant { ..usual_grant(), double_trigger: clause, windows: Windows { dismissed: :days(30) } }
+}
+
+fn dismissed_then(events: List<Event>, grant: Grant = double_with_look_back()) -> Account {
+  account_after([departure("2025-01-20", :dismissed)] + events, grant)
+}
+
+test "after a dismissal, unvested shares are held for as long as a sale would count" {
+  account = dismissed_then([])
+  expect account.on("2025-04-20") == [3600, 0, 0, 1200, 0]
+  expect account.on("2025-04-21") == [0, 0, 0, 1200, 3600]
+  expect dismissed_then([sale("2025-04-21")]).on("2025-04-21") == [0, 0, 0, 1200, 3600]
+  expect account_after([departure("2025-01-20", :resigned)], double_with_look_back())
+      .on("2025-01-20")
+    == [0, 1200, 0, 0, 3600]
+}
+
+test "a sale in time fires the clause once, and its shares get a window of their own" {
+  account = dismissed_then([sale("2025-04-20"), sale("2025-04-20")])
+  expect account.on("2025-04-20") == [0, 1800, 0, 1200, 1800]
+  expect account.on("2025-05-20") == [0, 1800, 0, 1200, 1800]
+  expect account.on("2025-05-21") == [0, 0, 0, 3000, 1800]
+}
+
+test "shares that had already vested keep their old window, and are bought first" {
+  var account = dismissed_then([sale("2025-02-10"), exercise("2025-02-19", 1000)])
+  expect account.on("2025-02-19") == [0, 2000, 1000, 0, 1800]
+  expect account.apply(exercise("2025-02-20", 1801)) fails :not_exercisable(1800)
+  account.apply(exercise("2025-02-20", 1800))
+  expect account.on("2025-02-20") == [0, 0, 2800, 200, 1800]
+}
+
+test "a sale after the grant has expired is too late" {
+  grant = Grant { ..double_with_look_back(), expires: date("2025-01-31") }
+  expect dismissed_then([sale("2025-02-01")], grant).on("2025-02-01") == [0, 0, 0, 1200, 3600]
+}

@@ -1,5 +1,5 @@
 // The clauses that speed vesting up when the company is sold.
-import ./calendar { Day, Months, Period }
+import ./calendar { Months, Period }
 
 pub type Percent = Int where 0 <= it <= 100
 
@@ -10,9 +10,11 @@ pub type SpeedUp = percent(Percent) | months(Months)
 // only makes up for service, so a tranche goes on waiting for its milestone unless that's waived.
 pub data SingleTrigger { vests: SpeedUp, waives_conditions: Bool = false }
 
-// Fires when a dismissal without cause follows a sale, within the window that the sale opens.
-pub data DoubleTrigger { vests: SpeedUp, waives_conditions: Bool = false, after_sale: Period }
-
-pub fn DoubleTrigger.covers(self, sale: Day, dismissal: Day) -> Bool {
-  sale <= dismissal <= @after_sale.end(sale)
+// Fires when there's both a sale and a dismissal without cause, and whichever comes second falls
+// within the window that is counted from the first.
+pub data DoubleTrigger {
+  vests: SpeedUp,
+  waives_conditions: Bool = false,
+  after_sale: Period,
+  before_sale: Period? = none,  // Without this, a dismissal before the sale doesn't count.
 }

@@ -26,6 +26,11 @@ pub Grant is Json
 
 pub fn Grant.service_start(self) -> Date { @vesting_start else @granted }
 
+// A purchase window never outlasts the grant.
+pub fn Grant.last_day_to_buy(self, reason: Reason, from: Day) -> Day {
+  min(@windows.after(reason).end(from), @expires.day_number())
+}
+
 // Why an employee left. `dismissed` means without cause.
 pub type Reason = resigned | dismissed | dismissed_for_cause | disabled | died
 
