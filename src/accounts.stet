@@ -20,13 +20,17 @@ pub type Account {
   service: Service,
   lots: List<Lot>,
   pub readonly exercised: Shares = 0,
-  pub readonly sale: Day? = none,  // This is the latest sale since the grant was made.
-  pub readonly departure: Departure? = none,
-  forfeits_on: DayAfter,     // Whatever is unvested on this day is forfeited.
-  pub readonly buy_by: Day,  // Whatever is exercisable after this day expires.
+  sale: Day? = none,  // This is the latest sale since the grant was made.
+  departure: Departure? = none,
+  forfeits_on: DayAfter,  // Whatever is unvested on this day is forfeited.
+  buy_by: Day,            // Whatever is exercisable after this day expires.
   earlier: Batch = Batch {},
 }
   claim @lots.sum(lot => lot.tranche.shares) == @grant.shares
+  claim if @sale is none {
+    every lot in @lots { lot.is_on_schedule() }
+  }
+
   // Nobody exercises more than has vested.
   claim @exercised + @earlier.unbought <= @vested_by(@today)
 
@@ -154,6 +158,13 @@ pub fn Account.apply(edit self, event: Event) fails Refusal {
   claim @position(@today).can_follow((old self).position(@today))
   claim if fails { identical(self, Account { ..old self, today: @today }) }
 
+  // A purchase goes through if, and only if, that many shares are exercisable on its day.
+  claim if event is :exercise(exercise) {
+    succeeds == (exercise.shares <= (old self).position(@today).exercisable)
+  }
+
+  claim @exercised == old @exercised + if succeeds { event.shares_bought() } else { 0 }
+
   // Apart from a milestone, only a clause whose triggers have happened changes how shares vest.
   claim if event is not :milestone(_) and @lots != old @lots {
     (event is :sale(_) and (old self).awaits_single_trigger())
@@ -217,7 +228,9 @@ fn Account.sell(edit self) {
   claim @position(@today).can_follow((old self).position(@today))
 
   if @today < @granted { return }
-  if @grant.single_trigger is some(clause) and @sale is none and @is_in_service() {
+  is_first = @sale is none
+  @sale = @today
+  if @grant.single_trigger is some(clause) and is_first and @is_in_service() {
     @speed_up(clause.vests, clause.waives_conditions)
   }
 
@@ -228,11 +241,10 @@ fn Account.sell(edit self) {
     @forfeits_on = @today
     @speed_up(clause.vests, clause.waives_conditions)
   }
-
-  @sale = @today
 }
 
 fn Account.speed_up(edit self, by: SpeedUp, waives_conditions: Bool) {
+  require @sale is not none
   claim identical(self, Account { ..old self, lots: @lots })
   claim @vested_by(@today) >= (old self).vested_by(@today)
   claim @missed_by(@today) == (old self).missed_by(@today)
@@ -286,6 +298,19 @@ pub proof fn time_takes_nothing_back(account: Account, earlier: Day, later: Day)
   claim account.position(later).can_follow(account.position(earlier))
 
   vesting_never_goes_back(account, earlier, later)
+}
+
+pub proof fn nothing_vests_before_the_cliff(account: Account, day: Day) {
+  require account.today <= day and account.sale is none
+  require every lot in account.lots { account.service.months(day) < lot.tranche.cliff }
+  claim account.position(day).vested() == 0
+}
+
+pub proof fn time_vests_nothing_after_a_departure(account: Account, day: Day) {
+  require account.today <= day and account.departure is not none
+  claim account.position(day).vested() == account.position(account.today).vested()
+
+  service.service_never_goes_back(account.service, account.today, day)
 }
 
 proof fn quiet_between(account: Account, first: Day, last: Day) {

@@ -39,6 +39,10 @@ pub fn Event.day(self) -> Day {
   date.day_number()
 }
 
+pub spec fn Event.shares_bought(self) -> Int {
+  if self is :exercise(exercise) { exercise.shares } else { 0 }
+}
+
 // Events of one day take effect in this order, however the administrator lists them. It gives an
 // employee the benefit of all that happens on their last day.
 pub table rank_in_day(event: Event) -> Int {

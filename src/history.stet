@@ -18,7 +18,9 @@ pub Standing is Json { writes_null = true }
 // are checked like the rest, and they can bring the next change forward or put it off.
 pub fn replay(take account: Account, entries: [Entry], as_of: Day) -> Standing fails Refused {
   require account.today <= as_of
-  claim if succeeds { result.position.granted == (old account).grant.shares }
+  claim if succeeds {
+    result.grant == (old account).grant.id and result.position.granted == (old account).grant.shares
+  }
 
   past = entries.partition_point(entry => entry.event.day() <= as_of)
   for entry in entries[..past] { record(edit account, entry) }

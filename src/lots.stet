@@ -14,6 +14,8 @@ pub fn Lot.new(take tranche: Tranche) -> Lot {
   Lot { is_waiting: tranche.condition is not none, tranche }
 }
 
+pub spec fn Lot.is_on_schedule(self) -> Bool { @extra_months == 0 and @extra_shares == 0 }
+
 // Returns the shares that need no more service.
 fn Lot.earned(self, served: Months) -> Shares {
   claim result <= @tranche.shares
@@ -26,6 +28,7 @@ fn Lot.earned(self, served: Months) -> Shares {
 pub fn Lot.vested(self, served: Months) -> Shares {
   claim result <= @tranche.shares
   claim if @is_waiting { result == 0 }
+  claim if not @is_waiting and @is_on_schedule() { result == @tranche.scheduled(served) }
 
   if @is_waiting { 0 } else { @earned(served) }
 }

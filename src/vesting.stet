@@ -28,6 +28,12 @@ pub fn Ledger.from_json(source: [u8]) -> Ledger fails json.Error {
 // Says where every share stands at the end of `as_of`. If any grant or event is refused, even a
 // later one, there's no statement.
 pub fn Ledger.statement(self, as_of: Date) -> Statement fails Refused {
+  // No grant that has been made is left out, and each one's shares are all accounted for.
+  claim if succeeds {
+    result.standings.map(standing => (standing.grant, standing.position.granted))
+      == @grants.filter(grant => grant.granted <= as_of).map(grant => (grant.id, grant.shares))
+  }
+
   check_ids(@grants)
   index = topics.Index(@grants, @events)
   var standings = List<Standing>(), changes = List<Date>()
