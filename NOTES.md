@@ -1,5 +1,20 @@
 # Notes
 
+## Open questions about the spec
+
+The spec leaves these to the plan's documents. Each is followed by what the program does today.
+
+- **Does a dismissal before the sale count for a double trigger?** Only if the clause has
+  `before_sale`. All the unvested shares then stay unvested until a sale comes or that period ends.
+- **How long can shares be bought if they vest at a sale after the dismissal?** They get the
+  dismissal's window afresh from the sale, since they could otherwise expire as they vest. Shares
+  that had vested earlier keep their old window, and are bought first.
+- **What happens to the schedule after a partial speed-up?** The shares come off its end, so later
+  installments keep their size and it finishes early.
+- **Does every unpaid day count?** Yes, with no grace period. A leave moves the cliff and the
+  installments, but not the expiry, a milestone's deadline or any window.
+- **Is resigning "for good reason" a trigger?** Only if it's recorded as `dismissed`.
+
 ## Rules that must always hold
 
 1. Every share of my grant is in exactly one place. Unvested, exercisable, exercised, expired and
@@ -11,3 +26,29 @@
 6. Unless a clause speeds it up, nothing vests before my waiting period ends, before its milestone
    is reached, or after I have left.
 7. The next date that I'm told is the first on which any of my numbers changes.
+
+## Other rules
+
+- A statement is for the end of its day. Deadlines and windows include their last day, and shares
+  expire or are forfeited on the next. A departure forfeits shares on its own date.
+- A month from the 31st ends on the last day of a shorter month. Installments are all counted from
+  the vesting start, so they return to the 31st.
+- Each tranche's running total is rounded down, as is a clause's percentage of it.
+- An installment that's due on the day of a departure, or on the first day of a leave, vests.
+- Events of one day take effect in this order: leave, milestone, sale, departure, exercise.
+- Service before the grant date vests on that date. A grant isn't in statements before it.
+- When a grant expires, its exercisable shares expire and its unvested shares are forfeited. No
+  window outlasts it.
+- A milestone counts for every grant that names it, even one that is made later, and the tranche
+  catches up with its schedule. It doesn't count after the employee has left.
+- Someone on leave can exercise, and milestones and clauses apply to them.
+- A sale before the grant date doesn't count. Each clause fires at most once, and any sale can open
+  the double trigger's window. That window is counted from whichever trigger came first.
+- A clause's extra months count toward the cliff, and its percentage vests even before the cliff. A
+  waiver doesn't bring back a tranche whose deadline has passed.
+- A departure ends all of the employee's grants. A grant whose date and vesting start are both later
+  belongs to a new job. A departure between a grant's vesting start and its later date is refused.
+- Also refused: leaves that overlap, a leave or departure of someone who has left or has no grant,
+  and a grant id, milestone or JSON field that isn't known. Names have to match exactly.
+- Events after the statement's date are checked too, and the next change takes them into account.
+- Dates run from the year 0 to 9999, and a grant can have up to 2^63 - 1 shares.

@@ -1,5 +1,8 @@
 // These tests run the real main on a simulated machine.
 import server/scenarios { CommandResult, run_command }
+import ./samples { date }
+
+const example: [u8] = embed "../examples/acme.json"
 
 const small_ledger = `
   {
@@ -34,6 +37,24 @@ test "a statement is printed as a table" with scenarios {
     expect run_command("small.json --as-of 2025-06-30") == CommandResult { stdout }
     expect run_command("- --as-of 2025-06-30", input: small_ledger) == CommandResult { stdout }
   })
+}
+
+test "the README's example" with scenarios {
+  stdout = """
+    As of 2026-01-01
+    Grant  Employee  Granted  Vested  Unvested  Exercisable  Exercised  Expired  Forfeited  Next change
+    A-1    Ann          4800    2200      2600         1200       1000        0          0  2026-01-14
+    B-1    Bob          6000    3750      2250         3750          0        0          0  2026-03-01
+    C-1    Cy           2400     900         0            0        500      400       1500  never
+    Total              13200    6850      4850         4950       1500      400       1500  2026-01-14
+
+    """
+  with_tool(() => {
+    expect run_command("- --as-of 2026-01-01", input: example) == CommandResult { stdout }
+  })
+
+  statement = vesting.Ledger.from_json(example).statement(date("2026-01-01"))
+  expect statement.standings[0].position.exercisable == 1200
 }
 
 test "a statement is printed as JSON" with scenarios {
