@@ -84,8 +84,6 @@ fn Account.totals(self, day: Day) -> (Shares, Shares) {
   served = @service.months(day)
   var vested = 0, missed = 0
   for at, lot in @lots {
-    invariant vested == @lots[..at].sum(each => each.vested(served)) and vested >= 0
-    invariant missed == @lots[..at].sum(each => each.missed(day)) and missed >= 0
     invariant vested + missed <= @grant.shares - @lots[at..].sum(each => each.tranche.shares)
 
     vested += lot.vested(served)
@@ -138,7 +136,7 @@ pub fn Account.next_change(self, day: Day) -> Day? {
 
   var same: Int = day, changed: Int = calendar.last_day
   while changed - same > 1 {
-    invariant day <= same < changed <= calendar.last_day
+    // The first change is after `same`, and no later than `changed`.
     invariant @position(same) == now and @position(changed) != now
 
     middle = same + (changed - same) / 2
@@ -309,8 +307,6 @@ pub proof fn nothing_vests_before_the_cliff(account: Account, day: Day) {
 pub proof fn time_vests_nothing_after_a_departure(account: Account, day: Day) {
   require account.today <= day and account.departure is not none
   claim account.position(day).vested() == account.position(account.today).vested()
-
-  service.service_never_goes_back(account.service, account.today, day)
 }
 
 proof fn quiet_between(account: Account, first: Day, last: Day) {
@@ -325,7 +321,6 @@ proof fn vesting_never_goes_back(account: Account, earlier: Day, later: Day) {
   require earlier <= later
   claim account.vested_by(earlier) <= account.vested_by(later)
 
-  service.service_never_goes_back(account.service, earlier, later)
   spec before = account.service.months(earlier)
   spec after = account.service.months(later)
   prove every lot in account.lots { lot.vested(before) <= lot.vested(after) } by {

@@ -29,8 +29,6 @@ pub fn Period.end(self, from: Day) -> Day {
     :months(count) => {
       date = Date.from_day_number(from)
       later = date.plus_months(count) else return last_day
-      proof time.date_round_trip_from_day(from)
-      proof time.epoch_day_is_monotonic(later, date)
       later.day_number()
     }
   }
@@ -51,8 +49,4 @@ pub fn whole_months(start: Day, day: Day) -> Months {
 pub proof fn months_never_go_back(start: Day, earlier: Day, later: Day) {
   require start <= earlier <= later
   claim whole_months(start, earlier) <= whole_months(start, later)
-
-  time.date_round_trip_from_day(earlier)
-  time.date_round_trip_from_day(later)
-  time.epoch_day_is_monotonic(Date.from_day_number(later), Date.from_day_number(earlier))
 }

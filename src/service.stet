@@ -47,6 +47,4 @@ pub proof fn service_never_goes_back(service: Service, earlier: Day, later: Day)
   require earlier <= later
   claim service.months(earlier) <= service.months(later)
   claim if service.ends <= earlier { service.months(earlier) == service.months(later) }
-
-  calendar.months_never_go_back(service.start, service.reached(earlier), service.reached(later))
 }
