@@ -70,22 +70,24 @@ Proved, for every input:
 - A statement lists every grant made by its date. Each one's five counts are whole numbers, none is
   negative, and they add up to the grant.
 - A purchase goes through exactly when that many shares are exercisable, so nobody exercises more
-  than has vested. Nothing is exercisable after the last day to buy.
+  than has vested. Nothing is exercisable once the last purchase window has closed.
 - Neither time nor any event lowers the vested, exercised, expired or forfeited shares.
 - Apart from a single trigger at the first sale, a sale or a departure speeds vesting up only if
   there has been both a sale and a dismissal without cause, within the double trigger's window.
-- A leave sets the service clock back by exactly the unpaid days that would have counted.
+- Pausing the service clock sets it back by exactly the unpaid days that would have counted.
 - Until there's a sale, nothing vests before the first cliff. A tranche vests nothing while it waits
   for its milestone, and time alone vests nothing after a departure.
-- If no later event is recorded, the next change is the first day on which a grant's counts differ.
+- The search for a grant's next change finds the first day on which its counts would differ, if
+  nothing else happened.
 
 Only tested, by examples and for the most part against a model that lives through random histories
 a day at a time:
 
 - that a clause does fire when it should, and how much it vests
-- counting calendar months, for schedules and for windows
+- counting calendar months, and working out when each window closes
+- that a leave pauses the clock, and a milestone ends the wait, for the right dates and tranches
 - which events reach which grants, their order, and cutting them off at the statement's date
-- the next change when later events are recorded, and the next change of the whole statement
+- the next dates in a statement, which combine that search with any later events
 - reading the ledger, and printing the statement
 
 test/run.sh runs the built command on 50,000 grants and 220,000 events, which takes it under a second.

@@ -26,6 +26,7 @@ pub type Account {
   buy_by: Day,            // Whatever is exercisable after this day expires.
   earlier: Batch = Batch {},
 }
+  claim @lots.map(lot => lot.tranche) == @grant.tranches
   claim @lots.sum(lot => lot.tranche.shares) == @grant.shares
   claim if @sale is none {
     every lot in @lots { lot.is_on_schedule() }
@@ -164,7 +165,7 @@ pub fn Account.apply(edit self, event: Event) fails Refusal {
   claim @exercised == old @exercised + if succeeds { event.shares_bought() } else { 0 }
 
   // Apart from a milestone, only a clause whose triggers have happened changes how shares vest.
-  claim if event is not :milestone(_) and @lots != old @lots {
+  claim if event is not :milestone(_) and @vests_unlike(old self) {
     (event is :sale(_) and (old self).awaits_single_trigger())
       or (@sale is some(sale) and @has_both_triggers(sale) and (event is :sale(_) | :departure(_)))
   }
@@ -183,6 +184,10 @@ pub fn Account.apply(edit self, event: Event) fails Refusal {
     :departure(departure) => @depart(departure)
     :exercise(exercise) => @exercise(exercise.shares)
   }
+}
+
+spec fn Account.vests_unlike(self, other: Account) -> Bool {
+  @lots != other.lots or @vested_by(@today) != other.vested_by(@today)
 }
 
 spec fn Account.awaits_single_trigger(self) -> Bool {

@@ -11,6 +11,8 @@ pub type Lot {
 }
 
 pub fn Lot.new(take tranche: Tranche) -> Lot {
+  claim result.is_waiting == (result.tranche.condition is not none)
+
   Lot { is_waiting: tranche.condition is not none, tranche }
 }
 
