@@ -3,8 +3,10 @@ import random { Rng }
 import time { Date }
 import ./calendar { Period }
 import ./clauses { DoubleTrigger, SingleTrigger, SpeedUp }
+import ./company_model { Company }
 import ./events { Departure, Event, Exercise, Leave, Milestone, Sale }
 import ./model { Model }
+import ./report
 import ./samples { counts, date }
 import ./terms { Condition, Grant, Reason, Tranche, Windows }
 import ./vesting { Ledger }
@@ -39,7 +41,8 @@ fn draw_tranche(edit rng: Rng) -> Tranche {
   }
 }
 
-fn draw_grant(edit rng: Rng) -> Grant {
+// The grant is made, and starts to vest, in the weeks after day `from`.
+fn draw_grant(edit rng: Rng, id: Str = "G", employee: Str = "Ann", from: Int = 0) -> Grant {
   var tranches = List<Tranche>()
   for _ in 0..=rng.below(3) { tranches.push(draw_tranche(edit rng)) }
   single = SingleTrigger { vests: draw_speed_up(edit rng), waives_conditions: rng.below(2) == 0 }
@@ -51,11 +54,11 @@ fn draw_grant(edit rng: Rng) -> Grant {
   }
 
   Grant {
-    id: "G",
-    employee: "Ann",
+    id,
+    employee,
     shares: tranches.sum(tranche => tranche.shares),
-    granted: nth_day(draw_days(edit rng, 50)),
-    vesting_start: if rng.below(2) == 0 { nth_day(draw_days(edit rng, 70)) } else { none },
+    granted: nth_day(from + draw_days(edit rng, 50)),
+    vesting_start: if rng.below(2) == 0 { nth_day(from + draw_days(edit rng, 70)) } else { none },
     expires: nth_day(150 + draw_days(edit rng, 140)),
     tranches,
     windows: Windows { resigned: draw_period(edit rng), dismissed: draw_period(edit rng) },
@@ -65,14 +68,14 @@ fn draw_grant(edit rng: Rng) -> Grant {
 }
 
 // Draws one day's events, in the order in which they take effect.
-fn draw_events(edit rng: Rng, n: Int) -> List<Event> {
+fn draw_events(edit rng: Rng, n: Int, grant: Str = "G", employee: Str = "Ann") -> List<Event> {
   var events = List<Event>()
   if n % 10 > 2 { return events }
 
   today = nth_day(n)
   if rng.below(50) == 0 {
     through: Date? = if rng.below(8) > 0 { nth_day(n + draw_days(edit rng, 50)) } else { none }
-    events.push(:leave(Leave { date: today, employee: "Ann", through }))
+    events.push(:leave(Leave { date: today, employee, through }))
   }
 
   if rng.below(30) == 0 {
@@ -82,18 +85,18 @@ fn draw_events(edit rng: Rng, n: Int) -> List<Event> {
   if rng.below(30) == 0 { events.push(:sale(Sale { date: today })) }
   if rng.below(40) == 0 {
     reason: Reason = if rng.below(3) > 0 { :dismissed } else { Reason.all[rng.below(5)] }
-    events.push(:departure(Departure { date: today, employee: "Ann", reason }))
+    events.push(:departure(Departure { date: today, employee, reason }))
   }
 
   if rng.below(10) == 0 {
-    events.push(:exercise(Exercise { date: today, grant: "G", shares: 1 + rng.below(20) }))
+    events.push(:exercise(Exercise { date: today, grant, shares: 1 + rng.below(20) }))
   }
 
   events
 }
 
-fn is_refused(grant: Grant, events: List<Event>) -> Bool {
-  _ = Ledger { grants: [grant], events }.statement(nth_day(0)) catch _ { return true }
+fn is_refused(grants: List<Grant>, events: List<Event>) -> Bool {
+  _ = Ledger { grants, events }.statement(nth_day(0)) catch _ { return true }
   false
 }
 
@@ -108,7 +111,7 @@ test "every day's position and next change, and every refusal, agree with the mo
       if model.accepts(event) {
         events.push(event)
       } else {
-        expect is_refused(grant, events + [event])
+        expect is_refused([grant], events + [event])
       }
     }
 
@@ -122,5 +125,89 @@ test "every day's position and next change, and every refusal, agree with the mo
     expect counts(standing.position) == expected[n]
     wait = expected[n..].find_where(later => later != expected[n])
     expect standing.next_change == wait.map(count => nth_day(n + count))
+  }
+}
+
+// Cy has no grant.
+const employees: List<Text> = ["Ann", "Ann", "Bob", "Cy"]
+
+// Grants come in waves, so an employee often gets another in the same job, or is hired again.
+fn draw_grants(edit rng: Rng) -> List<Grant> {
+  var grants = List<Grant>()
+  for at in 0..2 + rng.below(4) {
+    grants.push(draw_grant(edit rng, "G{at}", employees[rng.below(3)], from: rng.below(3) * 50))
+  }
+
+  grants
+}
+
+// Draws one day's events for the whole company. One of the ids that it draws is no grant's.
+fn draw_company_events(edit rng: Rng, n: Int, grant_count: Int) -> List<Event> {
+  var drawn = List<Event>()
+  for employee in employees {
+    drawn.append(draw_events(edit rng, n, "G{rng.below(grant_count + 1)}", employee))
+  }
+
+  // There's only one company, so most of the sales are dropped.
+  if rng.below(4) > 0 { drawn.retain(event => event is not :sale(_)) }
+  drawn.filter(event => event is :leave(_))
+    + drawn.filter(event => event is :milestone(_))
+    + drawn.filter(event => event is :sale(_))
+    + drawn.filter(event => event is :departure(_))
+    + drawn.filter(event => event is :exercise(_))
+}
+
+// Returns the cells that follow a row's names, given the five counts.
+fn cells(five: [Int], next_change: Date?) -> Text {
+  numbers: List<Int> = [five.sum(), five[1..4].sum()] + five
+  last = if next_change is some(next) { "{next}" } else { "never" }
+  "{numbers.map(number => "{number}").join(" ")} {last}"
+}
+
+// Returns the table's rows for day `n`, given the counts of every grant on every day.
+fn expected_rows(grants: [Grant], lived: [List<List<Int>>], n: Int) -> List<Text> {
+  var rows = List<Text>(), totals = List.filled(5, 0), changes = List<Date>()
+  for at, grant in grants {
+    if grant.granted > nth_day(n) {
+      changes.push(grant.granted)
+      continue
+    }
+
+    five = lived[n][at]
+    next_change = lived[n..].find_where(later => later[at] != five).map(wait => nth_day(n + wait))
+    rows.push("{grant.id} {grant.employee} {cells(five, next_change)}")
+    for column, count in five { totals[column] += count }
+    if next_change is some(next) { changes.push(next) }
+  }
+
+  rows + ["Total {cells(totals, changes.min())}"]
+}
+
+test "a company's table and refusals agree with the model, in any order of events" (seed: u64) {
+  set_time_limit(120s)
+  var rng = random.new(seed), events = List<Event>(), lived = List<List<List<Int>>>()
+  grants = draw_grants(edit rng)
+  var company = Company.new(grants, nth_day(-1))
+  for n in 0..days {
+    company.next_day()
+    for event in draw_company_events(edit rng, n, grants.size) {
+      if company.accepts(event) {
+        events.push(event)
+      } else {
+        var with_mistake = events + [event]
+        rng.shuffle(edit with_mistake)
+        expect is_refused(grants, with_mistake)
+      }
+    }
+
+    lived.push(company.counts())
+  }
+
+  // A stride of 7 lands on every part of the ten-day cycle in which events are drawn.
+  for n in rng.below(7)..days by 7 {
+    rng.shuffle(edit events)
+    printed = report.as_table(Ledger { grants, events }.statement(nth_day(n)))
+    expect printed.lines()[2..].map(line => line.words().list().join(" "))
+      == expected_rows(grants, lived, n)
   }
 }

@@ -60,6 +60,9 @@ fn Model.exercisable(self) -> Int { @piles.sum(pile => pile.shares) }
 
 fn Model.is_on_leave(self) -> Bool { @leave_ends is some(last) and @today <= last }
 
+// The leave turned out to belong to an earlier job than this grant's.
+pub fn Model.forget_leave(edit self) { @leave_ends = none }
+
 fn Model.is_running(self) -> Bool { @left is none and @today <= @grant.expires }
 
 fn Model.start(self) -> Date { @grant.vesting_start else @grant.granted }

@@ -1,4 +1,7 @@
-import ./samples { counts, date, departure, exercise, launch_grant, leave, milestone, usual_grant }
+import ./clauses { DoubleTrigger }
+import ./samples {
+  counts, date, departure, exercise, launch_grant, leave, milestone, sale, usual_grant,
+}
 
 fn bob_grant() -> Grant {
   Grant { ..usual_grant(), id: "G2", employee: "Bob", granted: date("2024-06-01") }
@@ -63,6 +66,32 @@ test "someone who is hired again starts afresh, and the old grant stays closed" 
   expect ledger.on("2027-02-01") == [[0, 0, 0, 1200, 3600], [0, 1300, 0, 0, 3500]]
 }
 
+test "each of three jobs gets its own events, however the departures are listed" {
+  grants = ["2024-01-15", "2026-01-01", "2028-01-01"].map(granted => Grant {
+    ..usual_grant(),
+    id: granted,
+    granted: date(granted),
+  })
+
+  var events: List<Event> = [departure("2025-04-01", :resigned)]
+  events.insert(each(0..2), departure("2027-02-01", :resigned))
+  events.insert(each(0..3), departure("2029-07-01", :resigned))
+  events.push(leave("2026-03-01", "2026-03-01"))
+  expect Ledger { grants, events }.on("2029-07-01")
+    == [[0, 0, 0, 1400, 3400], [0, 0, 0, 1200, 3600], [0, 1800, 0, 0, 3000]]
+}
+
+test "a leave and a departure reach all of the job's grants, even one made during the leave" {
+  refresher = Grant { ..usual_grant(), id: "G3", granted: date("2024-06-01") }
+  ledger = Ledger {
+    grants: [usual_grant(), bob_grant(), refresher],
+    events: [departure("2025-07-01", :resigned), leave("2024-05-01", "2024-06-10")],
+  }
+
+  expect ledger.on("2025-07-01")
+    == [[0, 1600, 0, 0, 3200], [3500, 1300, 0, 0, 0], [0, 1200, 0, 0, 3600]]
+}
+
 test "nothing more can happen to a job that has ended" {
   left = departure("2025-04-01", :resigned)
   expect ledger_of([left, each(leave("2025-04-02", none), departure("2025-04-02", :died))])
@@ -86,6 +115,17 @@ test "a milestone on the last day of service counts, however the events are list
     milestone("2025-02-01"),
   ]
   expect Ledger { grants: [launch_grant()], events }.on("2025-02-01") == [[0, 0, 1500, 0, 4500]]
+}
+
+test "a leave, a sale and a purchase on the last day of service count too" {
+  clause = DoubleTrigger { vests: :percent(50), after_sale: :days(0) }
+  var events: List<Event> = [departure("2025-02-01", :dismissed)]
+  events.insert(each(0..2), leave("2025-02-01", none))
+  events.insert(each(0..3), sale("2025-02-01"))
+  events.insert(each(0..4), exercise("2025-02-01", 3000))
+  expect Ledger { grants: [Grant { ..usual_grant(), double_trigger: clause }], events }.on(
+    "2025-02-01"
+  ) == [[0, 0, 3000, 0, 1800]]
 }
 
 test "a milestone that no grant names is refused" {

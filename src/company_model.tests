@@ -1,0 +1,65 @@
+// A slow model of a whole company, which tells each grant's model of the events as they happen. It
+// has no index and sorts nothing, and never works out which job an event belongs to.
+import time { Date }
+import ./events { Departure, Event }
+import ./model { Model }
+import ./terms { Grant }
+
+type Holding { grant: Grant, model: Model, has_ended: Bool = false }
+
+pub type Company { holdings: List<Holding> }
+
+pub fn Company.new(grants: [Grant], today: Date) -> Company {
+  Company { holdings: grants.map(grant => Holding { grant, model: Model.new(grant, today) }) }
+}
+
+pub fn Company.counts(self) -> List<List<Int>> { @holdings.map(holding => holding.model.counts()) }
+
+pub fn Company.next_day(edit self) {
+  for edit holding in @holdings { holding.model.next_day() }
+}
+
+fn Holding.is_open_to(self, employee: Str) -> Bool {
+  @grant.employee == employee and not @has_ended
+}
+
+// Applies one of today's events. Returns false, and changes nothing, if it has to be refused.
+pub fn Company.accepts(edit self, event: Event) -> Bool {
+  var holdings = copy @holdings, answers = List<Bool>()
+  for edit holding in holdings {
+    if holding.hears(event) is some(answer) { answers.push(answer) }
+  }
+
+  is_accepted = match event {
+    :sale(_) => true
+    :milestone(_) => answers.has(true)
+    :leave(_) | :departure(_) | :exercise(_) => answers.has(true) and not answers.has(false)
+  }
+
+  if is_accepted { @holdings = holdings }
+  is_accepted
+}
+
+// Says whether the grant accepts the event, or returns none if that's no business of this grant.
+fn Holding.hears(edit self, event: Event) -> Bool? {
+  match event {
+    :leave(leave) => if not @is_open_to(leave.employee) { return none }
+    :departure(departure) => {
+      if not @is_open_to(departure.employee) { return none }
+      if @is_for_a_later_job(departure) {
+        @model.forget_leave()
+        return none
+      }
+
+      @has_ended = true
+    }
+    :exercise(exercise) => if exercise.grant != @grant.id { return none }
+    :milestone(_) | :sale(_) => {}
+  }
+
+  @model.accepts(event)
+}
+
+fn Holding.is_for_a_later_job(self, departure: Departure) -> Bool {
+  departure.date < @grant.granted and departure.date < (@grant.vesting_start else @grant.granted)
+}
