@@ -2,7 +2,7 @@
 // stand on any later day, so the mere passing of time never has to be recorded.
 import time { Date }
 import ./calendar { Day, DayAfter }
-import ./clauses { SpeedUp }
+import ./clauses { DoubleTrigger, SingleTrigger, SpeedUp }
 import ./events { Departure, Event }
 import ./lots { Lot }
 import ./position { Position }
@@ -49,6 +49,10 @@ pub type Account {
 
   // Unvested shares outlast a departure only while a sale could still fire the double trigger.
   claim if @is_held() { @has_both_triggers(sale: @forfeits_on - 1) }
+  claim if @departure is not none {
+    if @last_day_for_a_sale() is some(last) { @forfeits_on == last + 1 } else { not @is_held() }
+  }
+
   claim if @today < @forfeits_on { @earlier.unbought == 0 }
   claim if @sale is some(sale) { @granted <= sale <= @today }
 
@@ -164,16 +168,41 @@ pub fn Account.apply(edit self, event: Event) fails Refusal {
 
   claim @exercised == old @exercised + if succeeds { event.shares_bought() } else { 0 }
 
-  // Apart from a milestone, only a clause whose triggers have happened changes how shares vest.
-  claim if event is not :milestone(_) and @vests_unlike(old self) {
-    (event is :sale(_) and (old self).awaits_single_trigger())
-      or (@sale is some(sale) and @has_both_triggers(sale) and (event is :sale(_) | :departure(_)))
+  // Nothing else is refused without its reason.
+  claim match event {
+    :leave(_) => fails == (old @service).is_on_leave(@today)
+    :departure(_) => fails == (old @departure is not none or @today < @granted)
+    :milestone(_) | :sale(_) => succeeds
+    :exercise(_) => true
+  }
+
+  // A clause fires exactly when its triggers have happened, and then vests just what it says.
+  // Nothing else changes the tranches, except that a milestone ends the wait of those that need it.
+  claim if succeeds { @lots == (old self).lots_after(event) }
+
+  // The double trigger never fires without both a sale and a dismissal within its window.
+  claim if succeeds and (old self).clause_fired_by(event) is :double(_) {
+    @sale is some(sale) and @has_both_triggers(sale)
   }
 
   // Those triggers are the events that were recorded, and no others.
-  claim @sale == old @sale or (event is :sale(_) and @sale == @today and @today >= @granted)
-  claim @departure == old @departure
-    or (old @departure is none and event is :departure(departure) and @departure == departure)
+  claim @sale == if event is :sale(_) and @today >= @granted { @today } else { old @sale }
+  claim if event is :departure(departure) and succeeds {
+    @departure == departure
+  } else {
+    @departure == old @departure
+  }
+
+  // Only a leave pauses the service clock, and only a departure stops it.
+  claim if succeeds { @service == (old self).service_after(event) }
+
+  // A purchase window opens at a departure, and once more if a later sale fires the double trigger.
+  spec opens_window = event is :departure(_) or (old self).clause_fired_by(event) is :double(_)
+  claim if succeeds and opens_window {
+    @departure is some(departure) and @buy_by == @grant.last_day_to_buy(departure.reason, @today)
+  } else {
+    @buy_by == old @buy_by
+  }
 
   proof vesting_never_goes_back(self, @today, event.day())
   @today = event.day()
@@ -186,12 +215,64 @@ pub fn Account.apply(edit self, event: Event) fails Refusal {
   }
 }
 
-spec fn Account.vests_unlike(self, other: Account) -> Bool {
-  @lots != other.lots or @vested_by(@today) != other.vested_by(@today)
+spec type Fired = single(SingleTrigger) | double(DoubleTrigger) | neither
+
+// Says which clause this event fires, if it comes next and isn't refused.
+spec fn Account.clause_fired_by(self, event: Event) -> Fired {
+  day = event.day()
+  if not (@granted <= day <= @grant.expires.day_number()) { return :neither }
+
+  is_first_sale = event is :sale(_) and @sale is none
+  if @grant.single_trigger is some(clause) and is_first_sale and @departure is none {
+    return :single(clause)
+  }
+
+  clause = @grant.double_trigger else return :neither
+  is_second_trigger = match event {
+    :departure(departure) =>
+      departure.reason is :dismissed and @sale is some(sale) and day <= clause.after_sale.end(sale)
+    :sale(_) => @last_day_for_a_sale() is some(last) and day <= last
+    :leave(_) | :milestone(_) | :exercise(_) => false
+  }
+
+  if is_second_trigger { :double(clause) } else { :neither }
 }
 
-spec fn Account.awaits_single_trigger(self) -> Bool {
-  @grant.single_trigger is not none and @sale is none and @departure is none
+// After a dismissal that no sale has matched yet, returns the last day on which one would.
+spec fn Account.last_day_for_a_sale(self) -> Int? {
+  clause = try @grant.double_trigger
+  window = try clause.before_sale
+  departure = try @departure
+  left = departure.date.day_number()
+  if departure.reason is not :dismissed { return none }
+  if @sale is some(sale) and left <= clause.after_sale.end(sale) { return none }
+  min(window.end(left), @grant.expires.day_number())
+}
+
+spec fn Account.lots_after(self, event: Event) -> [Lot] {
+  day = event.day()
+  served = @service.months(day)
+  match @clause_fired_by(event) {
+    :single(clause) =>
+      @lots.map(lot => lot.sped_up(clause.vests, clause.waives_conditions, served, day))
+    :double(clause) =>
+      @lots.map(lot => lot.sped_up(clause.vests, clause.waives_conditions, served, day))
+    :neither => if event is :milestone(milestone)
+        and @departure is none
+        and day <= @grant.expires.day_number() {
+      @lots.map(lot => lot.reached(milestone.name, day))
+    } else {
+      @lots
+    }
+  }
+}
+
+spec fn Account.service_after(self, event: Event) -> Service {
+  match event {
+    :leave(leave) => @service.paused(event.day(), leave.last_day())
+    :departure(_) => @service.stopped(event.day())
+    :milestone(_) | :sale(_) | :exercise(_) => @service
+  }
 }
 
 spec fn Account.has_both_triggers(self, sale: Day) -> Bool {
@@ -221,7 +302,12 @@ fn Account.is_held(self) -> Bool { @departure is not none and @today < @forfeits
 fn Account.reach(edit self, milestone: Str) {
   claim @position(@today).can_follow((old self).position(@today))
   claim identical(self, Account { ..old self, lots: @lots })
-  claim if not @is_in_service() { @lots == old @lots }
+  claim @lots
+    == if @is_in_service() {
+      (old @lots).map(lot => lot.reached(milestone, @today))
+    } else {
+      old @lots
+    }
 
   if not @is_in_service() { return }
   for edit lot in @lots { lot.reach(milestone, @today) }
@@ -231,17 +317,19 @@ fn Account.sell(edit self) {
   claim @position(@today).can_follow((old self).position(@today))
 
   if @today < @granted { return }
-  is_first = @sale is none
-  @sale = @today
-  if @grant.single_trigger is some(clause) and is_first and @is_in_service() {
-    @speed_up(clause.vests, clause.waives_conditions)
-  }
-
   if @grant.double_trigger is some(clause) and @departure is some(departure) and @is_held() {
     // The dismissal's purchase window may be over, so the shares that vest now get their own.
     @earlier = Batch { unbought: @totals(@today).0 - @exercised, buy_by: @buy_by }
     @buy_by = @grant.last_day_to_buy(departure.reason, @today)
     @forfeits_on = @today
+    @sale = @today
+    @speed_up(clause.vests, clause.waives_conditions)
+    return
+  }
+
+  is_first = @sale is none
+  @sale = @today
+  if @grant.single_trigger is some(clause) and is_first and @is_in_service() {
     @speed_up(clause.vests, clause.waives_conditions)
   }
 }

@@ -17,6 +17,10 @@ pub Event is Json { tag = :member("type") }
 pub data Leave { date: Date, employee: Name, through: Date? = none }
   where date <= (through else date), "ends before it begins"
 
+pub spec fn Leave.last_day(self) -> Day {
+  if @through is some(last) { last.day_number() } else { calendar.last_day }
+}
+
 // A milestone counts for every grant that names it.
 pub data Milestone { date: Date, name: Name }
 

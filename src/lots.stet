@@ -41,11 +41,20 @@ pub fn Lot.missed(self, day: Day) -> Shares {
 }
 
 pub fn Lot.reach(edit self, milestone: Str, day: Day) {
+  claim self == (old self).reached(milestone, day)
   claim @tranche == old @tranche
   claim @is_waiting
     == (old @is_waiting and not (@tranche.needs(milestone) and day <= @tranche.deadline()))
 
   if @tranche.needs(milestone) and day <= @tranche.deadline() { @is_waiting = false }
+}
+
+// A milestone can end the wait, and changes nothing else.
+pub spec fn Lot.reached(self, milestone: Str, day: Day) -> Lot {
+  is_met = @tranche.condition is some(condition)
+    and condition.milestone == milestone
+    and (condition.deadline is not some(deadline) or day <= deadline.day_number())
+  if is_met { Lot { ..self, is_waiting: false } } else { self }
 }
 
 // Returns the lot as it is once a clause has fired on `day`.
@@ -56,6 +65,16 @@ pub fn Lot.sped_up(self, by: SpeedUp, waives_conditions: Bool, served: Months, d
   claim if by is :percent(percent) {
     result.earned(served) == @earned(served) + (@tranche.shares - @earned(served)) * percent / 100
   }
+
+  claim if by is :months(months) {
+    result.extra_months == min(@extra_months + months, calendar.all_months)
+      and result.extra_shares == @extra_shares
+  } else {
+    result.extra_months == @extra_months
+  }
+
+  // The tranche goes on waiting for its milestone, unless the clause waives that in time.
+  claim result.is_waiting == (@is_waiting and (not waives_conditions or day > @tranche.deadline()))
 
   is_waiting = @is_waiting and not (waives_conditions and day <= @tranche.deadline())
   match by {

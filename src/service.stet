@@ -25,6 +25,7 @@ pub fn Service.is_on_leave(self, day: Day) -> Bool { day < @back_on }
 // Records an unpaid leave from `first` to `last`, including both.
 pub fn Service.pause(edit self, first: Day, last: Day) {
   require first <= last and not @is_on_leave(first)
+  claim self == (old self).paused(first, last)
   claim @ends == old @ends and @months(first) == (old self).months(first)
 
   // Every later day is set back by exactly the unpaid days that would have counted as service.
@@ -36,11 +37,20 @@ pub fn Service.pause(edit self, first: Day, last: Day) {
   self = Service { ..self, banked: @reached(first), back_on: last + 1 }
 }
 
+pub spec fn Service.paused(self, first: Day, last: Day) -> Service {
+  if @is_on_leave(first) or last < first { return self }
+  Service { ..self, banked: @reached(first), back_on: last + 1 }
+}
+
 // Ends the service on `last`, unless it has ended already.
 pub fn Service.stop(edit self, last: Day) {
   claim @ends == min(old @ends, last) and @months(last) == (old self).months(last)
 
   @ends = min(@ends, last)
+}
+
+pub spec fn Service.stopped(self, last: Day) -> Service {
+  Service { ..self, ends: min(@ends, last) }
 }
 
 pub proof fn service_never_goes_back(service: Service, earlier: Day, later: Day) {
