@@ -23,6 +23,16 @@ pub Period is Json
 pub fn Period.end(self, from: Day) -> Day {
   claim result >= from
   claim if self is :days(count) { result == min(from + count, last_day) }
+  claim if self is :months(count) {
+    start = Date.from_day_number(from)
+    end = Date.from_day_number(result)
+    if month_number(start) + count > all_months {
+      result == last_day
+    } else {
+      month_number(end) == month_number(start) + count
+        and end.day == min(start.day, time.days_in_month(end.year, end.month))
+    }
+  }
 
   match self {
     :days(count) => min(from + count, last_day)
@@ -33,6 +43,9 @@ pub fn Period.end(self, from: Day) -> Day {
     }
   }
 }
+
+// January of the year 0 is month 1.
+spec fn month_number(date: Date) -> Int { date.year * 12 + date.month }
 
 // Counts the monthly anniversaries of `start` up to and including `day`. In a month that is too
 // short, the anniversary is its last day, which is where this differs from `Date.months_until`.
@@ -49,4 +62,16 @@ pub fn whole_months(start: Day, day: Day) -> Months {
 pub proof fn months_never_go_back(start: Day, earlier: Day, later: Day) {
   require start <= earlier <= later
   claim whole_months(start, earlier) <= whole_months(start, later)
+}
+
+// A month of service is counted on the very day that it ends, and no sooner.
+pub proof fn months_count_when_they_end(start: Day, day: Day, count: Months) {
+  require start <= day < last_day
+  claim (whole_months(start, day) >= count) == (Period.months(count).end(start) <= day)
+}
+
+// This is why an account only has to remember the latest sale.
+pub proof fn later_periods_end_no_sooner(period: Period, earlier: Day, later: Day) {
+  require earlier <= later
+  claim period.end(earlier) <= period.end(later)
 }
