@@ -215,6 +215,14 @@ pub fn Account.apply(edit self, event: Event) fails Refusal {
   }
 }
 
+// Returns the account as it would be after one more event, or none if that can't come next.
+pub fn Account.after(self, event: Event) -> Account? {
+  if event.day() < @today { return none }
+  var next = copy self
+  next.apply(event) catch _ { return none }
+  next
+}
+
 spec type Fired = single(SingleTrigger) | double(DoubleTrigger) | neither
 
 // Says which clause this event fires, if it comes next and isn't refused.

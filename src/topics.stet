@@ -87,11 +87,13 @@ fn departures_by_employee(events: [Event]) -> Map<Text, List<Day>> {
 
 // Returns the events of one of the indexed grants, in the order in which they take effect.
 pub fn Index.history(self, grant: Grant) -> List<Entry> {
-  var history = List<Entry>()
+  claim history.is_in_date_order(result)
+
+  var entries = List<Entry>()
   for topic in @topics_of(grant) {
-    history.extend(@entries.get(topic) else panic("the grant was indexed"))
+    entries.extend(@entries.get(topic) else panic("the grant was indexed"))
   }
 
-  history.sort_by(entry => (entry.event.day(), rank_in_day(entry.event)))
-  history
+  entries.sort_by(entry => (entry.event.day(), rank_in_day(entry.event)))
+  entries
 }
