@@ -4,6 +4,7 @@ import ./calendar { Day }
 import ./events { Event, rank_in_day }
 import ./history { Entry }
 import ./refusals { Refusal, Refused }
+import ./routing { concerns, jobs_left, numbered }
 import ./terms { Grant }
 
 type Topic =
@@ -23,41 +24,87 @@ fn Topic.refusal(self) -> Refusal? {
   }
 }
 
-pub type Index { departures: Map<Text, List<Day>>, entries: Map<Topic, List<Entry>> = Map() }
+pub type Index { departures: Departures, entries: Map<Topic, List<Entry>> }
+  claim every topic, entries in @entries {
+    entries
+      == numbered(@departures.events).filter(entry => @departures.topic_of(entry.event) == topic)
+  }
+
+// The days on which each employee left a job.
+type Departures { days: Map<Text, List<Day>>, events: ProofOnly<List<Event>> }
+  claim @events.size <= 1 << 48
+  claim every _, days in @days { days.is_sorted() }
+  claim every employee: Text {
+    every day: Day {
+      jobs_left(@events, employee, day)
+        == if @days.get(employee) is some(days) { days.count(left => left < day) } else { 0 }
+    }
+  }
+
+pub spec fn Index.events(self) -> [Event] { @departures.events }
 
 // An event with a name that no grant has is refused, or a misspelling would lose it silently.
 pub fn Index.new(grants: [Grant], events: [Event]) -> Index fails Refused {
-  var index = Index { departures: departures_by_employee(events) }
-  for grant in grants {
-    for topic in index.topics_of(grant) { index.entries[topic] = [] }
+  claim if succeeds { result.events() == events }
+  claim succeeds == every event in events {
+    event is :sale(_) or grants.any(grant => concerns(event, grant, events))
+  }
+
+  departures = Departures.of(events)
+  var entries = Map<Topic, List<Entry>>()
+  for at, grant in grants {
+    invariant every _, found in entries { found.is_empty() }
+    invariant every event in events {
+      entries.has(departures.topic_of(event))
+        == grants[..at].any(each => concerns(event, each, events))
+    }
+
+    for topic in departures.topics_of(grant) { entries[topic] = [] }
   }
 
   for at, event in events {
-    topic = index.topic_of(event)
-    if edit index.entries.get(topic) is some(entries) {
-      entries.push(Entry { index: at, event })
+    invariant every topic, found in entries {
+      found == numbered(events[..at]).filter(entry => departures.topic_of(entry.event) == topic)
+    }
+
+    topic = departures.topic_of(event)
+    if edit entries.get(topic) is some(found) {
+      found.push(Entry { index: at, event })
     } else if topic.refusal() is some(reason) {
       fail Refused { place: :event(at), reason }
     }
   }
 
-  index
+  Index { departures, entries }
 }
 
-fn Index.topics_of(self, grant: Grant) -> Set<Topic> {
+fn Departures.topics_of(self, grant: Grant) -> Set<Topic> {
+  claim every event: Event {
+    result.has(@topic_of(event)) == concerns(event, grant, @events)
+  }
+
   first_day = min(grant.granted, grant.service_start()).day_number()
   var topics = Set<Topic>()
   topics.add(:company)
   topics.add(:grant(grant.id))
   topics.add(@job(grant.employee, first_day))
-  for tranche in grant.tranches {
+  for at, tranche in grant.tranches {
+    invariant every topic: Topic {
+      topics.has(topic) == match topic {
+        :grant(id) => id == grant.id
+        :job(_, _) => topic == @job(grant.employee, first_day)
+        :milestone(name) => grant.tranches[..at].any(each => each.needs(name))
+        :company => true
+      }
+    }
+
     if tranche.condition is some(condition) { topics.add(:milestone(condition.milestone)) }
   }
 
   topics
 }
 
-fn Index.topic_of(self, event: Event) -> Topic {
+fn Departures.topic_of(self, event: Event) -> Topic {
   match event {
     :leave(leave) => @job(leave.employee, event.day())
     :milestone(milestone) => :milestone(milestone.name)
@@ -68,32 +115,75 @@ fn Index.topic_of(self, event: Event) -> Topic {
 }
 
 // Someone who is hired again has a new job, which the old one's leaves and departure don't touch.
-fn Index.job(self, employee: Str, day: Day) -> Topic {
-  departures = @departures.get(employee) else return :job(employee, 0)
-  :job(employee, departures.partition_point(departure => departure < day))
+fn Departures.job(self, employee: Str, day: Day) -> Topic {
+  claim never panics
+  claim result is :job(name, earlier_jobs)
+    and name == employee
+    and earlier_jobs == jobs_left(@events, employee, day)
+
+  days = @days.get(employee) else return :job(employee, 0)
+  earlier_jobs = days.partition_point(left => left < day)
+  prove days.is_partitioned(left => left < day)
+  prove days[..earlier_jobs].count(left => left < day) == earlier_jobs
+  prove days[earlier_jobs..].count(left => left < day) == 0
+  prove days.count(left => left < day) == earlier_jobs
+  :job(employee, earlier_jobs)
 }
 
-fn departures_by_employee(events: [Event]) -> Map<Text, List<Day>> {
-  var departures = Map<Text, List<Day>>()
-  for event in events {
+fn Departures.of(events: [Event]) -> Departures {
+  claim result.events == events
+
+  var by_employee = Map<Text, List<Day>>()
+  for at, event in events {
+    invariant every employee: Text {
+      every day: Day {
+        jobs_left(events[..at], employee, day)
+          == if by_employee.get(employee) is some(days) {
+            days.count(left => left < day)
+          } else {
+            0
+          }
+      }
+    }
+
     if event is :departure(departure) {
-      departures.get_or_insert(departure.employee, []).push(event.day())
+      by_employee.get_or_insert(departure.employee, []).push(event.day())
     }
   }
 
-  for _, edit days in departures { days.sort() }
-  departures
+  for _, edit days in by_employee { days.sort() }
+  Departures { days: by_employee, events: proof_only(events) }
 }
 
 // Returns the events of one of the indexed grants, in the order in which they take effect.
 pub fn Index.history(self, grant: Grant) -> List<Entry> {
+  claim result == routing.history_of(grant, @events())
   claim history.is_in_date_order(result)
 
+  spec all = numbered(@events())
+  topics = @departures.topics_of(grant)
   var entries = List<Entry>()
-  for topic in @topics_of(grant) {
-    entries.extend(@entries.get(topic) else panic("the grant was indexed"))
+  for topic in topics {
+    invariant every entry: Entry {
+      its_topic = @departures.topic_of(entry.event)
+      entries.count_of(entry)
+        == if topics.has(its_topic) and not _rest.has(its_topic) { all.count_of(entry) } else { 0 }
+    }
+
+    found = @entries.get(topic) else panic("the grant was indexed")
+    prove every entry: Entry {
+      found.count_of(entry)
+        == if @departures.topic_of(entry.event) == topic { all.count_of(entry) } else { 0 }
+    }
+
+    entries.extend(found)
   }
 
-  entries.sort_by(entry => (entry.event.day(), rank_in_day(entry.event)))
+  spec wanted = all.filter(entry => concerns(entry.event, grant, @events()))
+  prove every entry: Entry { entries.count_of(entry) == wanted.count_of(entry) }
+  prove is_permutation(entries, wanted)
+  entries.sort_by(entry => (entry.event.day(), rank_in_day(entry.event), entry.index))
+  prove is_permutation(entries, wanted)
+  proof routing.only_one_order(grant, @events(), entries)
   entries
 }

@@ -1,0 +1,72 @@
+// Which events count for a grant, and in what order. This is the plain rule, which only claims use.
+// The index in topics.stet is proved to give the same answer.
+import ./calendar { Day }
+import ./events { Event, rank_in_day }
+import ./history { Entry }
+import ./terms { Grant }
+
+// Counts the jobs that an employee had left before this day.
+pub spec fn jobs_left(events: [Event], employee: Str, day: Day) -> Int {
+  events.count(
+    event => event is :departure(departure) and departure.employee == employee and event.day() < day
+  )
+}
+
+// A grant belongs to the job that its employee had on its date, or on its vesting start if that's
+// earlier.
+pub spec fn is_same_job(events: [Event], grant: Grant, employee: Str, day: Day) -> Bool {
+  first_day = min(grant.granted, grant.vesting_start else grant.granted).day_number()
+  employee == grant.employee
+    and jobs_left(events, employee, day) == jobs_left(events, employee, first_day)
+}
+
+pub spec fn concerns(event: Event, grant: Grant, events: [Event]) -> Bool {
+  match event {
+    :leave(leave) => is_same_job(events, grant, leave.employee, event.day())
+    :milestone(milestone) => grant.tranches.any(tranche => tranche.needs(milestone.name))
+    :sale(_) => true
+    :departure(departure) => is_same_job(events, grant, departure.employee, event.day())
+    :exercise(exercise) => exercise.grant == grant.id
+  }
+}
+
+pub spec fn numbered(events: [Event]) -> [Entry] {
+  require events.size <= 1 << 48
+  claim result.size == events.size
+  claim every at, entry in result { entry.index == at and entry.event == events[at] }
+
+  last = events.last() else return []
+  numbered(events[..events.size - 1]) + [Entry { index: events.size - 1, event: last }]
+}
+
+pub spec fn history_of(grant: Grant, events: [Event]) -> [Entry] {
+  require events.size <= 1 << 48
+
+  numbered(events)
+    .filter(entry => concerns(entry.event, grant, events))
+    .sorted_by(entry => (entry.event.day(), rank_in_day(entry.event), entry.index))
+}
+
+pub spec fn comes_before(a: Entry, b: Entry) -> Bool {
+  (a.event.day(), rank_in_day(a.event), a.index) < (b.event.day(), rank_in_day(b.event), b.index)
+}
+
+pub proof fn only_one_order(grant: Grant, events: [Event], entries: [Entry]) {
+  require events.size <= 1 << 48
+  require is_permutation(
+    entries,
+    numbered(events).filter(entry => concerns(entry.event, grant, events)),
+  )
+  require entries.sorted(comes_before)
+  claim entries == history_of(grant, events)
+
+  spec wanted = numbered(events).filter(entry => concerns(entry.event, grant, events))
+  spec history = history_of(grant, events)
+  prove is_permutation(history, wanted)
+  prove history.sorted(comes_before)
+  prove every entry in history {
+    entry.index < events.size and entry.event == events[entry.index]
+  }
+
+  permutation_sorted(entries, history, comes_before)
+}
