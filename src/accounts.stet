@@ -57,6 +57,11 @@ pub type Account {
   claim if @sale is some(sale) { @granted <= sale <= @today }
 
 pub fn Account.open(take grant: Grant) -> Account fails Refusal {
+  claim succeeds == ((old grant).tranches.sum(tranche => tranche.shares) == (old grant).shares)
+  claim if succeeds {
+    result.grant == old grant and result.today == calendar.first_day
+  }
+
   if grant.tranches.sum(tranche => i128(tranche.shares)) != grant.shares {
     fail :tranches_dont_add_up
   }
@@ -71,6 +76,11 @@ pub fn Account.open(take grant: Grant) -> Account fails Refusal {
     buy_by: expires,
     grant,
   }
+}
+
+// This is `open` in a form that claims can use. It returns none if the grant is refused.
+pub fn Account.opened(grant: Grant) -> Account? {
+  Account.open(grant) catch _ { return none }
 }
 
 // Service before the grant date counts, but what it earned only vests once the grant is made.

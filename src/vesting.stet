@@ -2,9 +2,11 @@
 import json { Json }
 import time { Date }
 import ./accounts { Account }
+import ./calendar
 import ./events { Event }
 import ./history { Standing }
 import ./refusals { Refused }
+import ./routing { concerns, history_of }
 import ./terms { Grant }
 import ./topics
 
@@ -34,10 +36,34 @@ pub fn Ledger.statement(self, as_of: Date) -> Statement fails Refused {
       == @grants.filter(grant => grant.granted <= as_of).map(grant => (grant.id, grant.shares))
   }
 
+  // Each standing is what the ledger's events make it, and so is its next change.
+  claim if succeeds {
+    result.as_of == as_of and every at, grant in @grants.filter(grant => grant.granted <= as_of) {
+      @bears_out(result.standings[at], grant, as_of)
+    }
+  }
+
+  // The statement's own next change is the first of those, or the date of a grant still to come.
+  claim if succeeds {
+    is_earliest(result.next_change, result.standings, @grants, as_of)
+  }
+
+  // A ledger is only refused for a mistake, and the statement's date makes no difference to that.
+  claim succeeds == @is_valid()
+
   check_ids(@grants)
   index = topics.Index(@grants, @events)
   var standings = List<Standing>(), changes = List<Date>()
   for at, grant in @grants {
+    spec made = @grants[..at].filter(each => each.granted <= as_of)
+
+    invariant standings.size == made.size
+    invariant every i in 0..standings.size { @bears_out(standings[i], made[i], as_of) }
+    invariant every each in @grants[..at] { @can_replay(each) }
+    invariant every date: Date {
+      changes.has(date) == is_change(date, standings, @grants[..at], as_of)
+    }
+
     account = Account.open(grant) catch reason {
       fail Refused { place: :grant(at), grant: grant.id, reason }
     }
@@ -55,9 +81,44 @@ pub fn Ledger.statement(self, as_of: Date) -> Statement fails Refused {
   Statement { as_of, standings, next_change: changes.min() }
 }
 
+// Says whether this is the standing that replaying just the grant's own events gives.
+pub spec fn Ledger.bears_out(self, standing: Standing, grant: Grant, as_of: Date) -> Bool {
+  Account.opened(grant) is some(opened)
+    and standing.is_true_to(opened, history_of(grant, @events), as_of.day_number())
+}
+
+spec fn is_change(date: Date, standings: [Standing], grants: [Grant], as_of: Date) -> Bool {
+  standings.any(standing => standing.next_change == date)
+    or (date > as_of and grants.any(grant => grant.granted == date))
+}
+
+spec fn is_earliest(next: Date?, standings: [Standing], grants: [Grant], as_of: Date) -> Bool {
+  (next is not some(first) or is_change(first, standings, grants, as_of)) and every date: Date {
+    if is_change(date, standings, grants, as_of) { next is some(first) and first <= date }
+  }
+}
+
+// Ids are unique, every event but a sale concerns some grant, and no grant refuses its events.
+spec fn Ledger.is_valid(self) -> Bool {
+  @grants.all_distinct(grant => grant.id)
+    and @events.all(
+      event => event is :sale(_) or @grants.any(grant => concerns(event, grant, @events))
+    )
+    and @grants.all(grant => @can_replay(grant))
+}
+
+spec fn Ledger.can_replay(self, grant: Grant) -> Bool {
+  Account.opened(grant) is some(opened)
+    and history.account_on(opened, history_of(grant, @events), calendar.last_day) is not none
+}
+
 fn check_ids(grants: [Grant]) fails Refused {
+  claim succeeds == grants.all_distinct(grant => grant.id)
+
   var seen = Set<Text>()
   for at, grant in grants {
+    invariant every id: Text { seen.has(id) == grants[..at].any(each => each.id == id) }
+
     if seen.has(grant.id) {
       fail Refused { place: :grant(at), grant: grant.id, reason: :id_taken }
     }
