@@ -1,9 +1,12 @@
 // One grant's account. It records what has happened, and works out from that where the shares
 // stand on any later day, so the mere passing of time never has to be recorded.
+part proofs/accounts
+
 import time { Date }
 import ./calendar { Day, DayAfter }
 import ./clauses { DoubleTrigger, SingleTrigger, SpeedUp }
 import ./events { Departure, Event }
+import ./facts
 import ./lots { Lot }
 import ./position { Position }
 import ./refusals { Refusal }

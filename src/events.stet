@@ -56,3 +56,7 @@ pub table rank_in_day(event: Event) -> Int {
   :departure(_) => 3
   :exercise(_)  => 4
 }
+
+pub spec fn Event.is_no_later_than(self, other: Event) -> Bool {
+  (@day(), rank_in_day(self)) <= (other.day(), rank_in_day(other))
+}

@@ -1,0 +1,49 @@
+// What an employee can rely on in a statement, in terms of the ledger's own events. Each promise is
+// about a standing that the ledger bears out, and `Ledger.statement` claims that of all that it
+// lists.
+import time { Date }
+import ./accounts
+import ./facts { past_of }
+import ./history { Standing }
+import ./proofs/replays
+import ./routing
+import ./terms { Grant }
+import ./vesting { Ledger }
+
+// The exercised shares are the purchases on record, and those never come to more than has vested.
+pub proof fn nobody_buys_more_than_has_vested(
+  ledger: Ledger,
+  grant: Grant,
+  as_of: Date,
+  standing: Standing,
+) {
+  require ledger.bears_out(standing, grant, as_of)
+
+  spec bought = facts.shares_bought(past_of(grant, ledger.events, as_of.day_number()))
+  claim standing.position.exercised == bought and bought <= standing.position.vested()
+
+  replays.account_reflects_the_ledger(grant, ledger.events, as_of.day_number())
+}
+
+// What has vested or been bought is never taken back, and what was lost never returns.
+pub proof fn a_later_statement_takes_nothing_back(
+  ledger: Ledger,
+  grant: Grant,
+  earlier: (Date, Standing),
+  later: (Date, Standing),
+) {
+  require earlier.0 <= later.0
+  require ledger.bears_out(earlier.1, grant, earlier.0)
+    and ledger.bears_out(later.1, grant, later.0)
+  claim later.1.position.can_follow(earlier.1.position)
+
+  replays.history_is_in_order(grant, ledger.events)
+  if accounts.Account.opened(grant) is some(opened) {
+    replays.shares_move_one_way(
+      opened,
+      routing.history_of(grant, ledger.events),
+      earlier.0.day_number(),
+      later.0.day_number(),
+    )
+  }
+}

@@ -1,0 +1,112 @@
+// Carries what is known about one event over a whole history, and from there to the ledger.
+import ../accounts { Account }
+import ../calendar { Day }
+import ../events { Event }
+import ../facts { past_of }
+import ../history { Entry, account_on, is_in_date_order, position_on }
+import ../routing { concerns, history_of, numbered }
+import ../terms { Grant }
+
+spec fn events_by(entries: [Entry], day: Day) -> [Event] {
+  entries.map(entry => entry.event).filter(event => event.day() <= day)
+}
+
+spec fn is_in_order(entries: [Entry]) -> Bool {
+  every later in 0..entries.size {
+    every earlier in 0..later {
+      entries[earlier].event.is_no_later_than(entries[later].event)
+    }
+  }
+}
+
+pub proof fn account_reflects_the_ledger(grant: Grant, events: [Event], day: Day) {
+  require events.size <= 1 << 48
+  claim if Account.opened(grant) is some(opened)
+      and account_on(opened, history_of(grant, events), day) is some(account) {
+    account.grant == grant and account.reflects(past_of(grant, events, day))
+  }
+
+  entries = history_of(grant, events)
+  if Account.opened(grant) is some(opened) and account_on(opened, entries, day) is some(account) {
+    accounts.a_new_account_reflects_nothing(grant, opened)
+    history_is_in_order(grant, events)
+    history_has_the_past(grant, events, day)
+    account_reflects_its_history(opened, entries, day)
+    accounts.order_is_not_reflected(account, events_by(entries, day), past_of(grant, events, day))
+  }
+}
+
+pub proof fn history_is_in_order(grant: Grant, events: [Event]) {
+  require events.size <= 1 << 48
+  claim is_in_order(history_of(grant, events)) and is_in_date_order(history_of(grant, events))
+
+  prove history_of(grant, events).sorted(routing.comes_before)
+}
+
+proof fn history_has_the_past(grant: Grant, events: [Event], day: Day) {
+  require events.size <= 1 << 48
+  claim is_permutation(past_of(grant, events, day), events_by(history_of(grant, events), day))
+
+  wanted = numbered(events).filter(entry => concerns(entry.event, grant, events))
+  entries = history_of(grant, events)
+  prove numbered(events).map(entry => entry.event) == events
+  prove wanted.map(entry => entry.event) == events.filter(event => concerns(event, grant, events))
+  prove events_by(wanted, day) == past_of(grant, events, day)
+  prove is_permutation(wanted, entries)
+  permutation_map(wanted, entries, entry => entry.event)
+  permutation_filter(
+    wanted.map(entry => entry.event),
+    entries.map(entry => entry.event),
+    event => event.day() <= day,
+  )
+}
+
+proof fn account_reflects_its_history(opened: Account, entries: [Entry], day: Day) {
+  require opened.reflects([]) and is_in_order(entries)
+  claim if account_on(opened, entries, day) is some(account) {
+    account.reflects(events_by(entries, day))
+  }
+
+  if entries.last() is some(last) {
+    rest = entries[..entries.size - 1]
+    account_reflects_its_history(opened, rest, day)
+    if last.event.day() <= day
+        and account_on(opened, rest, day) is some(before)
+        and before.after(last.event) is some(after) {
+      prove events_by(entries, day) == events_by(rest, day) + [last.event]
+      accounts.each_event_is_reflected(before, events_by(rest, day), last.event, after)
+    }
+  }
+}
+
+pub proof fn shares_move_one_way(opened: Account, entries: [Entry], earlier: Day, later: Day) {
+  require earlier <= later and is_in_date_order(entries)
+  claim if position_on(opened, entries, earlier) is some(before)
+      and position_on(opened, entries, later) is some(after) {
+    after.can_follow(before)
+  }
+
+  if entries.last() is some(last) and last.event.day() > earlier {
+    rest = entries[..entries.size - 1]
+    shares_move_one_way(opened, rest, earlier, later)
+    if last.event.day() <= later {
+      day = last.event.day()
+      shares_move_one_way(opened, rest, earlier, day)
+      later_days_add_nothing(opened, rest, day, later)
+      if account_on(opened, entries, later) is some(account) {
+        accounts.time_takes_nothing_back(account, day, later)
+      }
+    }
+  } else {
+    later_days_add_nothing(opened, entries, earlier, later)
+    if account_on(opened, entries, earlier) is some(account) and account.today <= earlier {
+      accounts.time_takes_nothing_back(account, earlier, later)
+    }
+  }
+}
+
+proof fn later_days_add_nothing(opened: Account, entries: [Entry], earlier: Day, later: Day) {
+  require earlier <= later
+  require every entry in entries { entry.event.day() <= earlier }
+  claim account_on(opened, entries, later) == account_on(opened, entries, earlier)
+}
