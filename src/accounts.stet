@@ -11,7 +11,7 @@ import ./lots { Lot }
 import ./position { Position }
 import ./refusals { Refusal }
 import ./service { Service }
-import ./terms { Grant, Shares, SomeShares }
+import ./terms { Grant, Shares, SomeShares, Tranche }
 
 // Shares that had vested before a sale gave a dismissed employee more. They keep their old window.
 type Batch { unbought: Shares = 0, buy_by: Day = calendar.first_day }

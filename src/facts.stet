@@ -3,7 +3,7 @@
 import ./calendar { Day }
 import ./events { Event }
 import ./routing { concerns }
-import ./terms { Grant }
+import ./terms { Grant, Tranche }
 
 // Returns the events that have concerned a grant by the end of `day`.
 pub spec fn past_of(grant: Grant, events: [Event], day: Day) -> [Event] {
@@ -11,3 +11,79 @@ pub spec fn past_of(grant: Grant, events: [Event], day: Day) -> [Event] {
 }
 
 pub spec fn shares_bought(past: [Event]) -> Int { past.sum(event => event.shares_bought()) }
+
+pub spec fn is_away(past: [Event], day: Int) -> Bool {
+  past.any(event => event is :leave(leave) and event.day() <= day <= leave.last_day())
+}
+
+pub spec fn has_left_by(past: [Event], day: Int) -> Bool {
+  past.any(event => event is :departure(_) and event.day() <= day)
+}
+
+// The day of a departure is still one of service.
+pub spec fn is_in_service(grant: Grant, past: [Event], day: Day) -> Bool {
+  day <= grant.expires.day_number() and not has_left_by(past, day - 1)
+}
+
+pub spec fn start_of(grant: Grant) -> Day { (grant.vesting_start else grant.granted).day_number() }
+
+// Counts the days before `day` that have brought the employee a day further along the schedule.
+pub spec fn paid_days(grant: Grant, past: [Event], day: Int) -> Int {
+  decreases day - start_of(grant)
+  claim 0 <= result <= max(0, day - start_of(grant))
+
+  if day <= start_of(grant) { return 0 }
+  is_paid = day <= grant.expires.day_number()
+    and not is_away(past, day - 1)
+    and not has_left_by(past, day - 1)
+  paid_days(grant, past, day - 1) + if is_paid { 1 } else { 0 }
+}
+
+// A tranche with no condition has nothing to wait for.
+pub spec fn is_met(tranche: Tranche, grant: Grant, past: [Event]) -> Bool {
+  condition = tranche.condition else return true
+  past.any(
+    event => event is :milestone(milestone)
+      and milestone.name == condition.milestone
+      and (condition.deadline is not some(deadline) or event.day() <= deadline.day_number())
+      and is_in_service(grant, past, event.day())
+  )
+}
+
+// Returns what paid service and milestones alone have vested by the end of `day`.
+pub spec fn scheduled(grant: Grant, past: [Event], day: Day) -> Int {
+  served = calendar.whole_months(start_of(grant), start_of(grant) + paid_days(grant, past, day))
+  grant.tranches.sum(tranche => if is_met(tranche, grant, past) {
+    tranche.scheduled(served)
+  } else {
+    0
+  })
+}
+
+spec fn is_sale_of(grant: Grant, event: Event) -> Bool {
+  event is :sale(_) and event.day() >= grant.granted.day_number()
+}
+
+pub spec fn has_single_trigger(grant: Grant, past: [Event]) -> Bool {
+  grant.single_trigger is not none
+    and past.any(event => is_sale_of(grant, event) and is_in_service(grant, past, event.day()))
+}
+
+// Says whether there's both a sale and a dismissal without cause within the double trigger's
+// window.
+pub spec fn has_both_triggers(grant: Grant, past: [Event]) -> Bool {
+  any sale in past {
+    any dismissal in past { are_both_triggers(grant, sale, dismissal) }
+  }
+}
+
+pub spec fn are_both_triggers(grant: Grant, sale: Event, dismissal: Event) -> Bool {
+  clause = grant.double_trigger else return false
+  sold = sale.day()
+  left = dismissal.day()
+  is_sale_of(grant, sale)
+    and dismissal is :departure(departure)
+    and departure.reason is :dismissed
+    and (sold <= left <= clause.after_sale.end(sold)
+      or (clause.before_sale is some(window) and left <= sold <= window.end(left)))
+}

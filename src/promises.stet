@@ -47,3 +47,28 @@ pub proof fn a_later_statement_takes_nothing_back(
     )
   }
 }
+
+// Unless a clause's triggers are on record, exactly what the schedule says has vested. So a leave
+// delays vesting by just its own days, and nothing vests before a cliff or a milestone, or after a
+// departure.
+pub proof fn vesting_follows_paid_service(
+  ledger: Ledger,
+  grant: Grant,
+  as_of: Date,
+  standing: Standing,
+) {
+  require ledger.bears_out(standing, grant, as_of) and grant.granted <= as_of
+
+  spec past = past_of(grant, ledger.events, as_of.day_number())
+  claim if not facts.has_single_trigger(grant, past) and not facts.has_both_triggers(grant, past) {
+    standing.position.vested() == facts.scheduled(grant, past, as_of.day_number())
+  }
+
+  day = as_of.day_number()
+  replays.account_reflects_the_ledger(grant, ledger.events, day)
+  if accounts.Account.opened(grant) is some(opened)
+      and history.account_on(opened, routing.history_of(grant, ledger.events), day)
+        is some(account) {
+    accounts.vesting_is_as_scheduled(account, past, day)
+  }
+}

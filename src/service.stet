@@ -2,7 +2,7 @@
 import ./calendar { Day, DayAfter, Months, whole_months }
 
 pub type Service {
-  start: Day,
+  pub readonly start: Day,
   banked: Day,  // This is what `reached` was when the latest leave began.
   back_on: DayAfter = calendar.first_day,  // This is the day after the latest leave.
   pub readonly ends: Day,

@@ -3,6 +3,39 @@ part of accounts
 
 pub spec fn Account.reflects(self, past: [Event]) -> Bool {
   @exercised == facts.shares_bought(past)
+    and @reflects_triggers(past)
+    and @reflects_service(past)
+    and @reflects_lots(past)
+}
+
+spec fn Account.reflects_triggers(self, past: [Event]) -> Bool {
+  past.all(event => event.day() <= @today)
+    and past.all(event => event is not :departure(departure) or @departure == departure)
+    and (@departure is not some(departure)
+      or past.any(event => event is :departure(same) and same == departure))
+    and (@sale is not some(sale) or past.any(event => event is :sale(_) and event.day() == sale))
+}
+
+spec fn Account.reflects_service(self, past: [Event]) -> Bool {
+  @service.start == facts.start_of(@grant)
+    and @service.ends
+      == min(@grant.expires.day_number(), @departure?.date.day_number() else calendar.last_day)
+    and @service.reached(@today) == @service.start + facts.paid_days(@grant, past, @today)
+    and every day in @today..=calendar.last_day {
+      @service.is_on_leave(day) == facts.is_away(past, day)
+    }
+}
+
+spec fn Account.reflects_lots(self, past: [Event]) -> Bool {
+  is_sped_up = facts.has_single_trigger(@grant, past) or facts.has_both_triggers(@grant, past)
+  every lot in @lots {
+    is_met = facts.is_met(lot.tranche, @grant, past)
+    if is_sped_up {
+      not (is_met and lot.is_waiting)
+    } else {
+      lot.is_on_schedule() and is_met == not lot.is_waiting
+    }
+  }
 }
 
 pub proof fn a_new_account_reflects_nothing(grant: Grant, account: Account) {
@@ -14,9 +47,139 @@ pub proof fn each_event_is_reflected(before: Account, past: [Event], event: Even
   require before.reflects(past) and before.after(event) == after
   require every earlier in past { earlier.is_no_later_than(event) }
   claim after.reflects(past + [event])
+
+  triggers_are_reflected(before, past, event, after)
+  service_is_reflected(before, past, event, after)
+  lots_are_reflected(before, past, event, after)
+}
+
+proof fn triggers_are_reflected(before: Account, past: [Event], event: Event, after: Account) {
+  require before.reflects_triggers(past) and before.after(event) == after
+  claim after.reflects_triggers(past + [event])
+  claim if before.clause_fired_by(event) is :single(_) {
+    facts.has_single_trigger(after.grant, past + [event])
+  }
+
+  claim if before.clause_fired_by(event) is :double(_) {
+    facts.has_both_triggers(after.grant, past + [event])
+  }
+}
+
+proof fn service_is_reflected(before: Account, past: [Event], event: Event, after: Account) {
+  require before.reflects_triggers(past) and before.reflects_service(past)
+  require before.after(event) == after
+  claim after.reflects_service(past + [event])
+
+  the_clock_counts_paid_days(before, past, event.day())
+  an_event_leaves_earlier_days_alone(before.grant, past, event, event.day())
+  prove after.service.reached(after.today) == before.service.reached(after.today)
+}
+
+proof fn the_clock_counts_paid_days(account: Account, past: [Event], day: Day) {
+  require account.reflects_triggers(past)
+    and account.reflects_service(past)
+    and account.today <= day
+  decreases day - account.today
+  claim account.service.reached(day)
+    == account.service.start + facts.paid_days(account.grant, past, day)
+
+  if day > account.today { the_clock_counts_paid_days(account, past, day - 1) }
+}
+
+proof fn an_event_leaves_earlier_days_alone(grant: Grant, past: [Event], event: Event, day: Int) {
+  require day <= event.day()
+  claim facts.paid_days(grant, past + [event], day) == facts.paid_days(grant, past, day)
+}
+
+proof fn lots_are_reflected(before: Account, past: [Event], event: Event, after: Account) {
+  require before.reflects_triggers(past) and before.reflects_lots(past)
+  require before.after(event) == after
+  require every earlier in past { earlier.is_no_later_than(event) }
+  claim after.reflects_lots(past + [event])
+
+  grant = before.grant
+  triggers_are_reflected(before, past, event, after)
+  triggers_stay_on_record(grant, past, event)
+  prove if event is :milestone(_) {
+    facts.is_in_service(grant, past, event.day())
+      == (before.departure is none and event.day() <= grant.expires.day_number())
+  }
+
+  prove every lot in after.lots {
+    facts.is_met(lot.tranche, grant, past + [event])
+      == (facts.is_met(lot.tranche, grant, past)
+        or (event is :milestone(milestone)
+          and lot.tranche.needs(milestone.name)
+          and event.day() <= lot.tranche.deadline()
+          and facts.is_in_service(grant, past, event.day())))
+  } by {
+    only_a_milestone_meets_a_condition(lot.tranche, grant, past, event)
+  }
+}
+
+proof fn triggers_stay_on_record(grant: Grant, past: [Event], event: Event) {
+  require every earlier in past { earlier.day() <= event.day() }
+  claim if facts.has_single_trigger(grant, past) { facts.has_single_trigger(grant, past + [event]) }
+  claim if facts.has_both_triggers(grant, past) { facts.has_both_triggers(grant, past + [event]) }
+}
+
+proof fn only_a_milestone_meets_a_condition(
+  tranche: Tranche,
+  grant: Grant,
+  past: [Event],
+  event: Event,
+) {
+  require every earlier in past { earlier.day() <= event.day() }
+  claim facts.is_met(tranche, grant, past + [event])
+    == (facts.is_met(tranche, grant, past)
+      or (event is :milestone(milestone)
+        and tranche.needs(milestone.name)
+        and event.day() <= tranche.deadline()
+        and facts.is_in_service(grant, past, event.day())))
 }
 
 pub proof fn order_is_not_reflected(account: Account, past: [Event], shuffled: [Event]) {
   require account.reflects(past) and is_permutation(shuffled, past)
   claim account.reflects(shuffled)
+
+  grant = account.grant
+  prove every event in past { shuffled.has(event) }
+  prove every event in shuffled { past.has(event) }
+  order_changes_no_fact(grant, past, shuffled)
+  order_changes_no_paid_day(grant, past, shuffled, account.today)
+  prove account.reflects_triggers(shuffled)
+  prove account.reflects_service(shuffled)
+  prove account.reflects_lots(shuffled)
+}
+
+proof fn order_changes_no_fact(grant: Grant, past: [Event], shuffled: [Event]) {
+  require is_permutation(shuffled, past)
+  claim every day: Int { facts.is_away(shuffled, day) == facts.is_away(past, day) }
+  claim every day: Int {
+    facts.has_left_by(shuffled, day) == facts.has_left_by(past, day)
+  }
+
+  claim every tranche: Tranche {
+    facts.is_met(tranche, grant, shuffled) == facts.is_met(tranche, grant, past)
+  }
+
+  claim facts.has_single_trigger(grant, shuffled) == facts.has_single_trigger(grant, past)
+  claim facts.has_both_triggers(grant, shuffled) == facts.has_both_triggers(grant, past)
+}
+
+proof fn order_changes_no_paid_day(grant: Grant, past: [Event], shuffled: [Event], day: Int) {
+  require is_permutation(shuffled, past)
+  claim facts.paid_days(grant, shuffled, day) == facts.paid_days(grant, past, day)
+}
+
+pub proof fn vesting_is_as_scheduled(account: Account, past: [Event], day: Day) {
+  require account.reflects(past)
+    and account.today <= day
+    and account.grant.granted.day_number() <= day
+  claim if not facts.has_single_trigger(account.grant, past)
+      and not facts.has_both_triggers(account.grant, past) {
+    account.position(day).vested() == facts.scheduled(account.grant, past, day)
+  }
+
+  the_clock_counts_paid_days(account, past, day)
 }
