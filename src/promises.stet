@@ -72,3 +72,27 @@ pub proof fn vesting_follows_paid_service(
     accounts.vesting_is_as_scheduled(account, past, day)
   }
 }
+
+// Without both a sale and a dismissal in its window, a double trigger vests nothing, whatever other
+// clause has fired: just as much has vested as if the grant had never had one.
+pub proof fn a_double_trigger_needs_both_events(
+  ledger: Ledger,
+  grant: Grant,
+  as_of: Date,
+  standing: Standing,
+) {
+  require ledger.bears_out(standing, grant, as_of)
+
+  spec day = as_of.day_number()
+  spec plain = Grant { ..grant, double_trigger: none }
+  claim if not facts.has_both_triggers(grant, past_of(grant, ledger.events, day)) {
+    accounts.Account.opened(plain) is some(opened)
+      and history.position_on(opened, routing.history_of(grant, ledger.events), day)
+        is some(position)
+      and position.vested() == standing.position.vested()
+  }
+
+  if not facts.has_both_triggers(grant, past_of(grant, ledger.events, day)) {
+    replays.ledger_ignores_an_idle_clause(grant, ledger.events, day)
+  }
+}

@@ -110,3 +110,59 @@ proof fn later_days_add_nothing(opened: Account, entries: [Entry], earlier: Day,
   require every entry in entries { entry.event.day() <= earlier }
   claim account_on(opened, entries, later) == account_on(opened, entries, earlier)
 }
+
+pub proof fn ledger_ignores_an_idle_clause(grant: Grant, events: [Event], day: Day) {
+  require events.size <= 1 << 48
+  require not facts.has_both_triggers(grant, past_of(grant, events, day))
+
+  spec entries = history_of(grant, events)
+  claim if Account.opened(grant) is some(opened)
+      and position_on(opened, entries, day) is some(position) {
+    Account.opened(Grant { ..grant, double_trigger: none }) is some(plain)
+      and position_on(plain, entries, day) is some(other)
+      and other.vested() == position.vested()
+  }
+
+  if Account.opened(grant) is some(opened) {
+    accounts.a_new_account_reflects_nothing(grant, opened)
+    accounts.twins_open_alike(grant, opened)
+    history_is_in_order(grant, events)
+    history_has_the_past(grant, events, day)
+    accounts.order_changes_no_fact(grant, events_by(entries, day), past_of(grant, events, day))
+    if Account.opened(Grant { ..grant, double_trigger: none }) is some(plain) {
+      history_ignores_an_idle_clause(opened, plain, entries, day)
+      if account_on(opened, entries, day) is some(account)
+          and account_on(plain, entries, day) is some(twin)
+          and account.today <= day {
+        accounts.twins_vest_alike(account, twin, day)
+      }
+    }
+  }
+}
+
+proof fn history_ignores_an_idle_clause(
+  opened: Account,
+  plain: Account,
+  entries: [Entry],
+  day: Day,
+) {
+  require opened.reflects([]) and is_in_order(entries) and plain.is_plain_twin_of(opened)
+  require not facts.has_both_triggers(opened.grant, events_by(entries, day))
+  claim if account_on(opened, entries, day) is some(account) {
+    account_on(plain, entries, day) is some(twin) and twin.is_plain_twin_of(account)
+  }
+
+  if entries.last() is some(last) {
+    rest = entries[..entries.size - 1]
+    prove events_by(entries, day)
+      == events_by(rest, day) + if last.event.day() <= day { [last.event] } else { [] }
+    history_ignores_an_idle_clause(opened, plain, rest, day)
+    account_reflects_its_history(opened, rest, day)
+    if last.event.day() <= day
+        and account_on(opened, rest, day) is some(before)
+        and before.after(last.event) is some(after)
+        and account_on(plain, rest, day) is some(twin) {
+      accounts.twins_stay_alike(before, twin, events_by(rest, day), last.event, after)
+    }
+  }
+}
