@@ -217,6 +217,14 @@ pub fn Account.apply(edit self, event: Event) fails Refusal {
     @buy_by == old @buy_by
   }
 
+  // The shares that had vested before such a sale keep their old window.
+  claim if opens_window and event is :sale(_) {
+    @earlier.buy_by == old @buy_by
+      and @earlier.unbought == (old self).vested_by(@today) - @exercised
+  } else {
+    @earlier.buy_by == old @earlier.buy_by and @earlier.unbought <= old @earlier.unbought
+  }
+
   proof vesting_never_goes_back(self, @today, event.day())
   @today = event.day()
   match event {

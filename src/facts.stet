@@ -3,7 +3,7 @@
 import ./calendar { Day }
 import ./events { Event }
 import ./routing { concerns }
-import ./terms { Grant, Tranche }
+import ./terms { Grant, Reason, Tranche }
 
 // Returns the events that have concerned a grant by the end of `day`.
 pub spec fn past_of(grant: Grant, events: [Event], day: Day) -> [Event] {
@@ -86,4 +86,40 @@ pub spec fn are_both_triggers(grant: Grant, sale: Event, dismissal: Event) -> Bo
     and departure.reason is :dismissed
     and (sold <= left <= clause.after_sale.end(sold)
       or (clause.before_sale is some(window) and left <= sold <= window.end(left)))
+}
+
+pub spec fn window_end(grant: Grant, reason: Reason, from: Day) -> Day {
+  window = match reason {
+    :resigned => grant.windows.resigned
+    :dismissed => grant.windows.dismissed
+    :dismissed_for_cause => grant.windows.dismissed_for_cause
+    :disabled => grant.windows.disabled
+    :died => grant.windows.died
+  }
+
+  min(window.end(from), grant.expires.day_number())
+}
+
+// Says whether the grant is still running on `day`, or the window of its departure is still open.
+pub spec fn is_first_window_open(grant: Grant, past: [Event], day: Day) -> Bool {
+  day <= grant.expires.day_number() and every event in past {
+    if event is :departure(departure) { day <= window_end(grant, departure.reason, event.day()) }
+  }
+}
+
+// A sale that completes a double trigger opens the dismissal's window again.
+pub spec fn is_any_window_open(grant: Grant, past: [Event], day: Day) -> Bool {
+  is_first_window_open(grant, past, day) or any sale in past {
+    any dismissal in past {
+      are_both_triggers(grant, sale, dismissal) and day <= window_end(grant, :dismissed, sale.day())
+    }
+  }
+}
+
+// Returns the shares of the tranches whose deadlines had passed by `day` with no milestone.
+pub spec fn missed(grant: Grant, past: [Event], day: Day) -> Int {
+  grant.tranches.sum(tranche => {
+    is_late = tranche.condition?.deadline is some(deadline) and day > deadline.day_number()
+    if is_late and not is_met(tranche, grant, past) { tranche.shares } else { 0 }
+  })
 }

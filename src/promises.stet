@@ -96,3 +96,48 @@ pub proof fn a_double_trigger_needs_both_events(
     replays.ledger_ignores_an_idle_clause(grant, ledger.events, day)
   }
 }
+
+// No purchase is dated after the last window closed, and nothing is shown as exercisable then.
+pub proof fn nobody_buys_after_the_window(
+  ledger: Ledger,
+  grant: Grant,
+  as_of: Date,
+  standing: Standing,
+) {
+  require ledger.bears_out(standing, grant, as_of)
+
+  spec day = as_of.day_number()
+  spec past = past_of(grant, ledger.events, day)
+  claim every event in past {
+    if event is :exercise(_) { facts.is_any_window_open(grant, past, event.day()) }
+  }
+
+  claim if not facts.is_any_window_open(grant, past, day) { standing.position.exercisable == 0 }
+
+  replays.account_reflects_the_ledger(grant, ledger.events, day)
+  if accounts.Account.opened(grant) is some(opened)
+      and history.account_on(opened, routing.history_of(grant, ledger.events), day)
+        is some(account) {
+    accounts.shares_last_as_long_as_promised(account, past, day)
+  }
+}
+
+// Nothing expires before the first window closes, and until the employee leaves or the grant
+// expires, only a tranche that has missed its deadline is forfeited.
+pub proof fn nothing_is_lost_early(ledger: Ledger, grant: Grant, as_of: Date, standing: Standing) {
+  require ledger.bears_out(standing, grant, as_of)
+
+  spec day = as_of.day_number()
+  spec past = past_of(grant, ledger.events, day)
+  claim if facts.is_first_window_open(grant, past, day) { standing.position.expired == 0 }
+  claim if as_of <= grant.expires and not facts.has_left_by(past, day) {
+    standing.position.forfeited <= facts.missed(grant, past, day)
+  }
+
+  replays.account_reflects_the_ledger(grant, ledger.events, day)
+  if accounts.Account.opened(grant) is some(opened)
+      and history.account_on(opened, routing.history_of(grant, ledger.events), day)
+        is some(account) {
+    accounts.shares_last_as_long_as_promised(account, past, day)
+  }
+}

@@ -6,6 +6,7 @@ pub spec fn Account.reflects(self, past: [Event]) -> Bool {
     and @reflects_triggers(past)
     and @reflects_service(past)
     and @reflects_lots(past)
+    and @reflects_windows(past)
 }
 
 spec fn Account.reflects_triggers(self, past: [Event]) -> Bool {
@@ -38,6 +39,19 @@ spec fn Account.reflects_lots(self, past: [Event]) -> Bool {
   }
 }
 
+spec fn Account.reflects_windows(self, past: [Event]) -> Bool {
+  first = if @departure is some(departure) {
+    facts.window_end(@grant, departure.reason, departure.date.day_number())
+  } else {
+    @grant.expires.day_number()
+  }
+
+  first <= @buy_by
+    and (@earlier.unbought == 0 or first <= @earlier.buy_by)
+    and facts.is_any_window_open(@grant, past, @buy_by)
+    and past.all(event => event is not :exercise(_) or event.day() <= @buy_by)
+}
+
 pub proof fn a_new_account_reflects_nothing(grant: Grant, account: Account) {
   require Account.opened(grant) == account
   claim account.reflects([]) and account.grant == grant and account.today == calendar.first_day
@@ -51,6 +65,7 @@ pub proof fn each_event_is_reflected(before: Account, past: [Event], event: Even
   triggers_are_reflected(before, past, event, after)
   service_is_reflected(before, past, event, after)
   lots_are_reflected(before, past, event, after)
+  windows_are_reflected(before, past, event, after)
 }
 
 proof fn triggers_are_reflected(before: Account, past: [Event], event: Event, after: Account) {
@@ -117,6 +132,23 @@ proof fn lots_are_reflected(before: Account, past: [Event], event: Event, after:
   }
 }
 
+proof fn windows_are_reflected(before: Account, past: [Event], event: Event, after: Account) {
+  require before.reflects_triggers(past) and before.reflects_windows(past)
+  require before.after(event) == after
+  claim after.reflects_windows(past + [event])
+
+  triggers_are_reflected(before, past, event, after)
+  if before.departure is some(departure) {
+    calendar.later_periods_end_no_sooner(
+      before.grant.windows.dismissed,
+      departure.date.day_number(),
+      event.day(),
+    )
+  }
+
+  prove facts.is_any_window_open(after.grant, past + [event], after.buy_by)
+}
+
 proof fn triggers_stay_on_record(grant: Grant, past: [Event], event: Event) {
   require every earlier in past { earlier.day() <= event.day() }
   claim if facts.has_single_trigger(grant, past) { facts.has_single_trigger(grant, past + [event]) }
@@ -150,6 +182,7 @@ pub proof fn order_is_not_reflected(account: Account, past: [Event], shuffled: [
   prove account.reflects_triggers(shuffled)
   prove account.reflects_service(shuffled)
   prove account.reflects_lots(shuffled)
+  prove account.reflects_windows(shuffled)
 }
 
 pub proof fn order_changes_no_fact(grant: Grant, past: [Event], shuffled: [Event]) {
@@ -182,6 +215,20 @@ pub proof fn vesting_is_as_scheduled(account: Account, past: [Event], day: Day) 
   }
 
   the_clock_counts_paid_days(account, past, day)
+}
+
+pub proof fn shares_last_as_long_as_promised(account: Account, past: [Event], day: Day) {
+  require account.reflects(past) and account.today <= day
+
+  spec grant = account.grant
+  claim every earlier in calendar.first_day..=account.buy_by {
+    facts.is_any_window_open(grant, past, earlier)
+  }
+
+  claim if facts.is_first_window_open(grant, past, day) { account.position(day).expired == 0 }
+  claim if day <= grant.expires.day_number() and not facts.has_left_by(past, day) {
+    account.position(day).forfeited <= facts.missed(grant, past, day)
+  }
 }
 
 // Says whether this account is the other one, but for a double trigger that hasn't fired. That
