@@ -24,6 +24,20 @@ fn complain(exit_code: u8, message: Str) -> u8 {
 }
 
 fn main() -> u8 {
+  // The only statement that is made is that of the ledger that was read, on the date that was asked
+  // for.
+  claim before Ledger.statement(of, as_of) {
+    (any Ledger.from_json(_) returned read { identical(read, of) })
+      and any cli.read<Options>(_, _, _, _, _) returned asked { asked.as_of == as_of }
+  }
+
+  // Nothing is written unless there is a statement, and then it's that statement.
+  claim before io.write_stdout(written) {
+    any Ledger.statement(_, _) returned made {
+      written == report.as_table(made) or written == json.encode(made) + "\n"
+    }
+  }
+
   options = cli.read<Options>("vesting") catch e { return cli.report(e) }
   source = io.reader_or_stdin(options.ledger.path()).read_all() catch e {
     return complain(2, "{e}")

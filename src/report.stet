@@ -1,6 +1,7 @@
 // A statement as a table, for people to read.
 import time { Date }
 import unicode
+import ./history { Standing }
 import ./position { Position }
 import ./vesting { Statement }
 
@@ -27,22 +28,56 @@ fn Column.shares(self, position: Position) -> Int {
 }
 
 pub fn as_table(statement: Statement) -> Text {
-  var rows: List<List<Text>> = [row("Grant", "Employee", "Next change", column => column.title)]
-  for standing in statement.standings {
-    next_change = date_or_never(standing.next_change)
-    rows.push(row(standing.grant, standing.employee, next_change, column => {
-      "{column.shares(standing.position)}"
-    }))
+  claim before unicode.format_table(rows, _) {
+    rows.size == statement.standings.size + 2
+      and shows(rows[rows.size - 1], statement.standings, statement.next_change)
+      and every at, standing in statement.standings {
+        shows(rows[at + 1], [standing], standing.next_change) and rows[at + 1][0] == standing.grant
+      }
   }
 
-  // Each grant fits in an Int, but all of them together may not.
-  rows.push(row("Total", "", date_or_never(statement.next_change), column => {
-    "{statement.standings.sum(standing => i128(column.shares(standing.position)))}"
-  }))
+  var rows: List<List<Text>> = [row("Grant", "Employee", "Next change", column => column.title)]
+  for standing in statement.standings { rows.push(grant_row(standing)) }
+  rows.push(total_row(statement))
 
   var alignments: List<unicode.Align> = [:left, :left]
   alignments.grow_by(Column.all.size, :right)
   "As of {statement.as_of}\n{unicode.format_table(rows, alignments)}"
+}
+
+fn grant_row(standing: Standing) -> List<Text> {
+  claim result.size == 10 and result[0] == standing.grant and result[1] == standing.employee
+  claim shows(result, [standing], standing.next_change)
+
+  row(standing.grant, standing.employee, date_or_never(standing.next_change), column => {
+    "{column.shares(standing.position)}"
+  })
+}
+
+fn total_row(statement: Statement) -> List<Text> {
+  claim shows(result, statement.standings, statement.next_change)
+
+  // Each grant fits in an Int, but all of them together may not.
+  row("Total", "", date_or_never(statement.next_change), column => {
+    "{statement.standings.sum(standing => i128(column.shares(standing.position)))}"
+  })
+}
+
+// Says whether the cells after a row's names give these standings' totals, and then this date.
+spec fn shows(cells: [Text], standings: [Standing], next_change: Date?) -> Bool {
+  cells.size == 10
+    and cells[2] == signed_decimal(standings.sum(each => each.position.granted))
+    and cells[3] == signed_decimal(standings.sum(each => each.position.vested()))
+    and cells[4] == signed_decimal(standings.sum(each => each.position.unvested))
+    and cells[5] == signed_decimal(standings.sum(each => each.position.exercisable))
+    and cells[6] == signed_decimal(standings.sum(each => each.position.exercised))
+    and cells[7] == signed_decimal(standings.sum(each => each.position.expired))
+    and cells[8] == signed_decimal(standings.sum(each => each.position.forfeited))
+    and if next_change is some(date) {
+      cells[9] == time.date_text(date)
+    } else {
+      cells[9] == "never"
+    }
 }
 
 fn row(grant: Str, employee: Str, next_change: Str, cell: fn(Column) -> Text) -> List<Text> {

@@ -4,7 +4,7 @@ import ./terms { Grant, Tranche }
 import ./vesting { Ledger }
 
 // Returns the table's last line, with one space between its cells.
-fn total_row(grants: List<Grant>, as_of: Str, events: List<Event> = []) -> Text {
+fn last_line(grants: List<Grant>, as_of: Str, events: List<Event> = []) -> Text {
   lines = as_table(Ledger { grants, events }.statement(date(as_of)))
   (lines.lines().last() else panic("there's a Total row")).words().list().join(" ")
 }
@@ -16,20 +16,20 @@ fn grant_of(employee: Str, granted: Str) -> Grant {
 test "the Total row has the earliest next change, wherever that grant is listed" {
   var grants: List<Grant> = [grant_of("Ann", "2024-03-01"), grant_of("Bob", "2024-02-01")]
   grants.insert(each(0..3), grant_of("Cy", "2024-01-15"))
-  expect total_row(grants, "2024-06-01") == "Total 14400 0 14400 0 0 0 0 2025-01-15"
+  expect last_line(grants, "2024-06-01") == "Total 14400 0 14400 0 0 0 0 2025-01-15"
 }
 
 test "the Total row's next change passes over a grant that never changes again" {
   grants: List<Grant> = [grant_of("Ann", "2024-01-15"), grant_of("Bob", "2024-02-01")]
-  expect total_row(grants, "2024-06-01", [departure("2024-05-01", :resigned)])
+  expect last_line(grants, "2024-06-01", [departure("2024-05-01", :resigned)])
     == "Total 9600 0 4800 0 0 0 4800 2025-02-01"
 }
 
 test "the Total row's next change can be a grant that isn't listed yet" {
   grants: List<Grant> = [grant_of("Ann", "2024-01-15"), grant_of("Bob", "2024-07-01")]
-  expect total_row(grants, "2024-06-01") == "Total 4800 0 4800 0 0 0 0 2024-07-01"
-  expect total_row(grants, "2024-01-01") == "Total 0 0 0 0 0 0 0 2024-01-15"
-  expect total_row([], "2024-01-01") == "Total 0 0 0 0 0 0 0 never"
+  expect last_line(grants, "2024-06-01") == "Total 4800 0 4800 0 0 0 0 2024-07-01"
+  expect last_line(grants, "2024-01-01") == "Total 0 0 0 0 0 0 0 2024-01-15"
+  expect last_line([], "2024-01-01") == "Total 0 0 0 0 0 0 0 never"
 }
 
 test "the totals may be larger than any one grant can be" {
@@ -41,5 +41,5 @@ test "the totals may be larger than any one grant can be" {
   })
 
   both = "18446744073709551614"
-  expect total_row(grants, "2024-01-15") == "Total {both} {both} 0 {both} 0 0 0 2034-01-15"
+  expect last_line(grants, "2024-01-15") == "Total {both} {both} 0 {both} 0 0 0 2034-01-15"
 }
