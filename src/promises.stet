@@ -115,11 +115,6 @@ pub proof fn nobody_buys_after_the_window(
   claim if not facts.is_any_window_open(grant, past, day) { standing.position.exercisable == 0 }
 
   replays.account_reflects_the_ledger(grant, ledger.events, day)
-  if accounts.Account.opened(grant) is some(opened)
-      and history.account_on(opened, routing.history_of(grant, ledger.events), day)
-        is some(account) {
-    accounts.shares_last_as_long_as_promised(account, past, day)
-  }
 }
 
 // Nothing expires before the first window closes, and until the employee leaves or the grant

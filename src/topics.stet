@@ -125,8 +125,6 @@ fn Departures.job(self, employee: Str, day: Day) -> Topic {
   earlier_jobs = days.partition_point(left => left < day)
   prove days.is_partitioned(left => left < day)
   prove days[..earlier_jobs].count(left => left < day) == earlier_jobs
-  prove days[earlier_jobs..].count(left => left < day) == 0
-  prove days.count(left => left < day) == earlier_jobs
   :job(employee, earlier_jobs)
 }
 

@@ -62,7 +62,6 @@ pub proof fn each_event_is_reflected(before: Account, past: [Event], event: Even
   require every earlier in past { earlier.is_no_later_than(event) }
   claim after.reflects(past + [event])
 
-  triggers_are_reflected(before, past, event, after)
   service_is_reflected(before, past, event, after)
   lots_are_reflected(before, past, event, after)
   windows_are_reflected(before, past, event, after)
@@ -175,13 +174,10 @@ pub proof fn order_is_not_reflected(account: Account, past: [Event], shuffled: [
   claim account.reflects(shuffled)
 
   grant = account.grant
-  prove every event in past { shuffled.has(event) }
   prove every event in shuffled { past.has(event) }
   order_changes_no_fact(grant, past, shuffled)
   order_changes_no_paid_day(grant, past, shuffled, account.today)
   prove account.reflects_triggers(shuffled)
-  prove account.reflects_service(shuffled)
-  prove account.reflects_lots(shuffled)
   prove account.reflects_windows(shuffled)
 }
 

@@ -39,8 +39,6 @@ pub proof fn account_reflects_the_ledger(grant: Grant, events: [Event], day: Day
 pub proof fn history_is_in_order(grant: Grant, events: [Event]) {
   require events.size <= 1 << 48
   claim is_in_order(history_of(grant, events)) and is_in_date_order(history_of(grant, events))
-
-  prove history_of(grant, events).sorted(routing.comes_before)
 }
 
 proof fn history_has_the_past(grant: Grant, events: [Event], day: Day) {
