@@ -123,3 +123,13 @@ pub spec fn missed(grant: Grant, past: [Event], day: Day) -> Int {
     if is_late and not is_met(tranche, grant, past) { tranche.shares } else { 0 }
   })
 }
+
+// Says whether the employee was dismissed so recently that a sale on `day` would still count.
+pub spec fn could_await_a_sale(grant: Grant, past: [Event], day: Day) -> Bool {
+  window = grant.double_trigger?.before_sale else return false
+  past.any(
+    event => event is :departure(departure)
+      and departure.reason is :dismissed
+      and day <= window.end(event.day())
+  )
+}

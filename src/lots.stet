@@ -21,6 +21,7 @@ pub spec fn Lot.is_on_schedule(self) -> Bool { @extra_months == 0 and @extra_sha
 // Returns the shares that need no more service.
 fn Lot.earned(self, served: Months) -> Shares {
   claim result <= @tranche.shares
+  claim result == min(@tranche.shares, @tranche.scheduled(served + @extra_months) + @extra_shares)
 
   scheduled = @tranche.scheduled(served + @extra_months)
   scheduled + min(@extra_shares, @tranche.shares - scheduled)

@@ -66,9 +66,7 @@ pub proof fn vesting_follows_paid_service(
 
   day = as_of.day_number()
   replays.account_reflects_the_ledger(grant, ledger.events, day)
-  if accounts.Account.opened(grant) is some(opened)
-      and history.account_on(opened, routing.history_of(grant, ledger.events), day)
-        is some(account) {
+  if replays.account_of(grant, ledger.events, day) is some(account) {
     accounts.vesting_is_as_scheduled(account, past, day)
   }
 }
@@ -130,9 +128,34 @@ pub proof fn nothing_is_lost_early(ledger: Ledger, grant: Grant, as_of: Date, st
   }
 
   replays.account_reflects_the_ledger(grant, ledger.events, day)
-  if accounts.Account.opened(grant) is some(opened)
-      and history.account_on(opened, routing.history_of(grant, ledger.events), day)
-        is some(account) {
+  if replays.account_of(grant, ledger.events, day) is some(account) {
     accounts.shares_last_as_long_as_promised(account, past, day)
+  }
+}
+
+// Shares don't stay unvested after a departure or the expiry, unless a sale could still vest them.
+// Nor do those that have missed a deadline, unless a clause may have waived it.
+pub proof fn what_cant_vest_is_forfeited(
+  ledger: Ledger,
+  grant: Grant,
+  as_of: Date,
+  standing: Standing,
+) {
+  require ledger.bears_out(standing, grant, as_of)
+
+  spec day = as_of.day_number()
+  spec past = past_of(grant, ledger.events, day)
+  claim if as_of > grant.expires
+      or (facts.has_left_by(past, day) and not facts.could_await_a_sale(grant, past, day)) {
+    standing.position.unvested == 0
+  }
+
+  claim if not facts.has_single_trigger(grant, past) and not facts.has_both_triggers(grant, past) {
+    standing.position.forfeited >= facts.missed(grant, past, day)
+  }
+
+  replays.account_reflects_the_ledger(grant, ledger.events, day)
+  if replays.account_of(grant, ledger.events, day) is some(account) {
+    accounts.forfeits_come_on_time(account, past, day)
   }
 }

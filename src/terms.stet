@@ -85,6 +85,12 @@ pub fn Tranche.scheduled(self, served: Size) -> Shares {
     result * @months <= @shares * served < (result + 1) * @months
   }
 
+  // Between installments, they stay where the last one left them.
+  claim if @cliff <= served < @months {
+    due = @shares * (served / @every * @every)
+    result * @months <= due < (result + 1) * @months
+  }
+
   if served < @cliff { return 0 }
   if served >= @months { return @shares }
   last_installment = served - served % @every

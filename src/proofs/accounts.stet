@@ -227,6 +227,20 @@ pub proof fn shares_last_as_long_as_promised(account: Account, past: [Event], da
   }
 }
 
+pub proof fn forfeits_come_on_time(account: Account, past: [Event], day: Day) {
+  require account.reflects(past) and account.today <= day
+
+  spec grant = account.grant
+  claim if day > grant.expires.day_number()
+      or (facts.has_left_by(past, day) and not facts.could_await_a_sale(grant, past, day)) {
+    account.position(day).unvested == 0
+  }
+
+  claim if not facts.has_single_trigger(grant, past) and not facts.has_both_triggers(grant, past) {
+    account.position(day).forfeited >= facts.missed(grant, past, day)
+  }
+}
+
 // Says whether this account is the other one, but for a double trigger that hasn't fired. That
 // clause may still be holding back a forfeit.
 pub spec fn Account.is_plain_twin_of(self, other: Account) -> Bool {

@@ -19,6 +19,12 @@ spec fn is_in_order(entries: [Entry]) -> Bool {
   }
 }
 
+pub spec fn account_of(grant: Grant, events: [Event], day: Day) -> Account? {
+  require events.size <= 1 << 48
+
+  account_on(try Account.opened(grant), history_of(grant, events), day)
+}
+
 pub proof fn account_reflects_the_ledger(grant: Grant, events: [Event], day: Day) {
   require events.size <= 1 << 48
   claim if Account.opened(grant) is some(opened)
