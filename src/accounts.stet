@@ -5,7 +5,7 @@ part proofs/accounts
 import time { Date }
 import ./calendar { Day, DayAfter }
 import ./clauses { DoubleTrigger, SingleTrigger, SpeedUp }
-import ./events { Departure, Event }
+import ./events { Departure, Event, Sale }
 import ./facts
 import ./lots { Lot }
 import ./position { Position }
@@ -230,7 +230,7 @@ pub fn Account.apply(edit self, event: Event) fails Refusal {
   match event {
     :leave(leave) => @take_leave(leave.through?.day_number() else calendar.last_day)
     :milestone(milestone) => @reach(milestone.name)
-    :sale(_) => @sell()
+    :sale(sale) => @sell(sale)
     :departure(departure) => @depart(departure)
     :exercise(exercise) => @exercise(exercise.shares)
   }
@@ -342,7 +342,9 @@ fn Account.reach(edit self, milestone: Str) {
   for edit lot in @lots { lot.reach(milestone, @today) }
 }
 
-fn Account.sell(edit self) {
+fn Account.sell(edit self, sale: Sale) {
+  require sale.date.day_number() == @today
+  claim @lots == (old self).lots_after(:sale(sale))
   claim @position(@today).can_follow((old self).position(@today))
 
   if @today < @granted { return }
@@ -366,6 +368,8 @@ fn Account.sell(edit self) {
 fn Account.speed_up(edit self, by: SpeedUp, waives_conditions: Bool) {
   require @sale is not none
   claim identical(self, Account { ..old self, lots: @lots })
+  claim @lots
+    == (old @lots).map(lot => lot.sped_up(by, waives_conditions, @service.months(@today), @today))
   claim @vested_by(@today) >= (old self).vested_by(@today)
   claim @missed_by(@today) == (old self).missed_by(@today)
 
@@ -378,6 +382,7 @@ fn Account.depart(edit self, departure: Departure) fails Refusal {
   claim succeeds == (old @departure is none and @today >= @granted)
   claim @position(@today).can_follow((old self).position(@today))
   claim if succeeds { @buy_by == @grant.last_day_to_buy(departure.reason, @today) }
+  claim if succeeds { @lots == (old self).lots_after(:departure(departure)) }
 
   if @departure is not none { fail :already_left }
   if @today < @granted { fail :left_before_grant }
