@@ -43,9 +43,28 @@ type Departures { days: Map<Text, List<Day>>, events: ProofOnly<List<Event>> }
 
 pub spec fn Index.events(self) -> [Event] { @departures.events }
 
+pub spec fn Index.covers(self, grant: Grant) -> Bool {
+  every topic: Topic {
+    if @departures.follows(grant, topic) { @entries.has(topic) }
+  }
+}
+
+spec fn Departures.follows(self, grant: Grant, topic: Topic) -> Bool {
+  match topic {
+    :grant(id) => id == grant.id
+    :job(_, _) =>
+      topic == @job(grant.employee, min(grant.granted, grant.service_start()).day_number())
+    :milestone(name) => grant.tranches.any(tranche => tranche.needs(name))
+    :company => true
+  }
+}
+
 // An event with a name that no grant has is refused, or a misspelling would lose it silently.
 pub fn Index.new(grants: [Grant], events: [Event]) -> Index fails Refused {
-  claim if succeeds { result.events() == events }
+  claim if succeeds {
+    result.events() == events and grants.all(grant => result.covers(grant))
+  }
+
   claim succeeds == every event in events {
     event is :sale(_) or grants.any(grant => concerns(event, grant, events))
   }
@@ -54,6 +73,12 @@ pub fn Index.new(grants: [Grant], events: [Event]) -> Index fails Refused {
   var entries = Map<Topic, List<Entry>>()
   for at, grant in grants {
     invariant every _, found in entries { found.is_empty() }
+    invariant every each in grants[..at] {
+      every topic: Topic {
+        if departures.follows(each, topic) { entries.has(topic) }
+      }
+    }
+
     invariant every event in events {
       entries.has(departures.topic_of(event))
         == grants[..at].any(each => concerns(event, each, events))
@@ -79,6 +104,7 @@ pub fn Index.new(grants: [Grant], events: [Event]) -> Index fails Refused {
 }
 
 fn Departures.topics_of(self, grant: Grant) -> Set<Topic> {
+  claim every topic: Topic { result.has(topic) == @follows(grant, topic) }
   claim every event: Event {
     result.has(@topic_of(event)) == concerns(event, grant, @events)
   }
@@ -155,6 +181,7 @@ fn Departures.of(events: [Event]) -> Departures {
 
 // Returns the events of one of the indexed grants, in the order in which they take effect.
 pub fn Index.history(self, grant: Grant) -> List<Entry> {
+  proved require @covers(grant)
   claim result == routing.history_of(grant, @events())
   claim history.is_in_date_order(result)
 

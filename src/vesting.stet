@@ -50,6 +50,8 @@ pub fn Ledger.statement(self, as_of: Date) -> Statement fails Refused {
 
   // A ledger is only refused for a mistake, and the statement's date makes no difference to that.
   claim succeeds == @is_valid()
+  claim never panics
+  claim terminates
 
   check_ids(@grants)
   index = topics.Index(@grants, @events)
