@@ -1,7 +1,8 @@
-import ./clauses { DoubleTrigger }
+import ./clauses { DoubleTrigger, SingleTrigger }
 import ./samples {
   counts, date, departure, exercise, launch_grant, leave, milestone, sale, usual_grant,
 }
+import ./terms { Condition, Tranche, Windows }
 
 fn bob_grant() -> Grant {
   Grant { ..usual_grant(), id: "G2", employee: "Bob", granted: date("2024-06-01") }
@@ -145,4 +146,118 @@ test "a refusal says where the mistake is, even after the statement's date" {
     == `grants[1], grant "G1": an earlier grant has the same id`
   expect Ledger { grants: [Grant { ..usual_grant(), shares: 1 }] }.refusal()
     == `grants[0], grant "G1": the tranches don't add up to the grant's shares`
+}
+
+test "a refusal gives its reason" {
+  expect ledger_of([leave("2024-03-07", none), leave("2024-03-01", "2024-03-07")]).refusal()
+    == `events[0], grant "G1": the leave begins before an earlier one has ended`
+  expect ledger_of([exercise("2025-06-14", 1), departure("2025-03-15", :resigned)]).refusal()
+    == `events[0], grant "G1": the last day to exercise was 2025-06-13`
+
+  grant = Grant { ..usual_grant(), vesting_start: date("2023-01-01") }
+  expect Ledger { grants: [grant], events: [departure("2023-12-01", :resigned)] }.refusal()
+    == `events[0], grant "G1": `
+      + "the employee left after the vesting start, but before the grant was made"
+}
+
+test "a grant can last from the calendar's first day to its last" {
+  grant = Grant {
+    ..usual_grant(),
+    granted: date("0000-01-01"),
+    expires: date("9999-12-31"),
+    tranches: [Tranche { shares: 4800, months: 120_000, every: 60_000 }],
+  }
+
+  ledger = Ledger { grants: [grant], events: [departure("9999-12-31", :died)] }
+  expect ledger.statement(date("0000-01-01")).next_change == date("5000-01-01")
+  expect ledger.statement(date("5000-01-01")).next_change == date("9999-12-31")
+  expect ledger.on("9999-12-31") == [[0, 2400, 0, 0, 2400]]
+  expect ledger.statement(date("9999-12-31")).next_change is none
+}
+
+// No proof covers reading a ledger, so this one has every field that the README lists.
+const full_ledger = `
+  {
+    "grants": [{
+      "id": "G1", "employee": "Ann", "shares": 4800,
+      "granted": "2024-01-15", "vesting_start": "2023-07-01", "expires": "2034-01-14",
+      "tranches": [{
+        "shares": 4800, "months": 48, "every": 3, "cliff": 12,
+        "condition": {"milestone": "launch", "deadline": "2025-12-31"}
+      }],
+      "windows": {
+        "resigned": {"days": 1}, "dismissed": {"days": 2}, "dismissed_for_cause": {"days": 3},
+        "disabled": {"months": 4}, "died": {"months": 5}
+      },
+      "single_trigger": {"vests": {"months": 6}, "waives_conditions": true},
+      "double_trigger": {
+        "vests": {"percent": 50}, "waives_conditions": true,
+        "after_sale": {"months": 7}, "before_sale": {"days": 8}
+      }
+    }],
+    "events": [
+      {"type": "leave", "date": "2024-03-01", "through": "2024-03-07", "employee": "Ann"},
+      {"type": "milestone", "date": "2024-04-01", "name": "launch"},
+      {"type": "sale", "date": "2024-05-01"},
+      {"type": "departure", "date": "2024-06-01", "employee": "Ann", "reason": "disabled"},
+      {"type": "exercise", "date": "2024-07-01", "grant": "G1", "shares": 9}
+    ]
+  }
+  `
+
+test "every field of a ledger is read" {
+  condition = Condition { milestone: "launch", deadline: date("2025-12-31") }
+  grant = Grant {
+    ..usual_grant(),
+    vesting_start: date("2023-07-01"),
+    tranches: [Tranche { shares: 4800, months: 48, every: 3, cliff: 12, condition }],
+    windows: Windows {
+      resigned: :days(1),
+      dismissed: :days(2),
+      dismissed_for_cause: :days(3),
+      disabled: :months(4),
+      died: :months(5),
+    },
+    single_trigger: SingleTrigger { vests: :months(6), waives_conditions: true },
+    double_trigger: DoubleTrigger {
+      vests: :percent(50),
+      waives_conditions: true,
+      after_sale: :months(7),
+      before_sale: :days(8),
+    },
+  }
+
+  ledger = Ledger.from_json(full_ledger)
+  expect ledger.grants == [grant]
+  expect ledger.events == [
+    leave("2024-03-01", "2024-03-07"),
+    milestone("2024-04-01"),
+    sale("2024-05-01"),
+    departure("2024-06-01", :disabled),
+    exercise("2024-07-01", 9),
+  ]
+}
+
+test "a clause waives nothing, and a tranche has no cliff, unless the ledger says so" {
+  source =
+    full_ledger.replace(`, "waives_conditions": true`, "").replace(`, "every": 3, "cliff": 12`, "")
+  grant = Ledger.from_json(source).grants[0]
+  expect grant.single_trigger?.waives_conditions == false
+  expect grant.double_trigger?.waives_conditions == false
+  expect grant.tranches[0].every == 1 and grant.tranches[0].cliff == 0
+}
+
+fn reading_error(right: Str, wrong: Str) -> Text {
+  _ = Ledger.from_json(full_ledger.replace(right, wrong)) catch e { return "{e}" }
+  "none"
+}
+
+test "terms and events that make no sense aren't read" {
+  expect reading_error("2024-03-07", "2024-02-29") == `"events[0]": ends before it begins`
+  expect reading_error("2024-03-07", "2024-03-01") == "none"
+  expect reading_error(`"percent": 50`, `"percent": 101`)
+    == `"grants[0].double_trigger.vests.percent": must be 0 to 100`
+  expect reading_error(`"days": 8`, `"days": -1`)
+    == `"grants[0].double_trigger.before_sale.days": must be 0 to 3652425`
+  expect reading_error(`"shares": 9`, `"shares": 0`) == `"events[4].shares": must be at least 1`
 }
