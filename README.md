@@ -65,29 +65,57 @@ is named by its index from 0, and no statement is printed. [NOTES.md](NOTES.md) 
 
 ## What's proved, and what's tested
 
-Proved, for every input:
+Proved of a statement, for every ledger and date, and for events in any order (src/vesting.stet and
+src/promises.stet):
 
-- A statement lists every grant made by its date. Each one's five counts are whole numbers, none is
-  negative, and they add up to the grant.
-- A purchase goes through exactly when that many shares are exercisable, so nobody exercises more
-  than has vested. Nothing is exercisable once the last purchase window has closed.
-- Neither time nor any event lowers the vested, exercised, expired or forfeited shares.
-- Apart from a single trigger at the first sale, a sale or a departure speeds vesting up only if
-  there has been both a sale and a dismissal without cause, within the double trigger's window.
-- Pausing the service clock sets it back by exactly the unpaid days that would have counted.
-- Until there's a sale, nothing vests before the first cliff. A tranche vests nothing while it waits
-  for its milestone, and time alone vests nothing after a departure.
-- The search for a grant's next change finds the first day on which its counts would differ, if
-  nothing else happened.
+- It lists every grant made by its date. Each one's five counts are whole numbers, none is
+  negative, and they add up to the grant. They come from replaying just that grant's events, by
+  date, up to the statement's date.
+- The exercised shares are the purchases on record, and never more than has vested. No purchase is
+  dated after the last window closed, and nothing is exercisable then.
+- Without both a sale and a dismissal without cause within its window, a double trigger vests
+  nothing. Just as much has vested as if the grant had no such clause, even after a single trigger.
+- Unless a clause's triggers are on record, the vested shares are exactly what the schedule gives
+  for the days of paid service, in the tranches that need no milestone or reached it in time. So a
+  leave delays vesting by just its own days, and nothing vests before a cliff or after a departure.
+- A later statement of the same ledger never has fewer vested, exercised, expired or forfeited shares.
+- Nothing expires before the first window closes. Until a departure or the expiry, only a tranche
+  that missed its deadline is forfeited. After that nothing stays unvested, unless a dismissal's
+  `before_sale` period is still running.
+- A grant's next change is the first day on which its counts differ, later events included. The
+  statement's is the earliest of those, or the date of a grant that is still to come.
+- A ledger is refused exactly when an id is repeated, tranches don't add up, an event other than a
+  sale concerns no grant, or a grant refuses an event. Otherwise there's a statement: making one
+  never panics or hangs, given enough memory.
 
-Only tested, by examples and for the most part against a model that lives through random histories
-a day at a time:
+Proved of each event that is replayed (`Account.apply` in src/accounts.stet):
 
-- that a clause does fire when it should, and how much it vests
-- counting calendar months, and working out when each window closes
-- that a leave pauses the clock, and a milestone ends the wait, for the right dates and tranches
-- which events reach which grants, their order, and cutting them off at the statement's date
-- the next dates in a statement, which combine that search with any later events
-- reading the ledger, and printing the statement
+- A purchase goes through exactly when that many shares are exercisable. A leave is refused only
+  during another, and a departure only after another or before the grant date.
+- A single trigger fires exactly at the first sale of a grant that is running. A double trigger
+  fires exactly when the second of its events falls in the window, by the expiry. Each adds just
+  its own percentage or months, and ends the wait for a milestone only if it waives that.
+- A milestone ends the wait of just the tranches that name it, if it comes in time and in service.
+
+Proved of the command: the statement that it writes is that of the ledger that it parsed, on the date
+that was asked for. The cells that it passes to be laid out as a table hold each grant's own numbers
+and next change, and the Total row's hold their sums and the statement's next change.
+
+The proofs stop at the plan's definitions, which say what a job, a day of paid service or an open
+window is. Those are in src/routing.stet and src/facts.stet, where a reader can check them. Calendar
+months are proved to be counted as NOTES.md says, on top of the standard library's dates.
+
+Checked at run time, as a ledger is read: each number is in its range, no name is blank, and no grant
+or leave ends before it begins.
+
+Only tested, by examples and against models that live through random histories a day at a time, of
+one grant and of a company with several employees, grants and jobs:
+
+- that the order of one day's events is the one in NOTES.md
+- when a sale after a dismissal opens a second window, which shares are bought first and how many
+  expire with the first one
+- reading JSON, its defaults, and which ledger the command reads
+- which mistake a refusal names, and in what words
+- the table's headings and layout, writing JSON, the choice between those, and the exit codes
 
 test/run.sh runs the built command on 50,000 grants and 220,000 events, which takes it under a second.
