@@ -80,7 +80,7 @@ src/promises.stet):
   leave delays vesting by just its own days, and nothing vests before a cliff or after a departure.
 - A later statement of the same ledger never has fewer vested, exercised, expired or forfeited shares.
 - Nothing expires before the first window closes. Until a departure or the expiry, only a tranche
-  that missed its deadline is forfeited. After that nothing stays unvested, unless a dismissal's
+  that missed its deadline is forfeited. After either, nothing stays unvested, unless a dismissal's
   `before_sale` period is still running.
 - A grant's next change is the first day on which its counts differ, later events included. The
   statement's is the earliest of those, or the date of a grant that is still to come.
@@ -117,5 +117,6 @@ one grant and of a company with several employees, grants and jobs:
 - reading JSON, its defaults, and which ledger the command reads
 - which mistake a refusal names, and in what words
 - the table's headings and layout, writing JSON, the choice between those, and the exit codes
+- that the command does print the statement, and nothing else
 
 test/run.sh runs the built command on 50,000 grants and 220,000 events, which takes it under a second.
