@@ -88,6 +88,8 @@ pub fn Lot.sped_up(self, by: SpeedUp, waives_conditions: Bool, served: Months, d
     :months(months) => {
       // No schedule is longer than the calendar, so more months than that would add nothing.
       extra_months = min(@extra_months + months, calendar.all_months)
+
+      // More months of service can only release more shares.
       proof terms.schedule_never_goes_back(@tranche, served + @extra_months, served + extra_months)
       Lot { ..self, is_waiting, extra_months }
     }
@@ -98,5 +100,6 @@ pub proof fn lot_never_goes_back(lot: Lot, earlier: Months, later: Months) {
   require earlier <= later
   claim lot.vested(earlier) <= lot.vested(later)
 
+  // A clause shifts both ends of the schedule by the same months.
   terms.schedule_never_goes_back(lot.tranche, earlier + lot.extra_months, later + lot.extra_months)
 }

@@ -174,7 +174,6 @@ pub proof fn order_is_not_reflected(account: Account, past: [Event], shuffled: [
   claim account.reflects(shuffled)
 
   grant = account.grant
-  prove every event in shuffled { past.has(event) }
   order_changes_no_fact(grant, past, shuffled)
   order_changes_no_paid_day(grant, past, shuffled, account.today)
   prove account.reflects_triggers(shuffled)
