@@ -4,8 +4,8 @@ A library that replays service, unpaid leave, milestones, exercises, company sal
 into where every share of each grant stands, and the next date on which that changes. A small
 command drives it.
 
-    stet build
-    tmp/main examples/acme.json --as-of 2026-01-01
+    stet build src/vesting/main.stet -o tmp/vesting
+    tmp/vesting examples/acme.json --as-of 2026-01-01
 
 prints
 
@@ -21,8 +21,11 @@ together. `--json` prints JSON instead, and `-` reads the ledger from standard i
 is 1 if the ledger is refused, 2 if the command line is wrong or the file can't be read, and 3 if
 the output was lost.
 
-From Stet, import src/vesting.stet. A `Ledger` can also be built directly, from the records in
-src/terms.stet and src/events.stet.
+To use it from another Stet project, run `stet add DIR acme/vesting` there, with this folder as DIR
+and any scope for acme. A `Ledger` can also be built directly, from the records that vesting.stet
+lists, as in test/library.sh.
+
+    import acme/vesting
 
     statement = vesting.Ledger.from_json(source).statement(as_of)
     exercisable = statement.standings[0].position.exercisable
@@ -65,7 +68,7 @@ is named by its index from 0, and no statement is printed. [NOTES.md](NOTES.md) 
 
 ## What's proved, and what's tested
 
-Proved of a statement, for every ledger and date, and for events in any order (src/vesting.stet and
+Proved of a statement, for every ledger and date, and for events in any order (vesting.stet and
 src/promises.stet):
 
 - It lists every grant made by its date. Each one's five counts are whole numbers, none is

@@ -9,7 +9,7 @@ import ./model { Model }
 import ./report
 import ./samples { counts, date }
 import ./terms { Condition, Grant, Reason, Tranche, Windows }
-import ./vesting { Ledger }
+import ../vesting { Ledger }
 
 // Every drawn grant has expired by the last of these days.
 const days = 300

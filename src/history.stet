@@ -52,11 +52,11 @@ pub spec fn is_in_date_order(entries: [Entry]) -> Bool {
   }
 }
 
-pub spec fn Standing.is_true_to(self, opened: Account, entries: [Entry], as_of: Day) -> Bool {
-  @grant == opened.grant.id
-    and @employee == opened.grant.employee
-    and @position == position_on(opened, entries, as_of)
-    and is_next_change(opened, entries, as_of, @next_change?.day_number())
+pub spec fn is_true_to(standing: Standing, opened: Account, entries: [Entry], as_of: Day) -> Bool {
+  standing.grant == opened.grant.id
+    and standing.employee == opened.grant.employee
+    and standing.position == position_on(opened, entries, as_of)
+    and is_next_change(opened, entries, as_of, standing.next_change?.day_number())
 }
 
 // Entries after `as_of` don't affect the position, but they are checked like the rest, and they
@@ -65,7 +65,7 @@ pub fn replay(take account: Account, entries: [Entry], as_of: Day) -> Standing f
   require account.today <= as_of
   proved require is_in_date_order(entries)
   claim succeeds == (account_on(old account, entries, calendar.last_day) is not none)
-  claim if succeeds { result.is_true_to(old account, entries, as_of) }
+  claim if succeeds { is_true_to(result, old account, entries, as_of) }
   claim if succeeds {
     result.grant == (old account).grant.id and result.position.granted == (old account).grant.shares
   }

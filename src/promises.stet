@@ -8,7 +8,7 @@ import ./history { Standing }
 import ./proofs/replays
 import ./routing
 import ./terms { Grant }
-import ./vesting { Ledger }
+import ../vesting { Ledger }
 
 // The exercised shares are the purchases on record, and those never come to more than has vested.
 pub proof fn nobody_buys_more_than_has_vested(

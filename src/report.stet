@@ -3,7 +3,7 @@ import time { Date }
 import unicode
 import ./history { Standing }
 import ./position { Position }
-import ./vesting { Statement }
+import ../vesting { Statement }
 
 table Column  | title: Str {
   granted     | "Granted"

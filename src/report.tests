@@ -1,7 +1,7 @@
 import ./events { Event }
 import ./samples { date, departure, usual_grant }
 import ./terms { Grant, Tranche }
-import ./vesting { Ledger }
+import ../vesting { Ledger }
 
 // Returns the table's last line, with one space between its cells.
 fn last_line(grants: List<Grant>, as_of: Str, events: List<Event> = []) -> Text {

@@ -3,6 +3,10 @@
 # 220,000 events. One of the grants is exercised a share at a time, 20,000 times.
 set -e
 
+scratch=$(mktemp -d)
+trap 'rm -rf "$scratch"' EXIT
+cd "$scratch"
+
 awk 'BEGIN {
   printf "{\"grants\": [\n"
   for (n = 0; n < 50000; n++) {

@@ -1,8 +1,8 @@
 // These tests run the real main on a simulated machine.
 import server/scenarios { CommandResult, run_command }
-import ./samples { date }
+import ../samples { date }
 
-const example: [u8] = embed "../examples/acme.json"
+const example: [u8] = embed "../../examples/acme.json"
 
 const small_ledger = `
   {

@@ -5,8 +5,8 @@ import io
 import json
 import system
 import time { Date }
-import ./report
-import ./vesting { Ledger }
+import vesting { Ledger }
+import ../report
 
 // Replays a ledger of stock option grants and events, and prints where every share stands.
 data Options {

@@ -1,14 +1,51 @@
 // The library's front door: a ledger of grants and events goes in, and a statement comes out.
+pub module
+
 import json { Json }
 import time { Date }
-import ./accounts { Account }
-import ./calendar
-import ./events { Event }
-import ./history { Standing }
-import ./refusals { Refused }
-import ./routing { concerns, history_of }
-import ./terms { Grant }
-import ./topics
+import ./src/accounts { Account }
+import ./src/calendar
+import ./src/clauses
+import ./src/events
+import ./src/history
+import ./src/position
+import ./src/refusals
+import ./src/routing { concerns, history_of }
+import ./src/terms
+import ./src/topics
+
+// What a ledger is made of.
+pub type Grant = terms.Grant
+pub type Tranche = terms.Tranche
+pub type Condition = terms.Condition
+pub type Windows = terms.Windows
+pub type Reason = terms.Reason
+pub type Period = calendar.Period
+pub type SingleTrigger = clauses.SingleTrigger
+pub type DoubleTrigger = clauses.DoubleTrigger
+pub type SpeedUp = clauses.SpeedUp
+pub type Event = events.Event
+pub type Leave = events.Leave
+pub type Milestone = events.Milestone
+pub type Sale = events.Sale
+pub type Departure = events.Departure
+pub type Exercise = events.Exercise
+
+// The values that those may hold.
+pub type Name = terms.Name
+pub type Shares = terms.Shares
+pub type SomeShares = terms.SomeShares
+pub type Interval = terms.Interval
+pub type Days = calendar.Days
+pub type Months = calendar.Months
+pub type Percent = clauses.Percent
+
+// What comes back.
+pub type Standing = history.Standing
+pub type Position = position.Position
+pub type Refused = refusals.Refused
+pub type Refusal = refusals.Refusal
+pub type Place = refusals.Place
 
 // The events may be in any order.
 pub data Ledger { grants: List<Grant>, events: List<Event> = [] }
@@ -86,7 +123,7 @@ pub fn Ledger.statement(self, as_of: Date) -> Statement fails Refused {
 // Says whether this is the standing that replaying just the grant's own events gives.
 pub spec fn Ledger.bears_out(self, standing: Standing, grant: Grant, as_of: Date) -> Bool {
   Account.opened(grant) is some(opened)
-    and standing.is_true_to(opened, history_of(grant, @events), as_of.day_number())
+    and history.is_true_to(standing, opened, history_of(grant, @events), as_of.day_number())
 }
 
 spec fn is_change(date: Date, standings: [Standing], grants: [Grant], as_of: Date) -> Bool {

@@ -1,8 +1,6 @@
-import ./clauses { DoubleTrigger, SingleTrigger }
-import ./samples {
+import ./src/samples {
   counts, date, departure, exercise, launch_grant, leave, milestone, sale, usual_grant,
 }
-import ./terms { Condition, Tranche, Windows }
 
 fn bob_grant() -> Grant {
   Grant { ..usual_grant(), id: "G2", employee: "Bob", granted: date("2024-06-01") }
