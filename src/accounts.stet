@@ -118,6 +118,10 @@ pub fn Account.position(self, day: Day) -> Position {
   claim result.granted == @grant.shares and result.exercised == @exercised
   claim if day > @buy_by { result.exercisable == 0 }
 
+  // The counts are the tranches' own, whether or not a clause has fired.
+  claim result.vested() == @vested_by(day)
+  claim if day < @forfeits_on { result.forfeited == @missed_by(day) } else { result.unvested == 0 }
+
   proof vesting_never_goes_back(self, @today, day)
   (vested, missed) = @totals(day)
   expired = if day > @buy_by {

@@ -33,11 +33,20 @@ pub fn Lot.vested(self, served: Months) -> Shares {
   claim if @is_waiting { result == 0 }
   claim if not @is_waiting and @is_on_schedule() { result == @tranche.scheduled(served) }
 
+  // What a clause has added does vest, and no more than that.
+  claim if not @is_waiting {
+    result == min(@tranche.shares, @tranche.scheduled(served + @extra_months) + @extra_shares)
+  }
+
   if @is_waiting { 0 } else { @earned(served) }
 }
 
 // Returns the shares that are lost by `day` because their milestone wasn't reached in time.
 pub fn Lot.missed(self, day: Day) -> Shares {
+  // A speed-up doesn't save a tranche that is still waiting, or cost one that isn't.
+  spec is_late = @tranche.condition?.deadline is some(deadline) and day > deadline.day_number()
+  claim result == if @is_waiting and is_late { @tranche.shares } else { 0 }
+
   if @is_waiting and day > @tranche.deadline() { @tranche.shares } else { 0 }
 }
 
