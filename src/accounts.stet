@@ -221,12 +221,14 @@ pub fn Account.apply(edit self, event: Event) fails Refusal {
     @buy_by == old @buy_by
   }
 
-  // The shares that had vested before such a sale keep their old window.
+  // The shares that had vested before such a sale keep their old window, and are bought first.
   claim if opens_window and event is :sale(_) {
     @earlier.buy_by == old @buy_by
       and @earlier.unbought == (old self).vested_by(@today) - @exercised
   } else {
-    @earlier.buy_by == old @earlier.buy_by and @earlier.unbought <= old @earlier.unbought
+    bought = if @today <= @earlier.buy_by { @exercised - old @exercised } else { 0 }
+    @earlier.buy_by == old @earlier.buy_by
+      and @earlier.unbought == max(0, old @earlier.unbought - bought)
   }
 
   proof vesting_never_goes_back(self, @today, event.day())
@@ -438,6 +440,37 @@ pub proof fn nothing_vests_before_the_cliff(account: Account, day: Day) {
 pub proof fn time_vests_nothing_after_a_departure(account: Account, day: Day) {
   require account.today <= day and account.departure is not none
   claim account.position(day).vested() == account.position(account.today).vested()
+}
+
+// A purchase saves as many shares as it can from expiring by any later day.
+pub proof fn what_expires_first_is_bought_first(
+  before: Account,
+  event: Event,
+  after: Account,
+  day: Day,
+) {
+  require event is :exercise(_) and before.after(event) == after and event.day() <= day
+
+  spec already_lost = before.position(event.day()).expired
+  claim after.position(day).expired
+    == max(already_lost, before.position(day).expired - event.shares_bought())
+}
+
+// While a second window is open, just the shares expire that would have done so without the sale.
+pub proof fn a_sale_leaves_the_first_window_alone(
+  before: Account,
+  event: Event,
+  after: Account,
+  day: Day,
+) {
+  require event is :sale(_) and before.after(event) == after and event.day() <= day <= after.buy_by
+  claim after.position(day).expired == before.position(day).expired
+
+  // A sale only opens a window after a dismissal, when time vests nothing more.
+  if before.clause_fired_by(event) is :double(_) {
+    prove before.is_held() and before.earlier.unbought == 0
+    prove before.vested_by(day) == before.vested_by(event.day())
+  }
 }
 
 proof fn quiet_between(account: Account, first: Day, last: Day) {
