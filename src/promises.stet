@@ -95,6 +95,28 @@ pub proof fn a_double_trigger_needs_both_events(
   }
 }
 
+// However one day's events are listed, an employee leaves only after that day's leave, milestones
+// and sale have counted, and buys only after all that could vest has done so.
+pub proof fn a_days_events_count_before_leaving_or_buying(
+  ledger: Ledger,
+  grant: Grant,
+  earlier: Size,
+  later: Size,
+) {
+  spec entries = routing.history_of(grant, ledger.events)
+  claim if earlier < later < entries.size {
+    first = entries[earlier].event
+    second = entries[later].event
+    first.day() < second.day() or match first {
+      :departure(_) => second is :departure(_) | :exercise(_)
+      :exercise(_) => second is :exercise(_)
+      :leave(_) | :milestone(_) | :sale(_) => true
+    }
+  }
+
+  replays.history_is_in_order(grant, ledger.events)
+}
+
 // No purchase is dated after the last window closed, and nothing is shown as exercisable then.
 pub proof fn nobody_buys_after_the_window(
   ledger: Ledger,
