@@ -5,7 +5,8 @@
 The spec leaves these to the plan's documents. Each is followed by what the program does today.
 
 - **Does a dismissal before the sale count for a double trigger?** Only if the clause has
-  `before_sale`. All the unvested shares then stay unvested until a sale comes or that period ends.
+  `before_sale`. The unvested shares then stay unvested until a sale comes or that period ends.
+  Meanwhile a milestone doesn't count, and a tranche is still forfeited at its deadline.
 - **How long can shares be bought if they vest at a sale after the dismissal?** They get the
   dismissal's window afresh from the sale, since they could otherwise expire as they vest. Shares
   that had vested earlier keep their old window, and are bought first.
@@ -14,6 +15,17 @@ The spec leaves these to the plan's documents. Each is followed by what the prog
 - **Does every unpaid day count?** Yes, with no grace period. A leave moves the cliff and the
   installments, but not the expiry, a milestone's deadline or any window.
 - **Is resigning "for good reason" a trigger?** Only if it's recorded as `dismissed`.
+- **Should the ledger record hires?** It doesn't, so a leave that's dated before someone's first
+  grant, or between a departure and their next grant, counts for the job that follows. If it has no
+  `through`, that job's grants never vest, even years later. Refusing it would also refuse a real
+  leave that began before a job's first grant.
+- **Is a clause's percentage of each tranche, or of the whole grant?** Of each tranche, rounded down
+  every time. So 50% of 48 tranches of 3 shares is 48 shares, where 50% of the whole would be 72.
+- **Can someone who is hired again get credit for earlier service?** Not by a vesting start on or
+  before their departure, which is refused.
+- **Should terms that look like slips be refused?** They're taken as written: "Ann" and "Ann " are
+  two employees, a deadline can be before the grant date, `cliff` and `every` can be longer than
+  `months`, and someone who has died can get a new grant.
 
 ## Rules that must always hold
 
@@ -48,7 +60,7 @@ The spec leaves these to the plan's documents. Each is followed by what the prog
   waiver doesn't bring back a tranche whose deadline has passed.
 - A departure ends all of the employee's grants. A grant whose date and vesting start are both later
   belongs to a new job. A departure between a grant's vesting start and its later date is refused.
-- Also refused: leaves that overlap, a leave or departure of someone who has left or has no grant,
-  and a grant id, milestone or JSON field that isn't known. Names have to match exactly.
+- Also refused: leaves of one job that overlap, a leave or departure in a job that has no grant, and
+  a grant id, milestone or JSON field that isn't known. Names have to match exactly.
 - Events after the statement's date are checked too, and the next change takes them into account.
 - Dates run from the year 0 to 9999, and a grant can have up to 2^63 - 1 shares.

@@ -74,6 +74,7 @@ src/promises.stet):
 - It lists every grant made by its date. Each one's five counts are whole numbers, none is
   negative, and they add up to the grant. They come from replaying just that grant's events, by
   date, up to the statement's date.
+- A day's leave, milestones and sale count before its departure, and its purchases come last.
 - The exercised shares are the purchases on record, and never more than has vested. No purchase is
   dated after the last window closed, and nothing is exercisable then.
 - Without both a sale and a dismissal without cause within its window, a double trigger vests
@@ -91,13 +92,16 @@ src/promises.stet):
   sale concerns no grant, or a grant refuses an event. Otherwise there's a statement: making one
   never panics or hangs, given enough memory.
 
-Proved of each event that is replayed (`Account.apply` in src/accounts.stet):
+Proved of each event that is replayed (src/accounts.stet and src/lots.stet):
 
 - A purchase goes through exactly when that many shares are exercisable. A leave is refused only
   during another, and a departure only after another or before the grant date.
 - A single trigger fires exactly at the first sale of a grant that is running. A double trigger
   fires exactly when the second of its events falls in the window, by the expiry. Each adds just
-  its own percentage or months, and ends the wait for a milestone only if it waives that.
+  its own percentage or months, and ends the wait for a milestone only if it waives that. What it
+  adds is counted as vested, in each tranche that isn't waiting.
+- When a sale after a dismissal opens a second window, the shares that had vested before still
+  expire with the first. A purchase takes the shares that would expire soonest.
 - A milestone ends the wait of just the tranches that name it, if it comes in time and in service.
 
 Proved of the command: the statement that it writes is that of the ledger that it parsed, on the date
@@ -114,12 +118,13 @@ or leave ends before it begins.
 Only tested, by examples and against models that live through random histories a day at a time, of
 one grant and of a company with several employees, grants and jobs:
 
-- that the order of one day's events is the one in NOTES.md
-- when a sale after a dismissal opens a second window, which shares are bought first and how many
-  expire with the first one
+- the order of one day's leave, milestones and sale among themselves
 - reading JSON, its defaults, and which ledger the command reads
 - which mistake a refusal names, and in what words
 - the table's headings and layout, writing JSON, the choice between those, and the exit codes
 - that the command does print the statement, and nothing else
+- that another project can add the library and call it
 
 test/run.sh runs the built command on 50,000 grants and 220,000 events, which takes it under a second.
+Each sale is replayed for every grant, and each milestone for every tranche of a grant that names it,
+so thousands of both are slow: 4,000 sales of a company with 4,000 grants take some 15 seconds.
