@@ -113,8 +113,6 @@ pub proof fn a_days_events_count_before_leaving_or_buying(
       :leave(_) | :milestone(_) | :sale(_) => true
     }
   }
-
-  replays.history_is_in_order(grant, ledger.events)
 }
 
 // No purchase is dated after the last window closed, and nothing is shown as exercisable then.
