@@ -109,7 +109,8 @@ that was asked for. The cells that it passes to be laid out as a table hold each
 and next change, and the Total row's hold their sums and the statement's next change.
 
 The proofs stop at the plan's definitions, which say what a job, a day of paid service or an open
-window is. Those are in src/routing.stet and src/facts.stet, where a reader can check them. Calendar
+window is. Those are in src/routing.stet and src/facts.stet, where a reader can check them. They
+share `Event.day` with the code, so it's only tested that an event counts on its own `date`. Calendar
 months are proved to be counted as NOTES.md says, on top of the standard library's dates.
 
 Checked at run time, as a ledger is read: each number is in its range, no name is blank, and no grant
