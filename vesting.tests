@@ -259,3 +259,19 @@ test "terms and events that make no sense aren't read" {
     == `"grants[0].double_trigger.before_sale.days": must be 0 to 3652425`
   expect reading_error(`"shares": 9`, `"shares": 0`) == `"events[4].shares": must be at least 1`
 }
+
+const stray_space = "can't begin or end with white space"
+
+test "a stray space is refused in an id, a milestone and an event" {
+  expect reading_error(`"G1"`, `"A-1 "`) == "\"grants[0].id\": {stray_space}"
+  expect reading_error(`"launch"`, `"launch "`)
+    == "\"grants[0].tranches[0].condition.milestone\": {stray_space}"
+  expect reading_error(`"Ann", "reason"`, `"Ann ", "reason"`)
+    == "\"events[3].employee\": {stray_space}"
+}
+
+test "names that differ in any other way are other people's" {
+  other = Grant { ..usual_grant(), id: "G2", employee: each("Ann Lee", "ann") }
+  ledger = Ledger { grants: [usual_grant(), other], events: [departure("2025-01-15", :resigned)] }
+  expect ledger.on("2028-01-15") == [[0, 0, 0, 1200, 3600], [0, 4800, 0, 0, 0]]
+}

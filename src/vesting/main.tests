@@ -100,3 +100,30 @@ test "a wrong command line or a missing file exits with 2" with scenarios {
     expect run_command("small.json --as-of tomorrow").exit_code == 2
   })
 }
+
+// Returns a grant as JSON. It vests 4,800 shares over four years, with a one-year cliff.
+fn plain_grant(id: Str, employee: Str, granted: Str = "2024-01-15") -> Text {
+  """
+    \{"id": "{id}", "employee": {json.quote(employee)}, "shares": 4800, "granted": "{granted}",
+    "expires": "2034-01-14", "tranches": [\{"shares": 4800, "months": 48, "cliff": 12}]}
+    """
+}
+
+fn run_ledger(grants: [Text], events: Str = "") -> CommandResult {
+  input = "\{\"grants\": [{grants.join(", ")}], \"events\": [{events}]}"
+  run_command("- --as-of 2026-01-15", input: input)
+}
+
+test "a stray space doesn't make a second Ann" with scenarios {
+  stderr = "vesting: \"grants[1].employee\": can't begin or end with white space\n"
+  with_tool(() => {
+    for name in ["Ann ", " Ann", "Ann\t", "Ann\u{a0}"] {
+      expect run_ledger([plain_grant("A-1", "Ann"), plain_grant("A-2", name)])
+        == CommandResult { exit_code: 1, stderr }
+    }
+
+    for name in ["Ann Lee", "ann"] {
+      expect run_ledger([plain_grant("A-1", "Ann"), plain_grant("A-2", name)]).exit_code == 0
+    }
+  })
+}
