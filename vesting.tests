@@ -275,3 +275,38 @@ test "names that differ in any other way are other people's" {
   ledger = Ledger { grants: [usual_grant(), other], events: [departure("2025-01-15", :resigned)] }
   expect ledger.on("2028-01-15") == [[0, 0, 0, 1200, 3600], [0, 4800, 0, 0, 0]]
 }
+
+test "a name can begin or end with just those characters that aren't blank alone" {
+  for code in 0..=0x10ffff {
+    char = Char.of(u32(code)) else continue
+    is_space = "{char}".is_blank()
+    expect (Name.of("{char}é") is none) == is_space
+    expect (Name.of("é{char}") is none) == is_space
+    expect (Name.of("{char}") is none) == is_space
+    expect Name.of("A{char}é") is not none
+  }
+}
+
+test "every field that holds a name refuses white space at either end" {
+  // Each name is found in the ledger's text by what comes before it.
+  (field, before, name) = each(
+    ("grants[0].id", `"id": `, "G1"),
+    ("grants[0].employee", `"G1", "employee": `, "Ann"),
+    ("grants[0].tranches[0].condition.milestone", `"milestone": `, "launch"),
+    ("events[0].employee", `"2024-03-07", "employee": `, "Ann"),
+    ("events[1].name", `"name": `, "launch"),
+    ("events[3].employee", `"2024-06-01", "employee": `, "Ann"),
+    ("events[4].grant", `"grant": `, "G1"),
+  )
+
+  right = "{before}{json.quote(name)}"
+  for space in " \t\n\u{b}\u{a0}\u{200b}\u{3000}\u{feff}".chars {
+    for padded in ["{space}{name}", "{name}{space}"] {
+      expect reading_error(right, "{before}{json.quote(padded)}") == "\"{field}\": {stray_space}"
+    }
+
+    expect reading_error(right, "{before}{json.quote("{space}")}") == "\"{field}\": can't be blank"
+  }
+
+  expect reading_error(right, "{before}\"\"") == "\"{field}\": can't be blank"
+}
