@@ -23,9 +23,9 @@ The spec leaves these to the plan's documents. Each is followed by what the prog
   every time. So 50% of 48 tranches of 3 shares is 48 shares, where 50% of the whole would be 72.
 - **Can someone who is hired again get credit for earlier service?** Not by a vesting start on or
   before their departure, which is refused.
-- **Should terms that look like slips be refused?** They're taken as written: "Ann" and "Ann " are
-  two employees, a deadline can be before the grant date, `cliff` and `every` can be longer than
-  `months`, and someone who has died can get a new grant.
+- **Should terms that look like slips be refused?** They're taken as written: a deadline can be
+  before the grant date, `cliff` and `every` can be longer than `months`, and someone who has died
+  can get a new grant.
 
 ## Rules that must always hold
 
@@ -38,6 +38,7 @@ The spec leaves these to the plan's documents. Each is followed by what the prog
 6. Unless a clause speeds it up, nothing vests before my waiting period ends, before its milestone
    is reached, or after I have left.
 7. The next date that I'm told is the first on which any of my numbers changes.
+8. No accepted name begins or ends with white space.
 
 ## Other rules
 
@@ -61,6 +62,7 @@ The spec leaves these to the plan's documents. Each is followed by what the prog
 - A departure ends all of the employee's grants. A grant whose date and vesting start are both later
   belongs to a new job. A departure between a grant's vesting start and its later date is refused.
 - Also refused: leaves of one job that overlap, a leave or departure in a job that has no grant, and
-  a grant id, milestone or JSON field that isn't known. Names have to match exactly.
+  a grant id, milestone or JSON field that isn't known.
+- White space in a name is whatever would make it blank, which includes zero-width spaces.
 - Events after the statement's date are checked too, and the next change takes them into account.
 - Dates run from the year 0 to 9999, and a grant can have up to 2^63 - 1 shares.

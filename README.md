@@ -35,6 +35,10 @@ lists, as in test/library.sh.
 It's a JSON object with `grants` and `events`, as in [examples/acme.json](examples/acme.json). Dates
 are YYYY-MM-DD, and a period is `{"days": 90}` or `{"months": 12}`. Fields in *italics* are optional.
 
+Ids, employees and milestones are names, which have to match exactly: **"ann" and "Ann" are two
+people**, and one's departure doesn't stop the other's grant. A name that begins or ends with white
+space, even a tab or a no-break space, is refused. Nothing is trimmed.
+
 | A grant's field | Meaning |
 |-|-|
 | id, employee, shares | Ids are unique. An employee may have several grants. |
@@ -113,8 +117,8 @@ window is. Those are in src/routing.stet and src/facts.stet, where a reader can 
 share `Event.day` with the code, so it's only tested that an event counts on its own `date`. Calendar
 months are proved to be counted as NOTES.md says, on top of the standard library's dates.
 
-Checked at run time, as a ledger is read: each number is in its range, no name is blank, and no grant
-or leave ends before it begins.
+Checked at run time, as a ledger is read: each number is in its range, no name is blank or has
+white space at either end, and no grant or leave ends before it begins.
 
 Only tested, by examples and against models that live through random histories a day at a time, of
 one grant and of a company with several employees, grants and jobs:

@@ -4,10 +4,21 @@ import time { Date }
 import ./calendar { Day, Months, Period }
 import ./clauses { DoubleTrigger, SingleTrigger }
 
-pub type Name = Text where not it.is_blank(), "can't be blank"
+// Names are matched exactly, so a space that nobody can see would make a name someone else's.
+pub type Name = Text
+  where not it.is_blank(), "can't be blank",
+    not has_space_at_an_end(it), "can't begin or end with white space"
+
 pub type Shares = Int where it >= 0
 pub type SomeShares = Int where it >= 1
 pub type Interval = Months where it >= 1
+
+// White space is whatever `is_blank` says, which is more than `trim` or `unicode.trim` removes.
+fn has_space_at_an_end(text: Str) -> Bool {
+  var before_last = text
+  if before_last.next_back() is none { return false }
+  text.first_chars(1).is_blank() or text[before_last.size..].is_blank()
+}
 
 pub data Grant {
   id: Name,
