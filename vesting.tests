@@ -91,6 +91,55 @@ test "a leave and a departure reach all of the job's grants, even one made durin
     == [[0, 1600, 0, 0, 3200], [3500, 1300, 0, 0, 0], [0, 1200, 0, 0, 3600]]
 }
 
+fn early_leave_refusal(index: Int, first_day: Str) -> Text {
+  "events[{index}]: the leave has no end, and is dated before its job's first day, {first_day}: "
+    + "add `through`, or date the leave from that day"
+}
+
+test "a leave with no end can't be dated between two jobs" {
+  grants: List<Grant> = [
+    Grant { ..usual_grant(), id: "G0", granted: date("2020-01-15") },
+    usual_grant(),
+  ]
+  left = departure("2021-06-30", :resigned)
+  expect Ledger { grants, events: [left, leave("2021-07-01", none)] }.refusal()
+    == early_leave_refusal(1, "2024-01-15")
+  expect Ledger { grants, events: [left, leave("2021-06-30", none)] }.on("2026-01-15")
+    == [[0, 0, 0, 1700, 3100], [2400, 2400, 0, 0, 0]]
+}
+
+// Ann's job begins on 2023-11-01, and has two grants.
+fn backdated_job(away: Event) -> Ledger {
+  first = Grant { ..usual_grant(), vesting_start: date("2023-11-01") }
+  second = Grant { ..usual_grant(), id: "G3", granted: date("2025-01-15") }
+  Ledger { grants: [first, second], events: [away] }
+}
+
+test "a job's first day is its earliest grant date or vesting start, however they're listed" {
+  var ledger = backdated_job(leave("2023-10-31", none))
+  if each(false, true) { ledger.grants.reverse() }
+  expect ledger.refusal() == early_leave_refusal(0, "2023-11-01")
+  expect backdated_job(leave("2023-11-01", none)).on("2026-01-15")
+    == [[4800, 0, 0, 0, 0], [4800, 0, 0, 0, 0]]
+
+  grants: List<Grant> = [Grant { ..usual_grant(), vesting_start: date("2024-03-01") }]
+  expect Ledger { grants, events: [leave("2024-01-14", none)] }.refusal()
+    == early_leave_refusal(0, "2024-01-15")
+  expect Ledger { grants, events: [leave("2024-01-15", none)] }.refusal() == "none"
+}
+
+test "a leave with an end can begin before its job's first day" {
+  ledger = backdated_job(leave("2023-10-31", "2023-11-10"))
+  expect ledger.on("2024-11-10")[0] == [4800, 0, 0, 0, 0]
+  expect ledger.on("2024-11-11")[0] == [3600, 1200, 0, 0, 0]
+}
+
+test "a mistyped leave is named, and not the events that it makes impossible" {
+  later = each(exercise("2025-02-01", 1), leave("2024-03-01", "2024-03-07"))
+  expect ledger_of([later, leave("2014-06-01", none)]).refusal()
+    == early_leave_refusal(1, "2024-01-15")
+}
+
 test "nothing more can happen to a job that has ended" {
   left = departure("2025-04-01", :resigned)
   expect ledger_of([left, each(leave("2025-04-02", none), departure("2025-04-02", :died))])

@@ -127,3 +127,16 @@ test "a stray space doesn't make a second Ann" with scenarios {
     }
   })
 }
+
+test "a leave with no end doesn't freeze a later job" with scenarios {
+  grants = [plain_grant("A-1", "Ann", "2020-01-15"), plain_grant("A-2", "Ann")]
+  events = `
+    {"type": "departure", "date": "2021-06-30", "employee": "Ann", "reason": "resigned"},
+    {"type": "leave", "date": "2021-07-01", "employee": "Ann"}
+    `
+  stderr = "vesting: events[1]: the leave has no end, and is dated before its job's first day, "
+    + "2024-01-15: add `through`, or date the leave from that day\n"
+  with_tool(() => {
+    expect run_ledger(grants, events) == CommandResult { exit_code: 1, stderr }
+  })
+}
