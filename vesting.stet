@@ -10,7 +10,7 @@ import ./src/events
 import ./src/history
 import ./src/position
 import ./src/refusals
-import ./src/routing { concerns, history_of }
+import ./src/routing { concerns, has_job_begun, history_of }
 import ./src/terms
 import ./src/topics
 
@@ -137,11 +137,17 @@ spec fn is_earliest(next: Date?, standings: [Standing], grants: [Grant], as_of: 
   }
 }
 
-// Ids are unique, every event but a sale concerns some grant, and no grant refuses its events.
-spec fn Ledger.is_valid(self) -> Bool {
+// Ids are unique, every event but a sale concerns some grant, no leave without an end comes before
+// its job, and no grant refuses its events.
+pub spec fn Ledger.is_valid(self) -> Bool {
   @grants.all_distinct(grant => grant.id)
     and @events.all(
       event => event is :sale(_) or @grants.any(grant => concerns(event, grant, @events))
+    )
+    and @events.all(
+      event => event is not :leave(leave)
+        or leave.through is not none
+        or has_job_begun(@grants, @events, leave.employee, event.day())
     )
     and @grants.all(grant => @can_replay(grant))
 }

@@ -5,7 +5,6 @@ import ./calendar { Period }
 import ./clauses { DoubleTrigger, SingleTrigger, SpeedUp }
 import ./company_model { Company }
 import ./events { Departure, Event, Exercise, Leave, Milestone, Sale }
-import ./model { Model }
 import ./report
 import ./samples { counts, date }
 import ./terms { Condition, Grant, Reason, Tranche, Windows }
@@ -104,7 +103,7 @@ test "every day's position and next change, and every refusal, agree with the mo
   set_time_limit(120s)
   var rng = random.new(seed), events = List<Event>(), expected = List<List<Int>>()
   grant = draw_grant(edit rng)
-  var model = Model.new(grant, nth_day(-1))
+  var model = Company.new([grant], nth_day(-1))
   for n in 0..days {
     model.next_day()
     for event in draw_events(edit rng, n) {
@@ -115,7 +114,7 @@ test "every day's position and next change, and every refusal, agree with the mo
       }
     }
 
-    expected.push(model.counts())
+    expected.push(model.counts()[0])
   }
 
   rng.shuffle(edit events)

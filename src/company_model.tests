@@ -1,7 +1,7 @@
 // A slow model of a whole company, which tells each grant's model of the events as they happen. It
 // has no index and sorts nothing, and never works out which job an event belongs to.
 import time { Date }
-import ./events { Departure, Event }
+import ./events { Event }
 import ./model { Model }
 import ./terms { Grant }
 
@@ -23,8 +23,16 @@ fn Holding.is_open_to(self, employee: Str) -> Bool {
   @grant.employee == employee and not @has_ended
 }
 
+fn Holding.employs(self, employee: Str, today: Date) -> Bool {
+  @is_open_to(employee) and not @is_yet_to_begin(today)
+}
+
 // Applies one of today's events. Returns false, and changes nothing, if it has to be refused.
 pub fn Company.accepts(edit self, event: Event) -> Bool {
+  if event is :leave(leave) and leave.through is none {
+    if not @holdings.any(holding => holding.employs(leave.employee, leave.date)) { return false }
+  }
+
   var holdings = copy @holdings, answers = List<Bool>()
   for edit holding in holdings {
     if holding.hears(event) is some(answer) { answers.push(answer) }
@@ -46,7 +54,7 @@ fn Holding.hears(edit self, event: Event) -> Bool? {
     :leave(leave) => if not @is_open_to(leave.employee) { return none }
     :departure(departure) => {
       if not @is_open_to(departure.employee) { return none }
-      if @is_for_a_later_job(departure) {
+      if @is_yet_to_begin(departure.date) {
         @model.forget_leave()
         return none
       }
@@ -60,6 +68,6 @@ fn Holding.hears(edit self, event: Event) -> Bool? {
   @model.accepts(event)
 }
 
-fn Holding.is_for_a_later_job(self, departure: Departure) -> Bool {
-  departure.date < @grant.granted and departure.date < (@grant.vesting_start else @grant.granted)
+fn Holding.is_yet_to_begin(self, today: Date) -> Bool {
+  today < @grant.granted and today < (@grant.vesting_start else @grant.granted)
 }

@@ -1,8 +1,9 @@
 // What an employee can rely on in a statement, in terms of the ledger's own events. Each promise is
-// about a standing that the ledger bears out, and `Ledger.statement` claims that of all that it
-// lists.
+// about a valid ledger or a standing that it bears out. `Ledger.statement` claims that it accepts
+// no other ledger, and lists no other standing.
 import time { Date }
 import ./accounts
+import ./calendar { Day }
 import ./facts { past_of }
 import ./history { Standing }
 import ./proofs/replays
@@ -68,6 +69,21 @@ pub proof fn vesting_follows_paid_service(
   replays.account_reflects_the_ledger(grant, ledger.events, day)
   if replays.account_of(grant, ledger.events, day) is some(account) {
     accounts.vesting_is_as_scheduled(account, past, day)
+  }
+}
+
+// A leave with no end never holds up a job whose first day comes after the leave's date. So on any
+// day before that, I can only be away on a leave whose end is on record.
+pub proof fn no_job_is_frozen_before_it_begins(ledger: Ledger, grant: Grant, day: Day) {
+  require ledger.is_valid()
+  require every other in ledger.grants {
+    if routing.is_same_job(ledger.events, other, grant.employee, routing.first_day_of(grant)) {
+      day < other.granted.day_number() and day < facts.start_of(other)
+    }
+  }
+
+  claim every event in past_of(grant, ledger.events, day) {
+    if event is :leave(leave) { leave.through is not none }
   }
 }
 

@@ -12,12 +12,21 @@ pub spec fn jobs_left(events: [Event], employee: Str, day: Day) -> Int {
   )
 }
 
+pub spec fn first_day_of(grant: Grant) -> Day {
+  min(grant.granted, grant.vesting_start else grant.granted).day_number()
+}
+
 // A grant belongs to the job that its employee had on its date, or on its vesting start if that's
 // earlier.
 pub spec fn is_same_job(events: [Event], grant: Grant, employee: Str, day: Day) -> Bool {
-  first_day = min(grant.granted, grant.vesting_start else grant.granted).day_number()
   employee == grant.employee
-    and jobs_left(events, employee, day) == jobs_left(events, employee, first_day)
+    and jobs_left(events, employee, day) == jobs_left(events, employee, first_day_of(grant))
+}
+
+// Says whether the job that an employee has on `day` has had its first day, which is the earliest
+// of its grants' dates and vesting starts.
+pub spec fn has_job_begun(grants: [Grant], events: [Event], employee: Str, day: Day) -> Bool {
+  grants.any(grant => is_same_job(events, grant, employee, day) and first_day_of(grant) <= day)
 }
 
 pub spec fn concerns(event: Event, grant: Grant, events: [Event]) -> Bool {
