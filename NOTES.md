@@ -15,10 +15,6 @@ The spec leaves these to the plan's documents. Each is followed by what the prog
 - **Does every unpaid day count?** Yes, with no grace period. A leave moves the cliff and the
   installments, but not the expiry, a milestone's deadline or any window.
 - **Is resigning "for good reason" a trigger?** Only if it's recorded as `dismissed`.
-- **Should the ledger record hires?** It doesn't, so a leave that's dated before someone's first
-  grant, or between a departure and their next grant, counts for the job that follows. If it has no
-  `through`, that job's grants never vest, even years later. Refusing it would also refuse a real
-  leave that began before a job's first grant.
 - **Is a clause's percentage of each tranche, or of the whole grant?** Of each tranche, rounded down
   every time. So 50% of 48 tranches of 3 shares is 48 shares, where 50% of the whole would be 72.
 - **Can someone who is hired again get credit for earlier service?** Not by a vesting start on or
@@ -39,6 +35,7 @@ The spec leaves these to the plan's documents. Each is followed by what the prog
    is reached, or after I have left.
 7. The next date that I'm told is the first on which any of my numbers changes.
 8. No accepted name begins or ends with white space.
+9. A leave with no end never holds up a job whose first day comes after the leave's date.
 
 ## Other rules
 
@@ -61,6 +58,8 @@ The spec leaves these to the plan's documents. Each is followed by what the prog
   waiver doesn't bring back a tranche whose deadline has passed.
 - A departure ends all of the employee's grants. A grant whose date and vesting start are both later
   belongs to a new job. A departure between a grant's vesting start and its later date is refused.
+- The ledger doesn't record hires. A leave with a `through` that's dated before someone's first
+  grant, or between a departure and their next grant, counts for the job that follows.
 - Also refused: leaves of one job that overlap, a leave or departure in a job that has no grant, and
   a grant id, milestone or JSON field that isn't known.
 - White space in a name is whatever would make it blank, which includes zero-width spaces.

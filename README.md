@@ -67,6 +67,10 @@ Tranches still need their milestones, unless `waives_conditions` is true.
 | departure | employee, reason (one of those under `windows`) |
 | exercise | grant, shares |
 
+A leave with no `through` is refused if it's dated before its job's first day, which is the earliest
+grant date or vesting start among that job's grants. Add `through`, or date the leave from that day,
+which gives the same counts.
+
 Events may be listed in any order. One that's impossible, such as buying more than is exercisable,
 is named by its index from 0, and no statement is printed. [NOTES.md](NOTES.md) has the finer rules.
 
@@ -86,6 +90,7 @@ src/promises.stet):
 - Unless a clause's triggers are on record, the vested shares are exactly what the schedule gives
   for the days of paid service, in the tranches that need no milestone or reached it in time. So a
   leave delays vesting by just its own days, and nothing vests before a cliff or after a departure.
+- A leave with no end never counts for a job whose first day comes after the leave's date.
 - A later statement of the same ledger never has fewer vested, exercised, expired or forfeited shares.
 - Nothing expires before the first window closes. Until a departure or the expiry, only a tranche
   that missed its deadline is forfeited. After either, nothing stays unvested, unless a dismissal's
@@ -93,8 +98,9 @@ src/promises.stet):
 - A grant's next change is the first day on which its counts differ, later events included. The
   statement's is the earliest of those, or the date of a grant that is still to come.
 - A ledger is refused exactly when an id is repeated, tranches don't add up, an event other than a
-  sale concerns no grant, or a grant refuses an event. Otherwise there's a statement: making one
-  never panics or hangs, given enough memory.
+  sale concerns no grant, a leave with no end is dated before its job's first day, or a grant
+  refuses an event. Otherwise there's a statement: making one never panics or hangs, given enough
+  memory.
 
 Proved of each event that is replayed (src/accounts.stet and src/lots.stet):
 

@@ -92,6 +92,7 @@ pub fn Ledger.statement(self, as_of: Date) -> Statement fails Refused {
 
   check_ids(@grants)
   index = topics.Index(@grants, @events)
+  index.check_endless_leaves(@grants, @events)
   var standings = List<Standing>(), changes = List<Date>()
   for at, grant in @grants {
     spec made = @grants[..at].filter(each => each.granted <= as_of)

@@ -10,6 +10,7 @@ pub type Refusal =
   | unknown_employee
   | unknown_milestone
   | already_on_leave
+  | endless_leave_before_job(first_day: Date)
   | already_left
   | left_before_grant
   | not_exercisable(exercisable: Shares)
@@ -24,6 +25,9 @@ Refusal is Shown {
       :unknown_employee => "that employee has no grant by that date"
       :unknown_milestone => "no grant has a condition with that milestone"
       :already_on_leave => "the leave begins before an earlier one has ended"
+      :endless_leave_before_job(first_day) =>
+        "the leave has no end, and is dated before its job's first day, {first_day}: "
+          + "add `through`, or date the leave from that day"
       :already_left => "that employee had already left"
       :left_before_grant =>
         "the employee left after the vesting start, but before the grant was made"

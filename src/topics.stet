@@ -1,10 +1,11 @@
 // Finds the events that concern each grant. Every event is about one topic, and every grant
 // follows a few.
+import time { Date }
 import ./calendar { Day }
 import ./events { Event, rank_in_day }
 import ./history { Entry }
 import ./refusals { Refusal, Refused }
-import ./routing { concerns, jobs_left, numbered }
+import ./routing { concerns, has_job_begun, jobs_left, numbered }
 import ./terms { Grant }
 
 type Topic =
@@ -52,8 +53,7 @@ pub spec fn Index.covers(self, grant: Grant) -> Bool {
 spec fn Departures.follows(self, grant: Grant, topic: Topic) -> Bool {
   match topic {
     :grant(id) => id == grant.id
-    :job(_, _) =>
-      topic == @job(grant.employee, min(grant.granted, grant.service_start()).day_number())
+    :job(_, _) => topic == @job(grant.employee, grant.first_day())
     :milestone(name) => grant.tranches.any(tranche => tranche.needs(name))
     :company => true
   }
@@ -103,13 +103,69 @@ pub fn Index.new(grants: [Grant], events: [Event]) -> Index fails Refused {
   Index { departures, entries }
 }
 
+// A leave counts for every grant of its job, however much later that is made. So one with no end
+// has to wait for the job's first day, or a stray date would stop the whole job from ever vesting.
+pub fn Index.check_endless_leaves(self, grants: [Grant], events: [Event]) fails Refused {
+  proved require @events() == events
+  proved require every event in events {
+    event is :sale(_) or grants.any(grant => concerns(event, grant, events))
+  }
+
+  claim succeeds == every event in events {
+    if event is :leave(leave) and leave.through is none {
+      has_job_begun(grants, events, leave.employee, event.day())
+    }
+  }
+
+  first_days = @departures.first_days(grants)
+  for at, event in events {
+    if event is :leave(leave) and leave.through is none {
+      job = @departures.job(leave.employee, event.day())
+      first_day = first_days.get(job) else panic("every leave's job has a grant")
+      if event.day() < first_day {
+        reason: Refusal = :endless_leave_before_job(Date.from_day_number(first_day))
+        fail Refused { place: :event(at), reason }
+      }
+    }
+  }
+}
+
+// Returns the first day of each job that has a grant.
+fn Departures.first_days(self, grants: [Grant]) -> Map<Topic, Day> {
+  claim every job: Topic { @is_first_day(result.get(job), job, grants) }
+
+  var first_days = Map<Topic, Day>()
+  for at, grant in grants {
+    invariant every job: Topic { @is_first_day(first_days.get(job), job, grants[..at]) }
+
+    day = grant.first_day()
+    edit earliest = first_days.get_or_insert(@job(grant.employee, day), day)
+    earliest = min(earliest, day)
+  }
+
+  first_days
+}
+
+// None means that the job has no grant.
+spec fn Departures.is_first_day(self, day: Day?, job: Topic, grants: [Grant]) -> Bool {
+  (day is none
+      or grants.any(
+        grant => @job(grant.employee, grant.first_day()) == job and grant.first_day() == day
+      ))
+    and every grant in grants {
+      if @job(grant.employee, grant.first_day()) == job {
+        day is some(first) and first <= grant.first_day()
+      }
+    }
+}
+
 fn Departures.topics_of(self, grant: Grant) -> Set<Topic> {
   claim every topic: Topic { result.has(topic) == @follows(grant, topic) }
   claim every event: Event {
     result.has(@topic_of(event)) == concerns(event, grant, @events)
   }
 
-  first_day = min(grant.granted, grant.service_start()).day_number()
+  first_day = grant.first_day()
   var topics = Set<Topic>()
   topics.add(:company)
   topics.add(:grant(grant.id))
