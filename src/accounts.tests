@@ -2,7 +2,7 @@ import ./clauses { DoubleTrigger, SingleTrigger }
 import ./samples {
   counts, date, day, departure, exercise, launch_grant, leave, milestone, sale, usual_grant,
 }
-import ./terms { Reason, Tranche, Windows }
+import ./terms { Condition, Reason, Tranche, Windows }
 
 // Lists the unvested, exercisable, exercised, expired and forfeited shares.
 fn Account.on(self, text: Str) -> List<Int> { counts(@position(day(text))) }
@@ -310,4 +310,72 @@ test "shares that had already vested keep their old window, and are bought first
 test "a sale after the grant has expired is too late" {
   grant = Grant { ..double_with_look_back(), expires: date("2025-01-31") }
   expect dismissed_then([sale("2025-02-01")], grant).on("2025-02-01") == [0, 0, 0, 1200, 3600]
+}
+
+// Each tranche has the same shares, and vests all at once at its cliff.
+fn in_steps(shares: Int, cliffs: [Int]) -> Grant {
+  tranches = cliffs.map(cliff => Tranche { shares, months: 0, cliff })
+  Grant { ..usual_grant(), shares: shares * cliffs.size, tranches }
+}
+
+test "a percentage is of the tranches together, and is shared out by a running total" {
+  account = account_after([sale("2024-01-20")], single(:percent(25), false, in_steps(251, [
+    12, 24, 36, 48,
+  ])))
+  expect account.on("2024-01-20") == [753, 251, 0, 0, 0]
+  expect account.lots.map(lot => lot.vested(0)) == [62, 63, 63, 63]
+  expect account.on("2025-01-15")[1] == 440
+  expect account.on("2026-01-15")[1] == 628
+}
+
+test "many small tranches lose nothing to rounding" {
+  grant = single(:percent(50), false, in_steps(3, List.filled_by(48, at => at + 1)))
+  account = account_after([sale("2024-01-20")], grant)
+  expect ["2024-01-20", "2024-02-15", "2024-03-15"].map(text => account.on(text)[1]) == [72, 74, 75]
+}
+
+// Half of three tranches of 101 shares vests at a sale. The second one needs a launch.
+fn with_a_waiting_tranche(waives_conditions: Bool, deadline: Date? = none) -> Grant {
+  var grant = in_steps(101, [12, 12, 12])
+  grant.tranches[1].condition = Condition { milestone: "launch", deadline }
+  single(:percent(50), waives_conditions, grant)
+}
+
+test "a tranche that is still waiting is rounded on its own, and a waived one with the rest" {
+  (waives_conditions, at_the_sale) = each((false, 101), (true, 151))
+  var account = account_after([sale("2024-01-20")], with_a_waiting_tranche(waives_conditions))
+  expect account.on("2024-01-20")[1] == at_the_sale
+  account.apply(milestone("2024-06-01"))
+  expect account.on("2024-06-01")[1] == 151
+}
+
+test "a tranche that missed its deadline counts for nothing" {
+  grant = with_a_waiting_tranche(each(false, true), date("2024-01-19"))
+  expect account_after([sale("2024-01-20")], grant).on("2024-01-20") == [101, 101, 0, 0, 101]
+}
+
+test "a waived tranche catches up with its schedule before the percentage is taken" {
+  // The tranches have earned 1,300 and 325 shares, so 3,500 and 875 are left.
+  account = account_after([sale("2025-02-15")], single(:percent(33), true, launch_grant()))
+  expect account.on("2025-02-15")[1] == 1625 + 1443
+}
+
+test "a double trigger's percentage is of the tranches together, whichever trigger comes first" {
+  clause = DoubleTrigger { vests: :percent(25), after_sale: :months(12) }
+  var grant = Grant { ..in_steps(251, [12, 24, 36, 48]), double_trigger: clause }
+  account = account_after([sale("2024-01-20"), departure("2024-06-01", :dismissed)], grant)
+  expect account.on("2024-06-01") == [0, 251, 0, 0, 753]
+  expect account.next_change(day("2024-06-01")) == day("2024-08-31")
+
+  grant.double_trigger = DoubleTrigger { ..clause, before_sale: :months(3) }
+  expect account_after([departure("2024-06-01", :dismissed), sale("2024-07-01")], grant)
+      .on("2024-07-01")
+    == [0, 251, 0, 0, 753]
+}
+
+test "a percentage of the largest grant is exact" {
+  half = Int.max_value() / 2
+  tranches = [half, 1, half].map(shares => Tranche { shares, months: 48 })
+  grant = single(:percent(99), false, Grant { ..usual_grant(), shares: Int.max_value(), tranches })
+  expect account_after([sale("2024-01-20")], grant).on("2024-01-20")[1] == 9_131_138_316_486_228_048
 }
