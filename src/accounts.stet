@@ -4,7 +4,7 @@ part proofs/accounts
 
 import time { Date }
 import ./calendar { Day, DayAfter }
-import ./clauses { DoubleTrigger, SingleTrigger, SpeedUp }
+import ./clauses { DoubleTrigger, Percent, SingleTrigger, SpeedUp }
 import ./events { Departure, Event, Sale }
 import ./facts
 import ./lots { Lot }
@@ -440,6 +440,32 @@ pub proof fn nothing_vests_before_the_cliff(account: Account, day: Day) {
 pub proof fn time_vests_nothing_after_a_departure(account: Account, day: Day) {
   require account.today <= day and account.departure is not none
   claim account.position(day).vested() == account.position(account.today).vested()
+}
+
+// A clause vests its percentage of my unvested shares that wait for no milestone, short by less
+// than one share, however they're split into tranches.
+pub proof fn a_clause_vests_its_whole_percentage(
+  before: Account,
+  event: Event,
+  after: Account,
+  percent: Percent,
+  waives_conditions: Bool,
+) {
+  require before.after(event) == after
+  require match before.clause_fired_by(event) {
+    :single(clause) =>
+      clause.vests == :percent(percent) and clause.waives_conditions == waives_conditions
+    :double(clause) =>
+      clause.vests == :percent(percent) and clause.waives_conditions == waives_conditions
+    :neither => false
+  }
+
+  spec day = event.day()
+  spec served = before.service.months(day)
+  spec unvested = lots.pooled(before.lots, waives_conditions, served, day)
+  spec gained =
+    after.position(day).vested() - lots.caught_up(before.lots, waives_conditions, served, day)
+  claim gained * 100 <= unvested * percent < (gained + 1) * 100
 }
 
 // A purchase saves as many shares as it can from expiring by any later day.

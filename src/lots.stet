@@ -67,6 +67,24 @@ pub spec fn Lot.reached(self, milestone: Str, day: Day) -> Lot {
   if is_met { Lot { ..self, is_waiting: false } } else { self }
 }
 
+fn Lot.keeps_waiting(self, waives_conditions: Bool, day: Day) -> Bool {
+  @is_waiting and not (waives_conditions and day <= @tranche.deadline())
+}
+
+// Adds up the vested shares that a clause finds, once any lots that it waives have caught up.
+pub spec fn caught_up(lots: [Lot], waives_conditions: Bool, served: Months, day: Day) -> Int {
+  lots.sum(lot => if lot.keeps_waiting(waives_conditions, day) { 0 } else { lot.earned(served) })
+}
+
+// Adds up the shares that are then unvested, and wait for no milestone.
+pub spec fn pooled(lots: [Lot], waives_conditions: Bool, served: Months, day: Day) -> Int {
+  lots.sum(lot => if lot.keeps_waiting(waives_conditions, day) {
+    0
+  } else {
+    lot.tranche.shares - lot.earned(served)
+  })
+}
+
 // Returns the lot as it is once a clause has fired on `day`.
 pub fn Lot.sped_up(self, by: SpeedUp, waives_conditions: Bool, served: Months, day: Day) -> Lot {
   claim never panics
@@ -86,7 +104,7 @@ pub fn Lot.sped_up(self, by: SpeedUp, waives_conditions: Bool, served: Months, d
   // The tranche goes on waiting for its milestone, unless the clause waives that in time.
   claim result.is_waiting == (@is_waiting and (not waives_conditions or day > @tranche.deadline()))
 
-  is_waiting = @is_waiting and not (waives_conditions and day <= @tranche.deadline())
+  is_waiting = @keeps_waiting(waives_conditions, day)
   match by {
     :percent(percent) => {
       earned = @earned(served)

@@ -128,8 +128,20 @@ fn Model.speed_up(edit self, by: SpeedUp, waives_conditions: Bool) {
   served = @months_served()
   for edit part in @parts {
     if waives_conditions { part.is_met = true }
+  }
+
+  @vest()
+  var together = 0, given = 0
+  for edit part in @parts {
     match by {
-      :percent(percent) => part.early += (part.tranche.shares - part.earned(served)) * percent / 100
+      :percent(percent) => if part.is_met {
+        together += part.unvested
+        shares = together * percent / 100 - given
+        part.early += shares
+        given += shares
+      } else {
+        part.early += (part.tranche.shares - part.earned(served)) * percent / 100
+      }
       :months(months) => part.credit += months
     }
   }
