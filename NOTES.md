@@ -15,8 +15,6 @@ The spec leaves these to the plan's documents. Each is followed by what the prog
 - **Does every unpaid day count?** Yes, with no grace period. A leave moves the cliff and the
   installments, but not the expiry, a milestone's deadline or any window.
 - **Is resigning "for good reason" a trigger?** Only if it's recorded as `dismissed`.
-- **Is a clause's percentage of each tranche, or of the whole grant?** Of each tranche, rounded down
-  every time. So 50% of 48 tranches of 3 shares is 48 shares, where 50% of the whole would be 72.
 - **Can someone who is hired again get credit for earlier service?** Not by a vesting start on or
   before their departure, which is refused.
 - **Should terms that look like slips be refused?** They're taken as written: a deadline can be
@@ -36,6 +34,8 @@ The spec leaves these to the plan's documents. Each is followed by what the prog
 7. The next date that I'm told is the first on which any of my numbers changes.
 8. No accepted name begins or ends with white space.
 9. A leave with no end never holds up a job whose first day comes after the leave's date.
+10. A clause vests its percentage of my unvested shares that wait for no milestone, short by less
+    than one share, however they're split into tranches.
 
 ## Other rules
 
@@ -43,7 +43,12 @@ The spec leaves these to the plan's documents. Each is followed by what the prog
   expire or are forfeited on the next. A departure forfeits shares on its own date.
 - A month from the 31st ends on the last day of a shorter month. Installments are all counted from
   the vesting start, so they return to the 31st.
-- Each tranche's running total is rounded down, as is a clause's percentage of it.
+- Each tranche's running total is rounded down.
+- A clause's percentage is shared out by a running total, in the order in which the tranches are
+  listed: the first k that wait for no milestone together get the percentage of their unvested
+  shares together, rounded down. A waived tranche is one of those, once it has caught up with its
+  schedule. One that's still waiting is rounded down on its own, and one that missed its deadline
+  counts for nothing.
 - An installment that's due on the day of a departure, or on the first day of a leave, vests.
 - Events of one day take effect in this order: leave, milestone, sale, departure, exercise.
 - Service before the grant date vests on that date. A grant isn't in statements before it.

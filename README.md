@@ -50,7 +50,8 @@ space, even a tab or a no-break space, is refused. Nothing is trimmed.
 | *double_trigger* | A clause that needs a sale and a `dismissed` departure: vests, *waives_conditions*, and the periods after_sale and *before_sale* in which the dismissal counts |
 
 A clause's `vests` is `{"percent": 50}` of what is unvested, or `{"months": 12}` of extra service.
-Tranches still need their milestones, unless `waives_conditions` is true.
+Tranches still need their milestones, unless `waives_conditions` is true. A percentage is of all the
+tranches that wait for no milestone together, and is rounded down once.
 
 | A tranche's field | Meaning |
 |-|-|
@@ -110,6 +111,9 @@ Proved of each event that is replayed (src/accounts.stet and src/lots.stet):
   fires exactly when the second of its events falls in the window, by the expiry. Each adds just
   its own percentage or months, and ends the wait for a milestone only if it waives that. What it
   adds is counted as vested, in each tranche that isn't waiting.
+- A clause vests its percentage of the unvested shares that wait for no milestone, short by less than
+  one share, however they're split into tranches. They get it by a running total, in their listed
+  order, and a tranche that's still waiting is rounded down on its own.
 - When a sale after a dismissal opens a second window, the shares that had vested before still
   expire with the first. A purchase takes the shares that would expire soonest.
 - A milestone ends the wait of just the tranches that name it, if it comes in time and in service.

@@ -288,10 +288,8 @@ spec fn Account.lots_after(self, event: Event) -> [Lot] {
   day = event.day()
   served = @service.months(day)
   match @clause_fired_by(event) {
-    :single(clause) =>
-      @lots.map(lot => lot.sped_up(clause.vests, clause.waives_conditions, served, day))
-    :double(clause) =>
-      @lots.map(lot => lot.sped_up(clause.vests, clause.waives_conditions, served, day))
+    :single(clause) => lots.sped_up(@lots, clause.vests, clause.waives_conditions, served, day)
+    :double(clause) => lots.sped_up(@lots, clause.vests, clause.waives_conditions, served, day)
     :neither => if event is :milestone(milestone)
         and @departure is none
         and day <= @grant.expires.day_number() {
@@ -374,13 +372,12 @@ fn Account.sell(edit self, sale: Sale) {
 fn Account.speed_up(edit self, by: SpeedUp, waives_conditions: Bool) {
   require @sale is not none
   claim identical(self, Account { ..old self, lots: @lots })
-  claim @lots
-    == (old @lots).map(lot => lot.sped_up(by, waives_conditions, @service.months(@today), @today))
+  claim @lots == lots.sped_up(old @lots, by, waives_conditions, @service.months(@today), @today)
   claim @vested_by(@today) >= (old self).vested_by(@today)
   claim @missed_by(@today) == (old self).missed_by(@today)
 
   served = @service.months(@today)
-  @lots = @lots.map(lot => lot.sped_up(by, waives_conditions, served, @today))
+  @lots = lots.sped_up(@lots, by, waives_conditions, served, @today)
 }
 
 fn Account.depart(edit self, departure: Departure) fails Refusal {
@@ -466,6 +463,11 @@ pub proof fn a_clause_vests_its_whole_percentage(
   spec gained =
     after.position(day).vested() - lots.caught_up(before.lots, waives_conditions, served, day)
   claim gained * 100 <= unvested * percent < (gained + 1) * 100
+
+  prove after.service.months(day) == served
+  prove after.lots == lots.sped_up(before.lots, :percent(percent), waives_conditions, served, day)
+  prove after.position(day).vested() == after.lots.sum(lot => lot.vested(served))
+  prove gained == unvested * percent / 100
 }
 
 // A purchase saves as many shares as it can from expiring by any later day.

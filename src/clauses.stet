@@ -3,7 +3,7 @@ import ./calendar { Months, Period }
 
 pub type Percent = Int where 0 <= it <= 100
 
-// Either a part of each tranche's unvested shares vests at once, or its schedule jumps ahead.
+// Either a part of the grant's unvested shares vests at once, or its schedules jump ahead.
 pub type SpeedUp = percent(Percent) | months(Months)
 
 // Fires at the first sale after the grant is made, if the employee is still in service. A clause

@@ -1,6 +1,6 @@
 // A tranche, together with what has happened to it.
 import ./calendar { Day, Months }
-import ./clauses { SpeedUp }
+import ./clauses { Percent, SpeedUp }
 import ./terms { Shares, Tranche }
 
 pub type Lot {
@@ -26,6 +26,8 @@ fn Lot.earned(self, served: Months) -> Shares {
   scheduled = @tranche.scheduled(served + @extra_months)
   scheduled + min(@extra_shares, @tranche.shares - scheduled)
 }
+
+fn Lot.unearned(self, served: Months) -> Shares { @tranche.shares - @earned(served) }
 
 // The schedule keeps running while a lot waits, so it catches up when its condition is met.
 pub fn Lot.vested(self, served: Months) -> Shares {
@@ -85,13 +87,78 @@ pub spec fn pooled(lots: [Lot], waives_conditions: Bool, served: Months, day: Da
   })
 }
 
-// Returns the lot as it is once a clause has fired on `day`.
-pub fn Lot.sped_up(self, by: SpeedUp, waives_conditions: Bool, served: Months, day: Day) -> Lot {
+// Returns a grant's lots as they are once a clause has fired on `day`.
+pub fn sped_up(
+  lots: [Lot],
+  by: SpeedUp,
+  waives_conditions: Bool,
+  served: Months,
+  day: Day,
+) -> List<Lot> {
+  proved require lots.sum(lot => lot.tranche.shares) <= Int.max_value()
+  claim never panics
+  claim result.size == lots.size
+  claim every at, lot in lots {
+    before = pooled(lots[..at], waives_conditions, served, day)
+    result[at] == lot.sped_up(by, waives_conditions, served, day, before)
+  }
+
+  // A clause takes nothing back, and only its waiver ends a wait.
+  claim result.map(lot => lot.tranche) == lots.map(lot => lot.tranche)
+  claim result.sum(lot => lot.missed(day)) == lots.sum(lot => lot.missed(day))
+  claim result.sum(lot => lot.vested(served)) >= lots.sum(lot => lot.vested(served))
+  claim every at, lot in result {
+    lot.is_waiting == lots[at].keeps_waiting(waives_conditions, day)
+  }
+
+  // A percentage is rounded down just once.
+  claim if by is :percent(percent) {
+    result.sum(lot => lot.vested(served))
+      == caught_up(lots, waives_conditions, served, day)
+        + pooled(lots, waives_conditions, served, day) * percent / 100
+  }
+
+  var after = List<Lot>(), total: Shares = 0
+  for at, lot in lots {
+    invariant total == pooled(lots[..at], waives_conditions, served, day)
+    invariant total <= lots[..at].sum(each => each.tranche.shares)
+    invariant after.map(each => each.tranche) == lots[..at].map(each => each.tranche)
+    invariant after.sum(each => each.missed(day)) == lots[..at].sum(each => each.missed(day))
+    invariant after.sum(each => each.vested(served)) >= lots[..at].sum(each => each.vested(served))
+    invariant if by is :percent(percent) {
+      after.sum(each => each.vested(served))
+        == caught_up(lots[..at], waives_conditions, served, day) + total * percent / 100
+    }
+
+    after.push(lot.sped_up(by, waives_conditions, served, day, total))
+    if not lot.keeps_waiting(waives_conditions, day) { total += lot.unearned(served) }
+  }
+
+  after
+}
+
+// `pooled_before` is the running total of the unvested shares in the lots that are listed before
+// this one, and wait for no milestone.
+fn Lot.sped_up(
+  self,
+  by: SpeedUp,
+  waives_conditions: Bool,
+  served: Months,
+  day: Day,
+  pooled_before: Shares,
+) -> Lot {
+  require pooled_before <= Int.max_value() - @tranche.shares
   claim never panics
   claim result.tranche == @tranche and result.missed(day) == @missed(day)
   claim result.vested(served) >= @vested(served)
   claim if by is :percent(percent) {
-    result.earned(served) == @earned(served) + (@tranche.shares - @earned(served)) * percent / 100
+    left = @tranche.shares - @earned(served)
+    gained = result.earned(served) - @earned(served)
+    if result.is_waiting {
+      gained == left * percent / 100
+    } else {
+      pooled_before * percent / 100 + gained == (pooled_before + left) * percent / 100
+    }
   }
 
   claim if by is :months(months) {
@@ -107,9 +174,11 @@ pub fn Lot.sped_up(self, by: SpeedUp, waives_conditions: Bool, served: Months, d
   is_waiting = @keeps_waiting(waives_conditions, day)
   match by {
     :percent(percent) => {
-      earned = @earned(served)
-      early = (@tranche.shares - earned).mul_div(percent, 100, :floor) else never
-      ahead = earned + early - @tranche.scheduled(served + @extra_months)
+      // It's the running total that is rounded down, so fractions of a share aren't lost along the
+      // way. A lot that may never vest stays out of it.
+      before = if is_waiting { 0 } else { pooled_before }
+      early = percent_of(before + @unearned(served), percent) - percent_of(before, percent)
+      ahead = @earned(served) + early - @tranche.scheduled(served + @extra_months)
       Lot { ..self, is_waiting, extra_shares: ahead }
     }
     :months(months) => {
@@ -121,6 +190,10 @@ pub fn Lot.sped_up(self, by: SpeedUp, waives_conditions: Bool, served: Months, d
       Lot { ..self, is_waiting, extra_months }
     }
   }
+}
+
+fn percent_of(shares: Shares, percent: Percent) -> Shares {
+  shares.mul_div(percent, 100, :floor) else never
 }
 
 pub proof fn lot_never_goes_back(lot: Lot, earlier: Months, later: Months) {
