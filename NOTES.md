@@ -2,24 +2,7 @@
 
 ## Open questions about the spec
 
-The spec leaves these to the plan's documents. Each is followed by what the program does today.
-
-- **Does a dismissal before the sale count for a double trigger?** Only if the clause has
-  `before_sale`. The unvested shares then stay unvested until a sale comes or that period ends.
-  Meanwhile a milestone doesn't count, and a tranche is still forfeited at its deadline.
-- **How long can shares be bought if they vest at a sale after the dismissal?** They get the
-  dismissal's window afresh from the sale, since they could otherwise expire as they vest. Shares
-  that had vested earlier keep their old window, and are bought first.
-- **What happens to the schedule after a partial speed-up?** The shares come off its end, so later
-  installments keep their size and it finishes early.
-- **Does every unpaid day count?** Yes, with no grace period. A leave moves the cliff and the
-  installments, but not the expiry, a milestone's deadline or any window.
-- **Is resigning "for good reason" a trigger?** Only if it's recorded as `dismissed`.
-- **Can someone who is hired again get credit for earlier service?** Not by a vesting start on or
-  before their departure, which is refused.
-- **Should terms that look like slips be refused?** They're taken as written: a deadline can be
-  before the grant date, `cliff` and `every` can be longer than `months`, and someone who has died
-  can get a new grant.
+None.
 
 ## Rules that must always hold
 
@@ -50,6 +33,10 @@ The spec leaves these to the plan's documents. Each is followed by what the prog
   schedule. One that's still waiting is rounded down on its own, and one that missed its deadline
   counts for nothing.
 - An installment that's due on the day of a departure, or on the first day of a leave, vests.
+- Every unpaid day counts, with no grace period. A leave moves the cliff and the installments, but
+  not the expiry, a milestone's deadline or any window.
+- Unless a grant says otherwise, vested shares can be bought for 90 days after a resignation or a
+  dismissal, for 12 months after disability or death, and only on the day of a dismissal for cause.
 - Events of one day take effect in this order: leave, milestone, sale, departure, exercise.
 - Service before the grant date vests on that date. A grant isn't in statements before it.
 - When a grant expires, its exercisable shares expire and its unvested shares are forfeited. No
@@ -59,10 +46,20 @@ The spec leaves these to the plan's documents. Each is followed by what the prog
 - Someone on leave can exercise, and milestones and clauses apply to them.
 - A sale before the grant date doesn't count. Each clause fires at most once, and any sale can open
   the double trigger's window. That window is counted from whichever trigger came first.
+- Resigning "for good reason" is a trigger only if it's recorded as `dismissed`.
+- A dismissal before the sale counts only if the double trigger has `before_sale`. The unvested
+  shares then stay unvested until a sale comes or that period ends. Meanwhile a milestone doesn't
+  count, and a tranche is still forfeited at its deadline.
+- Shares that vest at a sale after the dismissal get the dismissal's window afresh from the sale.
+  Shares that had vested earlier keep their old window, and are bought first.
+- The shares that a percentage vests come off the end of each tranche's schedule, so later
+  installments keep their size and it finishes early.
 - A clause's extra months count toward the cliff, and its percentage vests even before the cliff. A
   waiver doesn't bring back a tranche whose deadline has passed.
 - A departure ends all of the employee's grants. A grant whose date and vesting start are both later
-  belongs to a new job. A departure between a grant's vesting start and its later date is refused.
+  belongs to a new job. A rehire's vesting start on or before the departure is refused.
+- Terms that look like slips are taken as written: a deadline can be before the grant date, `cliff`
+  and `every` can be longer than `months`, and someone who has died can get a new grant.
 - The ledger doesn't record hires. A leave with a `through` that's dated before someone's first
   grant, or between a departure and their next grant, counts for the job that follows.
 - Also refused: leaves of one job that overlap, a leave or departure in a job that has no grant, and

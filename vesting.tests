@@ -156,6 +156,32 @@ test "a grant can't count service from a job that ended before it was made" {
   ) fails Refused { reason: :left_before_grant, .. }
 }
 
+test "a rehire's vesting start has to come after the departure" {
+  first = Grant { ..usual_grant(), id: "G0", granted: date("2020-01-15") }
+  events: List<Event> = [departure("2021-06-30", each(:resigned, :died))]
+  var ledger = Ledger {
+    grants: [first, Grant { ..usual_grant(), vesting_start: date("2021-06-30") }],
+    events,
+  }
+
+  expect ledger.statement(date("2024-01-15")) fails Refused { reason: :left_before_grant, .. }
+  ledger.grants[1].vesting_start = date("2021-07-01")
+  expect ledger.on("2024-01-15")[1] == [1800, 3000, 0, 0, 0]
+}
+
+test "an early deadline, and a cliff or an interval past the schedule's end, are taken as written" {
+  condition = Condition { milestone: "launch", deadline: date("2023-12-31") }
+  tranches: List<Tranche> = [
+    Tranche { shares: 800, months: 12, condition },
+    Tranche { shares: 1000, months: 12, every: 18 },
+    Tranche { shares: 3000, months: 12, cliff: 24 },
+  ]
+  ledger = Ledger { grants: [Grant { ..usual_grant(), tranches }] }
+  expect ledger.on(each("2024-01-15", "2025-01-14")) == [[4000, 0, 0, 0, 800]]
+  expect ledger.on(each("2025-01-15", "2026-01-14")) == [[3000, 1000, 0, 0, 800]]
+  expect ledger.on("2026-01-15") == [[0, 4000, 0, 0, 800]]
+}
+
 test "a milestone on the last day of service counts, however the events are listed" {
   events: List<Event> = [
     exercise("2025-02-01", 1500),
