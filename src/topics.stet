@@ -84,7 +84,14 @@ pub fn Index.new(grants: [Grant], events: [Event]) -> Index fails Refused {
         == grants[..at].any(each => concerns(event, each, events))
     }
 
-    for topic in departures.topics_of(grant) { entries[topic] = [] }
+    spec before = entries
+    topics = departures.topics_of(grant)
+    for topic in topics { entries[topic] = [] }
+
+    // Without this step, the last invariant needs a long search.
+    prove every topic: Topic {
+      entries.has(topic) == (before.has(topic) or topics.has(topic))
+    }
   }
 
   for at, event in events {
