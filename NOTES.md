@@ -12,13 +12,18 @@ None.
 3. A clause that needs both a sale and a dismissal fires only when both fall within its window.
 4. What has vested is never taken back, and what has expired or been forfeited never returns.
 5. Unpaid leave delays my vesting by exactly the days that I was away.
-6. Unless a clause speeds it up, nothing vests before my waiting period ends, before its milestone
-   is reached, or after I have left.
+6. Unless a clause or an acceleration speeds it up, nothing vests before my waiting period ends or
+   before its milestone is reached. Only a clause vests anything after I have left.
 7. The next date that I'm told is the first on which any of my numbers changes.
 8. No accepted name begins or ends with white space.
 9. A leave with no end never holds up a job whose first day comes after the leave's date.
-10. A clause vests its percentage of my unvested shares that wait for no milestone, short by less
-    than one share, however they're split into tranches.
+10. A clause or an acceleration vests its percentage of my unvested shares that wait for no
+    milestone, short by less than one share, however they're split into tranches.
+11. A decision of the board changes none of my counts before its date, and none of another grant's.
+12. Whatever the board decides, my vested shares stay vested, what has expired or been forfeited
+    never returns, and nothing is bought after the grant's expiry.
+13. After a cancellation, nothing more of that grant vests. If it includes vested shares, none is
+    bought after its date.
 
 ## Other rules
 
@@ -37,13 +42,14 @@ None.
   not the expiry, a milestone's deadline or any window.
 - Unless a grant says otherwise, vested shares can be bought for 90 days after a resignation or a
   dismissal, for 12 months after disability or death, and only on the day of a dismissal for cause.
-- Events of one day take effect in this order: leave, milestone, sale, departure, exercise.
+- Events of one day take effect in this order: leave, milestone, sale, acceleration, departure,
+  extension, cancellation, exercise.
 - Service before the grant date vests on that date. A grant isn't in statements before it.
 - When a grant expires, its exercisable shares expire and its unvested shares are forfeited. No
   window outlasts it.
 - A milestone counts for every grant that names it, even one that is made later, and the tranche
   catches up with its schedule. It doesn't count after the employee has left.
-- Someone on leave can exercise, and milestones and clauses apply to them.
+- Someone on leave can exercise, and milestones, clauses and decisions apply to them.
 - A sale before the grant date doesn't count. Each clause fires at most once, and any sale can open
   the double trigger's window. That window is counted from whichever trigger came first.
 - Resigning "for good reason" is a trigger only if it's recorded as `dismissed`.
@@ -56,6 +62,24 @@ None.
   installments keep their size and it finishes early.
 - A clause's extra months count toward the cliff, and its percentage vests even before the cliff. A
   waiver doesn't bring back a tranche whose deadline has passed.
+- An acceleration vests what a clause would by firing that day, under all of those rules. A grant may
+  have several, each working on what is then unvested, and its own clauses still fire.
+- An extension lengthens each window that's open on its date, and a window that a later sale opens
+  lasts at least as long. It never shortens or reopens a window, and doesn't lengthen a double
+  trigger's periods. One that goes past the grant's expiry ends with the grant.
+- What's due on the day of a cancellation vests. The rest is forfeited that day, even shares that
+  were kept in case of a sale, and afterward no milestone counts and no clause fires for that grant.
+- After a cancellation, a departure still limits the time to buy by its usual window. If the
+  cancellation includes vested shares, no later event gives more time.
+- A cancellation that finds nothing to cancel is accepted, and so are the employee's later leaves
+  and departure. A second cancellation can take the vested shares that the first one left.
+- A decision is refused if it's dated before its grant's date or after its expiry.
+- An acceleration is refused after the day of the departure, after a cancellation, or if its grant
+  has another that day. After a departure, the message says to date it on the last day of service,
+  whatever else is wrong with it.
+- An extension is refused if the employee hasn't left that job, if `through` is before its date, or
+  if no window is open, even while shares are kept in case of a sale. With no window open, the
+  message gives the last day to buy, whatever else is wrong with it.
 - A departure ends all of the employee's grants. A grant whose date and vesting start are both later
   belongs to a new job. A rehire's vesting start on or before the departure is refused.
 - Terms that look like slips are taken as written: a deadline can be before the grant date, `cliff`
