@@ -28,6 +28,7 @@ pub type Event = events.Event
 pub type Leave = events.Leave
 pub type Milestone = events.Milestone
 pub type Sale = events.Sale
+pub type Acceleration = events.Acceleration
 pub type Departure = events.Departure
 pub type Exercise = events.Exercise
 

@@ -5,7 +5,7 @@ part proofs/accounts
 import time { Date }
 import ./calendar { Day, DayAfter }
 import ./clauses { DoubleTrigger, Percent, SingleTrigger, SpeedUp }
-import ./events { Departure, Event, Sale }
+import ./events { Acceleration, Departure, Event, Sale }
 import ./facts
 import ./lots { Lot }
 import ./position { Position }
@@ -23,7 +23,8 @@ pub type Account {
   service: Service,
   lots: List<Lot>,
   pub readonly exercised: Shares = 0,
-  sale: Day? = none,  // This is the latest sale since the grant was made.
+  sale: Day? = none,         // This is the latest sale since the grant was made.
+  accelerated: Day? = none,  // This is the day of the latest acceleration.
   departure: Departure? = none,
   forfeits_on: DayAfter,  // Whatever is unvested on this day is forfeited.
   buy_by: Day,            // Whatever is exercisable after this day expires.
@@ -31,7 +32,7 @@ pub type Account {
 }
   claim @lots.map(lot => lot.tranche) == @grant.tranches
   claim @lots.sum(lot => lot.tranche.shares) == @grant.shares
-  claim if @sale is none {
+  claim if @sale is none and @accelerated is none {
     every lot in @lots { lot.is_on_schedule() }
   }
 
@@ -188,13 +189,16 @@ pub fn Account.apply(edit self, event: Event) fails Refusal {
   // Nothing else is refused without its reason.
   claim match event {
     :leave(_) => fails == (old @service).is_on_leave(@today)
+    :acceleration(_) => succeeds
+      == (@grant.is_in_term(@today) and old @departure is none and old @accelerated != @today)
     :departure(_) => fails == (old @departure is not none or @today < @granted)
     :milestone(_) | :sale(_) => succeeds
     :exercise(_) => true
   }
 
   // A clause fires exactly when its triggers have happened, and then vests just what it says.
-  // Nothing else changes the tranches, except that a milestone ends the wait of those that need it.
+  // So does an acceleration. Nothing else changes the tranches, except that a milestone ends the
+  // wait of those that need it.
   claim if succeeds { @lots == (old self).lots_after(event) }
 
   // The double trigger never fires without both a sale and a dismissal within its window.
@@ -209,6 +213,9 @@ pub fn Account.apply(edit self, event: Event) fails Refusal {
   } else {
     @departure == old @departure
   }
+
+  claim @accelerated
+    == if event is :acceleration(_) and succeeds { @today } else { old @accelerated }
 
   // Only a leave pauses the service clock, and only a departure stops it.
   claim if succeeds { @service == (old self).service_after(event) }
@@ -237,6 +244,7 @@ pub fn Account.apply(edit self, event: Event) fails Refusal {
     :leave(leave) => @take_leave(leave.through?.day_number() else calendar.last_day)
     :milestone(milestone) => @reach(milestone.name)
     :sale(sale) => @sell(sale)
+    :acceleration(acceleration) => @accelerate(acceleration)
     :departure(departure) => @depart(departure)
     :exercise(exercise) => @exercise(exercise.shares)
   }
@@ -267,7 +275,7 @@ spec fn Account.clause_fired_by(self, event: Event) -> Fired {
     :departure(departure) =>
       departure.reason is :dismissed and @sale is some(sale) and day <= clause.after_sale.end(sale)
     :sale(_) => @last_day_for_a_sale() is some(last) and day <= last
-    :leave(_) | :milestone(_) | :exercise(_) => false
+    :leave(_) | :milestone(_) | :acceleration(_) | :exercise(_) => false
   }
 
   if is_second_trigger { :double(clause) } else { :neither }
@@ -287,6 +295,10 @@ spec fn Account.last_day_for_a_sale(self) -> Int? {
 spec fn Account.lots_after(self, event: Event) -> [Lot] {
   day = event.day()
   served = @service.months(day)
+  if event is :acceleration(decision) {
+    return lots.sped_up(@lots, decision.vests, decision.waives_conditions, served, day)
+  }
+
   match @clause_fired_by(event) {
     :single(clause) => lots.sped_up(@lots, clause.vests, clause.waives_conditions, served, day)
     :double(clause) => lots.sped_up(@lots, clause.vests, clause.waives_conditions, served, day)
@@ -304,7 +316,7 @@ spec fn Account.service_after(self, event: Event) -> Service {
   match event {
     :leave(leave) => @service.paused(event.day(), leave.last_day())
     :departure(_) => @service.stopped(event.day())
-    :milestone(_) | :sale(_) | :exercise(_) => @service
+    :milestone(_) | :sale(_) | :acceleration(_) | :exercise(_) => @service
   }
 }
 
@@ -369,8 +381,26 @@ fn Account.sell(edit self, sale: Sale) {
   }
 }
 
+// The board can only decide about a grant between its date and its expiry.
+fn Account.check_decision_date(self) fails Refusal {
+  if @today < @granted { fail :decided_before_grant(@grant.granted) }
+  if @today > @grant.expires.day_number() { fail :decided_after_expiry(@grant.expires) }
+}
+
+fn Account.accelerate(edit self, acceleration: Acceleration) fails Refusal {
+  claim @position(@today).can_follow((old self).position(@today))
+
+  if @departure is some(departure) { fail :accelerated_after_leaving(departure.date) }
+  @check_decision_date()
+
+  // Two in one day would vest more or less according to which of them was listed first.
+  if @accelerated == @today { fail :already_accelerated }
+  @accelerated = @today
+  @speed_up(acceleration.vests, acceleration.waives_conditions)
+}
+
 fn Account.speed_up(edit self, by: SpeedUp, waives_conditions: Bool) {
-  require @sale is not none
+  require @sale is not none or @accelerated is not none
   claim identical(self, Account { ..old self, lots: @lots })
   claim @lots == lots.sped_up(old @lots, by, waives_conditions, @service.months(@today), @today)
   claim @vested_by(@today) >= (old self).vested_by(@today)
@@ -429,7 +459,7 @@ pub proof fn time_takes_nothing_back(account: Account, earlier: Day, later: Day)
 }
 
 pub proof fn nothing_vests_before_the_cliff(account: Account, day: Day) {
-  require account.today <= day and account.sale is none
+  require account.today <= day and account.sale is none and account.accelerated is none
   require every lot in account.lots { account.service.months(day) < lot.tranche.cliff }
   claim account.position(day).vested() == 0
 }
@@ -439,8 +469,8 @@ pub proof fn time_vests_nothing_after_a_departure(account: Account, day: Day) {
   claim account.position(day).vested() == account.position(account.today).vested()
 }
 
-// A clause vests its percentage of my unvested shares that wait for no milestone, short by less
-// than one share, however they're split into tranches.
+// A clause or an acceleration vests its percentage of my unvested shares that wait for no
+// milestone, short by less than one share, however they're split into tranches.
 pub proof fn a_clause_vests_its_whole_percentage(
   before: Account,
   event: Event,
@@ -454,7 +484,9 @@ pub proof fn a_clause_vests_its_whole_percentage(
       clause.vests == :percent(percent) and clause.waives_conditions == waives_conditions
     :double(clause) =>
       clause.vests == :percent(percent) and clause.waives_conditions == waives_conditions
-    :neither => false
+    :neither => event is :acceleration(decision)
+      and decision.vests == :percent(percent)
+      and decision.waives_conditions == waives_conditions
   }
 
   spec day = event.day()

@@ -4,7 +4,7 @@ import time { Date }
 import ./calendar { Period }
 import ./clauses { DoubleTrigger, SingleTrigger, SpeedUp }
 import ./company_model { Company }
-import ./events { Departure, Event, Exercise, Leave, Milestone, Sale }
+import ./events { Acceleration, Departure, Event, Exercise, Leave, Milestone, Sale }
 import ./report
 import ./samples { counts, date }
 import ./terms { Condition, Grant, Reason, Tranche, Windows }
@@ -66,7 +66,7 @@ fn draw_grant(edit rng: Rng, id: Str = "G", employee: Str = "Ann", from: Int = 0
   }
 }
 
-// Draws one day's events, in the order in which they take effect.
+// Draws one day's events, apart from the board's decisions.
 fn draw_events(edit rng: Rng, n: Int, grant: Str = "G", employee: Str = "Ann") -> List<Event> {
   var events = List<Event>()
   if n % 10 > 2 { return events }
@@ -94,6 +94,33 @@ fn draw_events(edit rng: Rng, n: Int, grant: Str = "G", employee: Str = "Ann") -
   events
 }
 
+// Draws one day's decisions about a grant. There can be two of a kind.
+fn draw_decisions(edit rng: Rng, n: Int, grant: Str = "G") -> List<Event> {
+  var events = List<Event>()
+  if n % 10 > 2 { return events }
+
+  today = nth_day(n)
+  for _ in 0..2 {
+    if rng.below(50) == 0 {
+      vests = draw_speed_up(edit rng)
+      waives_conditions = rng.below(2) == 0
+      events.push(:acceleration(Acceleration { date: today, grant, vests, waives_conditions }))
+    }
+  }
+
+  events
+}
+
+// Puts one day's events in the order in which they take effect.
+fn in_order(events: [Event]) -> List<Event> {
+  events.filter(event => event is :leave(_))
+    + events.filter(event => event is :milestone(_))
+    + events.filter(event => event is :sale(_))
+    + events.filter(event => event is :acceleration(_))
+    + events.filter(event => event is :departure(_))
+    + events.filter(event => event is :exercise(_))
+}
+
 fn is_refused(grants: List<Grant>, events: List<Event>) -> Bool {
   _ = Ledger { grants, events }.statement(nth_day(0)) catch _ { return true }
   false
@@ -102,11 +129,14 @@ fn is_refused(grants: List<Grant>, events: List<Event>) -> Bool {
 test "every day's position and next change, and every refusal, agree with the model" (seed: u64) {
   set_time_limit(120s)
   var rng = random.new(seed), events = List<Event>(), expected = List<List<Int>>()
+  has_decisions = each(false, true)
   grant = draw_grant(edit rng)
   var model = Company.new([grant], nth_day(-1))
   for n in 0..days {
     model.next_day()
-    for event in draw_events(edit rng, n) {
+    var drawn = draw_events(edit rng, n)
+    if has_decisions { drawn.append(draw_decisions(edit rng, n)) }
+    for event in in_order(drawn) {
       if model.accepts(event) {
         events.push(event)
       } else {
@@ -149,11 +179,7 @@ fn draw_company_events(edit rng: Rng, n: Int, grant_count: Int) -> List<Event> {
 
   // There's only one company, so most of the sales are dropped.
   if rng.below(4) > 0 { drawn.retain(event => event is not :sale(_)) }
-  drawn.filter(event => event is :leave(_))
-    + drawn.filter(event => event is :milestone(_))
-    + drawn.filter(event => event is :sale(_))
-    + drawn.filter(event => event is :departure(_))
-    + drawn.filter(event => event is :exercise(_))
+  drawn
 }
 
 // Returns the cells that follow a row's names, given the five counts.
@@ -185,11 +211,17 @@ fn expected_rows(grants: [Grant], lived: [List<List<Int>>], n: Int) -> List<Text
 test "a company's table and refusals agree with the model, in any order of events" (seed: u64) {
   set_time_limit(120s)
   var rng = random.new(seed), events = List<Event>(), lived = List<List<List<Int>>>()
+  has_decisions = each(false, true)
   grants = draw_grants(edit rng)
   var company = Company.new(grants, nth_day(-1))
   for n in 0..days {
     company.next_day()
-    for event in draw_company_events(edit rng, n, grants.size) {
+    var drawn = draw_company_events(edit rng, n, grants.size)
+    if has_decisions {
+      for at in 0..=grants.size { drawn.append(draw_decisions(edit rng, n, "G{at}")) }
+    }
+
+    for event in in_order(drawn) {
       if company.accepts(event) {
         events.push(event)
       } else {

@@ -41,7 +41,7 @@ pub fn Company.accepts(edit self, event: Event) -> Bool {
   is_accepted = match event {
     :sale(_) => true
     :milestone(_) => answers.has(true)
-    :leave(_) | :departure(_) | :exercise(_) => answers.has(true) and not answers.has(false)
+    else => answers.has(true) and not answers.has(false)
   }
 
   if is_accepted { @holdings = holdings }
@@ -61,6 +61,7 @@ fn Holding.hears(edit self, event: Event) -> Bool? {
 
       @has_ended = true
     }
+    :acceleration(acceleration) => if acceleration.grant != @grant.id { return none }
     :exercise(exercise) => if exercise.grant != @grant.id { return none }
     :milestone(_) | :sale(_) => {}
   }

@@ -2,12 +2,14 @@
 import json { Json }
 import time { Date }
 import ./calendar { Day }
+import ./clauses { SpeedUp }
 import ./terms { Name, Reason, SomeShares }
 
 pub type Event =
   | leave(Leave)
   | milestone(Milestone)
   | sale(Sale)
+  | acceleration(Acceleration)
   | departure(Departure)
   | exercise(Exercise)
 
@@ -26,6 +28,9 @@ pub data Milestone { date: Date, name: Name }
 
 pub data Sale { date: Date }
 
+// The board vests what a clause on these terms would by firing on `date`.
+pub data Acceleration { date: Date, grant: Name, vests: SpeedUp, waives_conditions: Bool = false }
+
 // The date is the last day of service.
 pub data Departure { date: Date, employee: Name, reason: Reason }
 
@@ -36,6 +41,7 @@ pub fn Event.day(self) -> Day {
     :leave(leave) => leave.date
     :milestone(milestone) => milestone.date
     :sale(sale) => sale.date
+    :acceleration(acceleration) => acceleration.date
     :departure(departure) => departure.date
     :exercise(exercise) => exercise.date
   }
@@ -50,11 +56,12 @@ pub spec fn Event.shares_bought(self) -> Int {
 // Events of one day take effect in this order, however the administrator lists them. It gives an
 // employee the benefit of all that happens on their last day.
 pub table rank_in_day(event: Event) -> Int {
-  :leave(_)     => 0
-  :milestone(_) => 1
-  :sale(_)      => 2
-  :departure(_) => 3
-  :exercise(_)  => 4
+  :leave(_)        => 0
+  :milestone(_)    => 1
+  :sale(_)         => 2
+  :acceleration(_) => 3
+  :departure(_)    => 4
+  :exercise(_)     => 5
 }
 
 pub spec fn Event.is_no_later_than(self, other: Event) -> Bool {

@@ -29,6 +29,7 @@ pub type Model {
   paid_days: Int = 0,
   leave_ends: Date? = none,
   sales: List<Date> = [],
+  accelerations: List<Date> = [],
   left: Departure? = none,
   held_until: Date? = none,
 }
@@ -64,6 +65,8 @@ fn Model.is_on_leave(self) -> Bool { @leave_ends is some(last) and @today <= las
 pub fn Model.forget_leave(edit self) { @leave_ends = none }
 
 fn Model.is_running(self) -> Bool { @left is none and @today <= @grant.expires }
+
+fn Model.is_in_term(self) -> Bool { @grant.granted <= @today <= @grant.expires }
 
 fn Model.start(self) -> Date { @grant.vesting_start else @grant.granted }
 
@@ -170,6 +173,11 @@ pub fn Model.accepts(edit self, event: Event) -> Bool {
     }
     :milestone(milestone) => return @reach(milestone.name)
     :sale(_) => if @today >= @grant.granted { @sell() }
+    :acceleration(acceleration) => {
+      if not @is_in_term() or @left is not none or @accelerations.has(@today) { return false }
+      @accelerations.push(@today)
+      @speed_up(acceleration.vests, acceleration.waives_conditions)
+    }
     :departure(departure) => {
       if @left is not none or @today < @grant.granted { return false }
       @depart(departure)

@@ -111,8 +111,8 @@ pub proof fn a_double_trigger_needs_both_events(
   }
 }
 
-// However one day's events are listed, an employee leaves only after that day's leave, milestones
-// and sale have counted, and buys only after all that could vest has done so.
+// However one day's events are listed, an employee leaves only after that day's leave, milestones,
+// sale and acceleration have counted, and buys only after all that could vest has done so.
 pub proof fn a_days_events_count_before_leaving_or_buying(
   ledger: Ledger,
   grant: Grant,
@@ -124,6 +124,7 @@ pub proof fn a_days_events_count_before_leaving_or_buying(
     first = entries[earlier].event
     second = entries[later].event
     first.day() < second.day() or match first {
+      :acceleration(_) => second is not (:leave(_) | :milestone(_) | :sale(_))
       :departure(_) => second is :departure(_) | :exercise(_)
       :exercise(_) => second is :exercise(_)
       :leave(_) | :milestone(_) | :sale(_) => true

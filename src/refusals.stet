@@ -15,6 +15,10 @@ pub type Refusal =
   | left_before_grant
   | not_exercisable(exercisable: Shares)
   | window_closed(last_day: Date)
+  | decided_before_grant(granted: Date)
+  | decided_after_expiry(expires: Date)
+  | accelerated_after_leaving(last_day: Date)
+  | already_accelerated
 
 Refusal is Shown {
   fn text(self) -> Text {
@@ -34,6 +38,11 @@ Refusal is Shown {
       :not_exercisable(exercisable) =>
         "only {exercisable.with_noun("share", "shares")} can be exercised on that date"
       :window_closed(last_day) => "the last day to exercise was {last_day}"
+      :decided_before_grant(granted) => "the grant wasn't made until {granted}"
+      :decided_after_expiry(expires) => "the grant's last day was {expires}"
+      :accelerated_after_leaving(last_day) =>
+        "the employee had left: date the acceleration on the last day of service, {last_day}"
+      :already_accelerated => "the grant has another acceleration on that date"
     }
   }
 }

@@ -34,6 +34,7 @@ pub spec fn concerns(event: Event, grant: Grant, events: [Event]) -> Bool {
     :leave(leave) => is_same_job(events, grant, leave.employee, event.day())
     :milestone(milestone) => grant.tranches.any(tranche => tranche.needs(milestone.name))
     :sale(_) => true
+    :acceleration(acceleration) => acceleration.grant == grant.id
     :departure(departure) => is_same_job(events, grant, departure.employee, event.day())
     :exercise(exercise) => exercise.grant == grant.id
   }

@@ -1,7 +1,8 @@
 // Values that the tests of several modules start from.
 import time { Date }
 import ./calendar { Day }
-import ./events { Departure, Event, Exercise, Leave, Milestone, Sale }
+import ./clauses { SpeedUp }
+import ./events { Acceleration, Departure, Event, Exercise, Leave, Milestone, Sale }
 import ./position { Position }
 import ./terms { Condition, Grant, Reason, Tranche }
 
@@ -38,6 +39,15 @@ pub fn milestone(on: Str, name: Str = "launch") -> Event {
 }
 
 pub fn sale(on: Str) -> Event { :sale(Sale { date: date(on) }) }
+
+pub fn acceleration(
+  on: Str,
+  vests: SpeedUp,
+  waives_conditions: Bool = false,
+  grant: Str = "G1",
+) -> Event {
+  :acceleration(Acceleration { date: date(on), grant, vests, waives_conditions })
+}
 
 pub fn departure(on: Str, reason: Reason, employee: Str = "Ann") -> Event {
   :departure(Departure { date: date(on), employee, reason })

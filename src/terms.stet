@@ -40,6 +40,10 @@ pub fn Grant.service_start(self) -> Date { @vesting_start else @granted }
 // The employee was in the job by this day.
 pub fn Grant.first_day(self) -> Day { min(@granted, @service_start()).day_number() }
 
+pub spec fn Grant.is_in_term(self, day: Day) -> Bool {
+  @granted.day_number() <= day <= @expires.day_number()
+}
+
 // A purchase window never outlasts the grant.
 pub fn Grant.last_day_to_buy(self, reason: Reason, from: Day) -> Day {
   min(@windows.after(reason).end(from), @expires.day_number())

@@ -198,6 +198,7 @@ fn Departures.topic_of(self, event: Event) -> Topic {
     :leave(leave) => @job(leave.employee, event.day())
     :milestone(milestone) => :milestone(milestone.name)
     :sale(_) => :company
+    :acceleration(acceleration) => :grant(acceleration.grant)
     :departure(departure) => @job(departure.employee, event.day())
     :exercise(exercise) => :grant(exercise.grant)
   }
