@@ -30,6 +30,7 @@ pub type Milestone = events.Milestone
 pub type Sale = events.Sale
 pub type Acceleration = events.Acceleration
 pub type Departure = events.Departure
+pub type Extension = events.Extension
 pub type Exercise = events.Exercise
 
 // The values that those may hold.

@@ -5,7 +5,7 @@ part proofs/accounts
 import time { Date }
 import ./calendar { Day, DayAfter }
 import ./clauses { DoubleTrigger, Percent, SingleTrigger, SpeedUp }
-import ./events { Acceleration, Departure, Event, Sale }
+import ./events { Acceleration, Departure, Event, Extension, Sale }
 import ./facts
 import ./lots { Lot }
 import ./position { Position }
@@ -192,6 +192,8 @@ pub fn Account.apply(edit self, event: Event) fails Refusal {
     :acceleration(_) => succeeds
       == (@grant.is_in_term(@today) and old @departure is none and old @accelerated != @today)
     :departure(_) => fails == (old @departure is not none or @today < @granted)
+    :extension(extension) => succeeds
+      == (old @departure is not none and @today <= min(old @buy_by, extension.through.day_number()))
     :milestone(_) | :sale(_) => succeeds
     :exercise(_) => true
   }
@@ -221,17 +223,15 @@ pub fn Account.apply(edit self, event: Event) fails Refusal {
   claim if succeeds { @service == (old self).service_after(event) }
 
   // A purchase window opens at a departure, and once more if a later sale fires the double trigger.
-  spec opens_window = event is :departure(_) or (old self).clause_fired_by(event) is :double(_)
-  claim if succeeds and opens_window {
-    @departure is some(departure) and @buy_by == @grant.last_day_to_buy(departure.reason, @today)
-  } else {
-    @buy_by == old @buy_by
-  }
+  claim if succeeds { @buy_by == (old self).buy_by_after(event) }
 
   // The shares that had vested before such a sale keep their old window, and are bought first.
-  claim if opens_window and event is :sale(_) {
+  // An extension only lengthens that window while it's open.
+  claim if event is :sale(_) and (old self).clause_fired_by(event) is :double(_) {
     @earlier.buy_by == old @buy_by
       and @earlier.unbought == (old self).vested_by(@today) - @exercised
+  } else if event is :extension(extension) and succeeds and @today <= old @earlier.buy_by {
+    @earlier == Batch { ..old @earlier, buy_by: @extended(old @earlier.buy_by, extension) }
   } else {
     bought = if @today <= @earlier.buy_by { @exercised - old @exercised } else { 0 }
     @earlier.buy_by == old @earlier.buy_by
@@ -246,6 +246,7 @@ pub fn Account.apply(edit self, event: Event) fails Refusal {
     :sale(sale) => @sell(sale)
     :acceleration(acceleration) => @accelerate(acceleration)
     :departure(departure) => @depart(departure)
+    :extension(extension) => @extend(extension)
     :exercise(exercise) => @exercise(exercise.shares)
   }
 }
@@ -275,7 +276,7 @@ spec fn Account.clause_fired_by(self, event: Event) -> Fired {
     :departure(departure) =>
       departure.reason is :dismissed and @sale is some(sale) and day <= clause.after_sale.end(sale)
     :sale(_) => @last_day_for_a_sale() is some(last) and day <= last
-    :leave(_) | :milestone(_) | :acceleration(_) | :exercise(_) => false
+    :leave(_) | :milestone(_) | :acceleration(_) | :extension(_) | :exercise(_) => false
   }
 
   if is_second_trigger { :double(clause) } else { :neither }
@@ -316,8 +317,24 @@ spec fn Account.service_after(self, event: Event) -> Service {
   match event {
     :leave(leave) => @service.paused(event.day(), leave.last_day())
     :departure(_) => @service.stopped(event.day())
-    :milestone(_) | :sale(_) | :acceleration(_) | :exercise(_) => @service
+    :milestone(_) | :sale(_) | :acceleration(_) | :extension(_) | :exercise(_) => @service
   }
+}
+
+spec fn Account.buy_by_after(self, event: Event) -> Int {
+  day = event.day()
+  match event {
+    :departure(departure) => @grant.last_day_to_buy(departure.reason, day)
+    :sale(_) if @clause_fired_by(event) is :double(_) =>
+      max(@buy_by, @grant.last_day_to_buy(:dismissed, day))
+    :extension(extension) => @extended(@buy_by, extension)
+    :leave(_) | :milestone(_) | :sale(_) | :acceleration(_) | :exercise(_) => @buy_by
+  }
+}
+
+// An extension never shortens a window, or takes it past the grant's expiry.
+spec fn Account.extended(self, buy_by: Day, extension: Extension) -> Day {
+  max(buy_by, min(extension.through.day_number(), @grant.expires.day_number()))
 }
 
 spec fn Account.has_both_triggers(self, sale: Day) -> Bool {
@@ -366,8 +383,9 @@ fn Account.sell(edit self, sale: Sale) {
   if @today < @granted { return }
   if @grant.double_trigger is some(clause) and @departure is some(departure) and @is_held() {
     // The dismissal's purchase window may be over, so the shares that vest now get their own.
+    // That lasts at least as long as the old one, which may have been extended.
     @earlier = Batch { unbought: @totals(@today).0 - @exercised, buy_by: @buy_by }
-    @buy_by = @grant.last_day_to_buy(departure.reason, @today)
+    @buy_by = max(@buy_by, @grant.last_day_to_buy(departure.reason, @today))
     @forfeits_on = @today
     @sale = @today
     @speed_up(clause.vests, clause.waives_conditions)
@@ -433,6 +451,21 @@ fn Account.depart(edit self, departure: Departure) fails Refusal {
   @departure = departure
   @forfeits_on = min(@forfeits_on, forfeits_on)
   @buy_by = @grant.last_day_to_buy(departure.reason, @today)
+}
+
+fn Account.extend(edit self, extension: Extension) fails Refusal {
+  claim @position(@today) == (old self).position(@today)
+
+  if @today > @buy_by { fail :window_closed(Date.from_day_number(@buy_by)) }
+  @check_decision_date()
+  if @departure is none { fail :extended_before_leaving }
+  if extension.through < extension.date { fail :extension_ends_before_its_date }
+
+  through = min(extension.through, @grant.expires).day_number()
+  @buy_by = max(@buy_by, through)
+
+  // Shares whose window has closed stay expired.
+  if @today <= @earlier.buy_by { @earlier.buy_by = max(@earlier.buy_by, through) }
 }
 
 fn Account.exercise(edit self, shares: SomeShares) fails Refusal {

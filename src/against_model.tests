@@ -4,7 +4,7 @@ import time { Date }
 import ./calendar { Period }
 import ./clauses { DoubleTrigger, SingleTrigger, SpeedUp }
 import ./company_model { Company }
-import ./events { Acceleration, Departure, Event, Exercise, Leave, Milestone, Sale }
+import ./events { Acceleration, Departure, Event, Exercise, Extension, Leave, Milestone, Sale }
 import ./report
 import ./samples { counts, date }
 import ./terms { Condition, Grant, Reason, Tranche, Windows }
@@ -106,6 +106,12 @@ fn draw_decisions(edit rng: Rng, n: Int, grant: Str = "G") -> List<Event> {
       waives_conditions = rng.below(2) == 0
       events.push(:acceleration(Acceleration { date: today, grant, vests, waives_conditions }))
     }
+
+    // Most of these are refused, since they need an open window.
+    if rng.below(20) == 0 {
+      through = nth_day(n - 1 + draw_days(edit rng, 120))
+      events.push(:extension(Extension { date: today, grant, through }))
+    }
   }
 
   events
@@ -118,6 +124,7 @@ fn in_order(events: [Event]) -> List<Event> {
     + events.filter(event => event is :sale(_))
     + events.filter(event => event is :acceleration(_))
     + events.filter(event => event is :departure(_))
+    + events.filter(event => event is :extension(_))
     + events.filter(event => event is :exercise(_))
 }
 

@@ -62,6 +62,7 @@ fn Holding.hears(edit self, event: Event) -> Bool? {
       @has_ended = true
     }
     :acceleration(acceleration) => if acceleration.grant != @grant.id { return none }
+    :extension(extension) => if extension.grant != @grant.id { return none }
     :exercise(exercise) => if exercise.grant != @grant.id { return none }
     :milestone(_) | :sale(_) => {}
   }

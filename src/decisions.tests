@@ -1,10 +1,12 @@
 // The board's decisions, as a caller of the library sees them.
 import time { Date }
-import ./clauses { SingleTrigger }
+import ./clauses { DoubleTrigger, SingleTrigger }
 import ./events { Event }
-import ./samples { acceleration, counts, date, departure, leave, sale, usual_grant }
+import ./samples {
+  acceleration, counts, date, departure, exercise, extension, leave, sale, usual_grant,
+}
 import ./terms { Condition, Grant, Tranche }
-import ../vesting { Ledger }
+import ../vesting { Ledger, Refused }
 
 fn ledger_of(events: [Event], grant: Grant = usual_grant()) -> Ledger {
   Ledger { grants: [grant], events: copy events }
@@ -90,4 +92,97 @@ test "an acceleration needs a known grant, and a date in its term" {
   expect refusal(ledger_of([acceleration("2034-01-15", :months(6))]))
     == `events[0], grant "G1": the grant's last day was 2034-01-14`
   expect refusal(ledger_of([acceleration(each("2024-01-15", "2034-01-14"), :months(6))])) == "none"
+}
+
+test "a severance gives one grant more shares and more time, and leaves the past alone" {
+  ledger = Ledger {
+    grants: [usual_grant(), Grant { ..usual_grant(), id: "G2" }],
+    events: [
+      extension("2025-09-30", "2026-09-30"),
+      departure("2025-09-30", :dismissed),
+      acceleration("2025-09-30", :months(6)),
+      exercise("2026-06-01", 2000),
+    ],
+  }
+
+  for at in 0..2 {
+    expect on(ledger, "2024-12-31", at) == [4800, 0, 0, 0, 0]
+    expect on(ledger, "2025-09-29", at) == [2800, 2000, 0, 0, 0]
+  }
+
+  expect on(ledger, "2025-09-30") == [0, 2600, 0, 0, 2200]
+  expect next_change(ledger, "2025-09-30") == date("2026-06-01")
+  expect on(ledger, "2025-09-30", 1) == [0, 2000, 0, 0, 2800]
+  expect next_change(ledger, "2025-09-30", 1) == date("2025-12-30")
+  expect on(ledger, "2026-09-30") == [0, 600, 2000, 0, 2200]
+  expect on(ledger, "2026-10-01") == [0, 0, 2000, 600, 2200]
+}
+
+// Ann's window lasts through 2025-12-29.
+fn resigned_with(decision: Event) -> Ledger {
+  ledger_of([decision, departure("2025-09-30", :resigned)])
+}
+
+test "an extension ends with the grant, and never shortens a window" {
+  long = resigned_with(extension("2025-12-29", "2040-01-01"))
+  expect on(long, "2025-12-29") == [0, 2000, 0, 0, 2800]
+  expect next_change(long, "2025-12-29") == date("2034-01-15")
+
+  short = resigned_with(extension("2025-10-01", each("2025-10-31", "2025-10-01")))
+  expect next_change(short, "2025-10-01") == date("2025-12-30")
+}
+
+test "an extension needs a departure, an open window and a day that isn't past" {
+  expect refusal(resigned_with(extension(each("2025-12-30", "2034-01-15"), "2026-09-30")))
+    == `events[0], grant "G1": the last day to exercise was 2025-12-29`
+  expect refusal(resigned_with(extension("2025-09-29", "2026-09-30")))
+    == `events[0], grant "G1": the employee hadn't left by that date, `
+      + "so there's no window to extend"
+  expect refusal(resigned_with(extension("2025-10-15", "2025-10-14")))
+    == "events[0], grant \"G1\": the extension's `through` is before its date"
+  expect refusal(resigned_with(extension("2024-01-14", "2026-09-30")))
+    == `events[0], grant "G1": the grant wasn't made until 2024-01-15`
+  expect refusal(resigned_with(extension("2025-10-15", "2026-09-30", "Z-9")))
+    == "events[0]: no grant has that id"
+}
+
+test "leaving an earlier job doesn't let a new job's grant be extended" {
+  ledger = Ledger {
+    grants: [usual_grant(), Grant { ..usual_grant(), id: "G2", granted: date("2025-10-01") }],
+    events: [departure("2025-09-30", :resigned), extension("2025-10-15", "2026-09-30", "G2")],
+  }
+
+  expect ledger.statement(date("2025-01-01")) fails Refused { reason: :extended_before_leaving, .. }
+}
+
+fn all_at_both_triggers() -> Grant {
+  clause = DoubleTrigger { vests: :percent(100), after_sale: :months(12), before_sale: :months(6) }
+  Grant { ..usual_grant(), double_trigger: clause }
+}
+
+fn dismissed_before_a_sale(decision: Event, sold: Str = "2026-02-01") -> Ledger {
+  ledger_of([decision, departure("2025-09-30", :dismissed), sale(sold)], all_at_both_triggers())
+}
+
+test "an extension lengthens the open windows, and one that a later sale opens" {
+  second = dismissed_before_a_sale(extension("2026-03-01", "2026-12-31"))
+  expect on(second, "2026-12-31") == [0, 2800, 0, 2000, 0]
+
+  both = dismissed_before_a_sale(extension("2025-10-15", "2026-12-31"))
+  expect on(both, "2026-02-01") == [0, 4800, 0, 0, 0]
+  expect next_change(both, "2026-02-01") == date("2027-01-01")
+
+  first = dismissed_before_a_sale(extension("2025-10-15", "2026-02-28"))
+  expect on(first, "2026-03-01") == [0, 2800, 0, 2000, 0]
+  expect next_change(first, "2026-03-01") == date("2026-05-03")
+
+  overlapping = dismissed_before_a_sale(extension("2025-12-29", "2026-12-31"), sold: "2025-11-01")
+  expect next_change(overlapping, "2025-11-01") == date("2027-01-01")
+}
+
+test "an extension doesn't wait longer for a sale, or bridge the gap before one" {
+  too_late = dismissed_before_a_sale(extension("2025-10-15", "2026-12-31"), sold: "2026-03-31")
+  expect on(too_late, "2026-03-31") == [0, 2000, 0, 0, 2800]
+  expect refusal(dismissed_before_a_sale(extension("2026-01-15", "2026-12-31")))
+    == `events[0], grant "G1": the last day to exercise was 2025-12-29`
 }

@@ -11,6 +11,7 @@ pub type Event =
   | sale(Sale)
   | acceleration(Acceleration)
   | departure(Departure)
+  | extension(Extension)
   | exercise(Exercise)
 
 pub Event is Json { tag = :member("type") }
@@ -34,6 +35,9 @@ pub data Acceleration { date: Date, grant: Name, vests: SpeedUp, waives_conditio
 // The date is the last day of service.
 pub data Departure { date: Date, employee: Name, reason: Reason }
 
+// The board gives someone who has left until the end of `through` to buy.
+pub data Extension { date: Date, grant: Name, through: Date }
+
 pub data Exercise { date: Date, grant: Name, shares: SomeShares }
 
 pub fn Event.day(self) -> Day {
@@ -43,6 +47,7 @@ pub fn Event.day(self) -> Day {
     :sale(sale) => sale.date
     :acceleration(acceleration) => acceleration.date
     :departure(departure) => departure.date
+    :extension(extension) => extension.date
     :exercise(exercise) => exercise.date
   }
 
@@ -61,7 +66,8 @@ pub table rank_in_day(event: Event) -> Int {
   :sale(_)         => 2
   :acceleration(_) => 3
   :departure(_)    => 4
-  :exercise(_)     => 5
+  :extension(_)    => 5
+  :exercise(_)     => 6
 }
 
 pub spec fn Event.is_no_later_than(self, other: Event) -> Bool {

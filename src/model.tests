@@ -32,6 +32,7 @@ pub type Model {
   accelerations: List<Date> = [],
   left: Departure? = none,
   held_until: Date? = none,
+  extensions: List<Date> = [],
 }
 
 pub fn Model.new(grant: Grant, today: Date) -> Model {
@@ -182,6 +183,7 @@ pub fn Model.accepts(edit self, event: Event) -> Bool {
       if @left is not none or @today < @grant.granted { return false }
       @depart(departure)
     }
+    :extension(extension) => return @extend(extension.through)
     :exercise(exercise) => {
       if exercise.shares > @exercisable() { return false }
       for _ in 0..exercise.shares {
@@ -215,7 +217,9 @@ fn Model.sell(edit self) {
   }
 
   if @grant.double_trigger is some(clause) and @held_until is not none {
-    @piles.push(Pile { last_day: @window_from_today(:dismissed) })
+    var last_day = @window_from_today(:dismissed)
+    for through in @extensions { last_day = max(last_day, through) }
+    @piles.push(Pile { last_day })
     @speed_up(clause.vests, clause.waives_conditions)
     @forfeit_all()
   }
@@ -235,4 +239,17 @@ fn Model.depart(edit self, departure: Departure) {
   if @held_until is none { @forfeit_all() }
   @piles[0].last_day = @window_from_today(departure.reason)
   @left = departure
+}
+
+fn Model.extend(edit self, through: Date) -> Bool {
+  if not @is_in_term() or @left is none or through < @today { return false }
+  if @piles.all(pile => pile.last_day < @today) { return false }
+
+  last_day = min(through, @grant.expires)
+  for edit pile in @piles {
+    if @today <= pile.last_day < last_day { pile.last_day = last_day }
+  }
+
+  @extensions.push(last_day)
+  true
 }

@@ -125,7 +125,8 @@ pub proof fn a_days_events_count_before_leaving_or_buying(
     second = entries[later].event
     first.day() < second.day() or match first {
       :acceleration(_) => second is not (:leave(_) | :milestone(_) | :sale(_))
-      :departure(_) => second is :departure(_) | :exercise(_)
+      :departure(_) => second is :departure(_) | :extension(_) | :exercise(_)
+      :extension(_) => second is :extension(_) | :exercise(_)
       :exercise(_) => second is :exercise(_)
       :leave(_) | :milestone(_) | :sale(_) => true
     }

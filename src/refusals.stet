@@ -19,6 +19,8 @@ pub type Refusal =
   | decided_after_expiry(expires: Date)
   | accelerated_after_leaving(last_day: Date)
   | already_accelerated
+  | extended_before_leaving
+  | extension_ends_before_its_date
 
 Refusal is Shown {
   fn text(self) -> Text {
@@ -43,6 +45,9 @@ Refusal is Shown {
       :accelerated_after_leaving(last_day) =>
         "the employee had left: date the acceleration on the last day of service, {last_day}"
       :already_accelerated => "the grant has another acceleration on that date"
+      :extended_before_leaving =>
+        "the employee hadn't left by that date, so there's no window to extend"
+      :extension_ends_before_its_date => "the extension's `through` is before its date"
     }
   }
 }

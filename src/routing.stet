@@ -36,6 +36,7 @@ pub spec fn concerns(event: Event, grant: Grant, events: [Event]) -> Bool {
     :sale(_) => true
     :acceleration(acceleration) => acceleration.grant == grant.id
     :departure(departure) => is_same_job(events, grant, departure.employee, event.day())
+    :extension(extension) => extension.grant == grant.id
     :exercise(exercise) => exercise.grant == grant.id
   }
 }

@@ -2,7 +2,7 @@
 import time { Date }
 import ./calendar { Day }
 import ./clauses { SpeedUp }
-import ./events { Acceleration, Departure, Event, Exercise, Leave, Milestone, Sale }
+import ./events { Acceleration, Departure, Event, Exercise, Extension, Leave, Milestone, Sale }
 import ./position { Position }
 import ./terms { Condition, Grant, Reason, Tranche }
 
@@ -51,6 +51,10 @@ pub fn acceleration(
 
 pub fn departure(on: Str, reason: Reason, employee: Str = "Ann") -> Event {
   :departure(Departure { date: date(on), employee, reason })
+}
+
+pub fn extension(on: Str, through: Str, grant: Str = "G1") -> Event {
+  :extension(Extension { date: date(on), grant, through: date(through) })
 }
 
 pub fn exercise(on: Str, shares: Int, grant: Str = "G1") -> Event {

@@ -200,6 +200,7 @@ fn Departures.topic_of(self, event: Event) -> Topic {
     :sale(_) => :company
     :acceleration(acceleration) => :grant(acceleration.grant)
     :departure(departure) => @job(departure.employee, event.day())
+    :extension(extension) => :grant(extension.grant)
     :exercise(exercise) => :grant(exercise.grant)
   }
 }
