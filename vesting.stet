@@ -31,6 +31,7 @@ pub type Sale = events.Sale
 pub type Acceleration = events.Acceleration
 pub type Departure = events.Departure
 pub type Extension = events.Extension
+pub type Cancellation = events.Cancellation
 pub type Exercise = events.Exercise
 
 // The values that those may hold.

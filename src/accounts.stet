@@ -5,7 +5,7 @@ part proofs/accounts
 import time { Date }
 import ./calendar { Day, DayAfter }
 import ./clauses { DoubleTrigger, Percent, SingleTrigger, SpeedUp }
-import ./events { Acceleration, Departure, Event, Extension, Sale }
+import ./events { Acceleration, Cancellation, Departure, Event, Extension, Sale }
 import ./facts
 import ./lots { Lot }
 import ./position { Position }
@@ -25,6 +25,7 @@ pub type Account {
   pub readonly exercised: Shares = 0,
   sale: Day? = none,         // This is the latest sale since the grant was made.
   accelerated: Day? = none,  // This is the day of the latest acceleration.
+  cancelled: Day? = none,    // This is the day of the first cancellation.
   departure: Departure? = none,
   forfeits_on: DayAfter,  // Whatever is unvested on this day is forfeited.
   buy_by: Day,            // Whatever is exercisable after this day expires.
@@ -42,18 +43,21 @@ pub type Account {
   // Vesting has stopped by the time that shares are forfeited or expire.
   claim max(@granted, @service.ends) <= min(@forfeits_on, @buy_by)
 
-  // The grant's own dates apply until a departure, and nothing outlasts them.
+  // The grant's own dates apply until a departure or a cancellation, and nothing outlasts them.
   claim @granted == @grant.granted.day_number()
   claim max(@buy_by, @forfeits_on - 1) <= @grant.expires.day_number()
   claim if @departure is some(departure) {
     max(@granted, @service.ends) <= departure.date.day_number() <= @today
-  } else {
+  } else if @cancelled is none {
     @service.ends == @buy_by == @forfeits_on - 1 == @grant.expires.day_number()
   }
 
+  // A cancellation leaves nothing unvested.
+  claim if @cancelled is some(cancelled) { @forfeits_on <= cancelled <= @today }
+
   // Unvested shares outlast a departure only while a sale could still fire the double trigger.
   claim if @is_held() { @has_both_triggers(sale: @forfeits_on - 1) }
-  claim if @departure is not none {
+  claim if @departure is not none and @cancelled is none {
     if @last_day_for_a_sale() is some(last) { @forfeits_on == last + 1 } else { not @is_held() }
   }
 
@@ -190,10 +194,14 @@ pub fn Account.apply(edit self, event: Event) fails Refusal {
   claim match event {
     :leave(_) => fails == (old @service).is_on_leave(@today)
     :acceleration(_) => succeeds
-      == (@grant.is_in_term(@today) and old @departure is none and old @accelerated != @today)
+      == (@grant.is_in_term(@today)
+        and old @departure is none
+        and old @cancelled is none
+        and old @accelerated != @today)
     :departure(_) => fails == (old @departure is not none or @today < @granted)
     :extension(extension) => succeeds
       == (old @departure is not none and @today <= min(old @buy_by, extension.through.day_number()))
+    :cancellation(_) => succeeds == @grant.is_in_term(@today)
     :milestone(_) | :sale(_) => succeeds
     :exercise(_) => true
   }
@@ -219,10 +227,18 @@ pub fn Account.apply(edit self, event: Event) fails Refusal {
   claim @accelerated
     == if event is :acceleration(_) and succeeds { @today } else { old @accelerated }
 
-  // Only a leave pauses the service clock, and only a departure stops it.
+  claim @cancelled
+    == if event is :cancellation(_) and succeeds {
+      some(old @cancelled else @today)
+    } else {
+      old @cancelled
+    }
+
+  // Only a leave pauses the service clock, and only a departure or a cancellation stops it.
   claim if succeeds { @service == (old self).service_after(event) }
 
   // A purchase window opens at a departure, and once more if a later sale fires the double trigger.
+  // Only the board can move its end.
   claim if succeeds { @buy_by == (old self).buy_by_after(event) }
 
   // The shares that had vested before such a sale keep their old window, and are bought first.
@@ -247,6 +263,7 @@ pub fn Account.apply(edit self, event: Event) fails Refusal {
     :acceleration(acceleration) => @accelerate(acceleration)
     :departure(departure) => @depart(departure)
     :extension(extension) => @extend(extension)
+    :cancellation(cancellation) => @cancel(cancellation)
     :exercise(exercise) => @exercise(exercise.shares)
   }
 }
@@ -264,7 +281,9 @@ spec type Fired = single(SingleTrigger) | double(DoubleTrigger) | neither
 // Says which clause this event fires, if it comes next and isn't refused.
 spec fn Account.clause_fired_by(self, event: Event) -> Fired {
   day = event.day()
-  if not (@granted <= day <= @grant.expires.day_number()) { return :neither }
+  if not (@granted <= day <= @grant.expires.day_number()) or @cancelled is not none {
+    return :neither
+  }
 
   is_first_sale = event is :sale(_) and @sale is none
   if @grant.single_trigger is some(clause) and is_first_sale and @departure is none {
@@ -276,7 +295,7 @@ spec fn Account.clause_fired_by(self, event: Event) -> Fired {
     :departure(departure) =>
       departure.reason is :dismissed and @sale is some(sale) and day <= clause.after_sale.end(sale)
     :sale(_) => @last_day_for_a_sale() is some(last) and day <= last
-    :leave(_) | :milestone(_) | :acceleration(_) | :extension(_) | :exercise(_) => false
+    else => false
   }
 
   if is_second_trigger { :double(clause) } else { :neither }
@@ -305,6 +324,7 @@ spec fn Account.lots_after(self, event: Event) -> [Lot] {
     :double(clause) => lots.sped_up(@lots, clause.vests, clause.waives_conditions, served, day)
     :neither => if event is :milestone(milestone)
         and @departure is none
+        and @cancelled is none
         and day <= @grant.expires.day_number() {
       @lots.map(lot => lot.reached(milestone.name, day))
     } else {
@@ -316,7 +336,7 @@ spec fn Account.lots_after(self, event: Event) -> [Lot] {
 spec fn Account.service_after(self, event: Event) -> Service {
   match event {
     :leave(leave) => @service.paused(event.day(), leave.last_day())
-    :departure(_) => @service.stopped(event.day())
+    :departure(_) | :cancellation(_) => @service.stopped(event.day())
     :milestone(_) | :sale(_) | :acceleration(_) | :extension(_) | :exercise(_) => @service
   }
 }
@@ -324,10 +344,15 @@ spec fn Account.service_after(self, event: Event) -> Service {
 spec fn Account.buy_by_after(self, event: Event) -> Int {
   day = event.day()
   match event {
-    :departure(departure) => @grant.last_day_to_buy(departure.reason, day)
+    :departure(departure) => min(@buy_by, @grant.last_day_to_buy(departure.reason, day))
     :sale(_) if @clause_fired_by(event) is :double(_) =>
       max(@buy_by, @grant.last_day_to_buy(:dismissed, day))
     :extension(extension) => @extended(@buy_by, extension)
+    :cancellation(cancellation) => if cancellation.includes_vested {
+      min(@buy_by, day)
+    } else {
+      @buy_by
+    }
     :leave(_) | :milestone(_) | :sale(_) | :acceleration(_) | :exercise(_) => @buy_by
   }
 }
@@ -355,8 +380,10 @@ fn Account.take_leave(edit self, through: Day) fails Refusal {
   @service.pause(@today, through)
 }
 
-// Someone on leave is still in service.
-fn Account.is_in_service(self) -> Bool { @departure is none and @today <= @service.ends }
+// Someone on leave is still in service, but no service counts for a grant that has been cancelled.
+fn Account.is_in_service(self) -> Bool {
+  @departure is none and @cancelled is none and @today <= @service.ends
+}
 
 // The employee has left, but their unvested shares are kept in case the company is sold.
 fn Account.is_held(self) -> Bool { @departure is not none and @today < @forfeits_on }
@@ -410,6 +437,9 @@ fn Account.accelerate(edit self, acceleration: Acceleration) fails Refusal {
 
   if @departure is some(departure) { fail :accelerated_after_leaving(departure.date) }
   @check_decision_date()
+  if @cancelled is some(day) {
+    fail :accelerated_after_cancelling(Date.from_day_number(day))
+  }
 
   // Two in one day would vest more or less according to which of them was listed first.
   if @accelerated == @today { fail :already_accelerated }
@@ -432,7 +462,7 @@ fn Account.depart(edit self, departure: Departure) fails Refusal {
   require departure.date.day_number() == @today
   claim succeeds == (old @departure is none and @today >= @granted)
   claim @position(@today).can_follow((old self).position(@today))
-  claim if succeeds { @buy_by == @grant.last_day_to_buy(departure.reason, @today) }
+  claim if succeeds { @buy_by == (old self).buy_by_after(:departure(departure)) }
   claim if succeeds { @lots == (old self).lots_after(:departure(departure)) }
 
   if @departure is not none { fail :already_left }
@@ -450,7 +480,7 @@ fn Account.depart(edit self, departure: Departure) fails Refusal {
   @service.stop(@today)
   @departure = departure
   @forfeits_on = min(@forfeits_on, forfeits_on)
-  @buy_by = @grant.last_day_to_buy(departure.reason, @today)
+  @buy_by = min(@buy_by, @grant.last_day_to_buy(departure.reason, @today))
 }
 
 fn Account.extend(edit self, extension: Extension) fails Refusal {
@@ -466,6 +496,16 @@ fn Account.extend(edit self, extension: Extension) fails Refusal {
 
   // Shares whose window has closed stay expired.
   if @today <= @earlier.buy_by { @earlier.buy_by = max(@earlier.buy_by, through) }
+}
+
+fn Account.cancel(edit self, cancellation: Cancellation) fails Refusal {
+  claim @position(@today).can_follow((old self).position(@today))
+
+  @check_decision_date()
+  @service.stop(@today)
+  @forfeits_on = min(@forfeits_on, @today)
+  if @cancelled is none { @cancelled = @today }
+  if cancellation.includes_vested { @buy_by = min(@buy_by, @today) }
 }
 
 fn Account.exercise(edit self, shares: SomeShares) fails Refusal {

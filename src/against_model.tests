@@ -4,7 +4,9 @@ import time { Date }
 import ./calendar { Period }
 import ./clauses { DoubleTrigger, SingleTrigger, SpeedUp }
 import ./company_model { Company }
-import ./events { Acceleration, Departure, Event, Exercise, Extension, Leave, Milestone, Sale }
+import ./events {
+  Acceleration, Cancellation, Departure, Event, Exercise, Extension, Leave, Milestone, Sale,
+}
 import ./report
 import ./samples { counts, date }
 import ./terms { Condition, Grant, Reason, Tranche, Windows }
@@ -112,6 +114,11 @@ fn draw_decisions(edit rng: Rng, n: Int, grant: Str = "G") -> List<Event> {
       through = nth_day(n - 1 + draw_days(edit rng, 120))
       events.push(:extension(Extension { date: today, grant, through }))
     }
+
+    if rng.below(150) == 0 {
+      includes_vested = rng.below(2) == 0
+      events.push(:cancellation(Cancellation { date: today, grant, includes_vested }))
+    }
   }
 
   events
@@ -125,6 +132,7 @@ fn in_order(events: [Event]) -> List<Event> {
     + events.filter(event => event is :acceleration(_))
     + events.filter(event => event is :departure(_))
     + events.filter(event => event is :extension(_))
+    + events.filter(event => event is :cancellation(_))
     + events.filter(event => event is :exercise(_))
 }
 

@@ -63,6 +63,7 @@ fn Holding.hears(edit self, event: Event) -> Bool? {
     }
     :acceleration(acceleration) => if acceleration.grant != @grant.id { return none }
     :extension(extension) => if extension.grant != @grant.id { return none }
+    :cancellation(cancellation) => if cancellation.grant != @grant.id { return none }
     :exercise(exercise) => if exercise.grant != @grant.id { return none }
     :milestone(_) | :sale(_) => {}
   }

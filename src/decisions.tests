@@ -3,7 +3,8 @@ import time { Date }
 import ./clauses { DoubleTrigger, SingleTrigger }
 import ./events { Event }
 import ./samples {
-  acceleration, counts, date, departure, exercise, extension, leave, sale, usual_grant,
+  acceleration, cancellation, counts, date, departure, exercise, extension, launch_grant, leave,
+  milestone, sale, usual_grant,
 }
 import ./terms { Condition, Grant, Tranche }
 import ../vesting { Ledger, Refused }
@@ -185,4 +186,96 @@ test "an extension doesn't wait longer for a sale, or bridge the gap before one"
   expect on(too_late, "2026-03-31") == [0, 2000, 0, 0, 2800]
   expect refusal(dismissed_before_a_sale(extension("2026-01-15", "2026-12-31")))
     == `events[0], grant "G1": the last day to exercise was 2025-12-29`
+}
+
+test "a cancellation forfeits what isn't due that day, and a later departure opens its window" {
+  events = [cancellation("2025-06-15"), sale("2025-08-01"), departure("2025-09-30", :dismissed)]
+  ledger = ledger_of(events, all_at_both_triggers())
+  expect next_change(ledger, "2025-06-14") == date("2025-06-15")
+  for text in ["2025-06-15", "2025-09-30"] {
+    expect on(ledger, text) == [0, 1700, 0, 0, 3100]
+    expect next_change(ledger, text) == date("2025-12-30")
+  }
+}
+
+test "a cancellation forfeits the shares that were kept in case of a sale" {
+  ledger = dismissed_before_a_sale(cancellation("2025-10-15"))
+  expect on(ledger, "2025-10-14") == [2800, 2000, 0, 0, 0]
+  expect on(ledger, "2025-10-15") == [0, 2000, 0, 0, 2800]
+  expect on(ledger, "2026-02-01") == [0, 0, 0, 2000, 2800]
+  expect next_change(ledger, "2026-02-01") is none
+}
+
+test "after a cancellation, no milestone counts and no single trigger fires" {
+  grant = Grant { ..launch_grant(), single_trigger: half_at_a_sale().single_trigger }
+  later = each(milestone("2025-06-16"), sale("2025-06-16"), leave("2025-06-16", none))
+  expect on(ledger_of([cancellation("2025-06-15"), later], grant), "2030-01-01")
+    == [0, 1700, 0, 0, 4300]
+  expect on(ledger_of([cancellation("2025-06-15"), milestone("2025-06-15")], grant), "2030-01-01")
+    == [0, 2125, 0, 0, 3875]
+}
+
+fn cancelled_at_closing(more: List<Event>) -> Ledger {
+  events: List<Event> = [
+    cancellation("2025-06-01", includes_vested: true),
+    exercise("2025-06-01", 3000),
+    sale("2025-06-01"),
+    departure("2025-06-10", :resigned),
+  ]
+  ledger_of(events + more, half_at_a_sale())
+}
+
+test "a cancellation that includes vested shares is the last day to buy, whatever follows" {
+  ledger = cancelled_at_closing([])
+  expect on(ledger, "2025-06-01") == [0, 200, 3000, 0, 1600]
+  for text in ["2025-06-02", "2025-06-10"] {
+    expect on(ledger, text) == [0, 0, 3000, 200, 1600]
+    expect next_change(ledger, text) is none
+  }
+
+  later = each(exercise("2025-06-11", 1), extension("2025-06-10", "2026-01-01"))
+  expect refusal(cancelled_at_closing([later]))
+    == `events[4], grant "G1": the last day to exercise was 2025-06-01`
+}
+
+test "a cancellation comes after its day's other decisions and departure, however they're listed" {
+  var events: List<Event> = [cancellation("2025-09-30", includes_vested: true)]
+  events.insert(each(0..2), extension("2025-09-30", "2026-09-30"))
+  events.insert(each(0..3), departure("2025-09-30", :dismissed))
+  events.insert(each(0..4), acceleration("2025-09-30", :months(6)))
+  expect on(ledger_of(events), "2025-09-30") == [0, 2600, 0, 0, 2200]
+  expect on(ledger_of(events), "2025-10-01") == [0, 0, 0, 2600, 2200]
+}
+
+test "a second cancellation can take the vested shares, from both windows" {
+  var ledger = dismissed_before_a_sale(cancellation("2025-11-02"), sold: "2025-11-01")
+  ledger.events.push(cancellation("2025-11-10", includes_vested: true))
+  expect on(ledger, "2025-11-10") == [0, 4800, 0, 0, 0]
+  expect on(ledger, "2025-11-11") == [0, 0, 0, 4800, 0]
+}
+
+test "a cancellation that finds nothing to cancel changes no count" {
+  vested = ledger_of([cancellation("2030-01-01")])
+  expect on(vested, "2030-01-01") == [0, 4800, 0, 0, 0]
+  expect next_change(vested, "2029-01-01") == date("2034-01-15")
+
+  expired = resigned_with(cancellation("2026-06-01", includes_vested: each(false, true)))
+  expect on(expired, "2025-12-30") == [0, 0, 0, 2000, 2800]
+  expect next_change(expired, "2025-12-30") is none
+}
+
+test "an acceleration is refused after a cancellation" {
+  expect refusal(ledger_of([acceleration("2025-06-16", :months(6)), cancellation("2025-06-15")]))
+    == `events[0], grant "G1": the grant was cancelled on 2025-06-15`
+}
+
+test "a cancellation needs a known grant, and a date in its term" {
+  expect refusal(ledger_of([cancellation("2025-06-15", grant: "Z-9")]))
+    == "events[0]: no grant has that id"
+  expect refusal(ledger_of([cancellation("2024-01-14")]))
+    == `events[0], grant "G1": the grant wasn't made until 2024-01-15`
+  expect refusal(ledger_of([cancellation("2034-01-15")]))
+    == `events[0], grant "G1": the grant's last day was 2034-01-14`
+  expect on(ledger_of([cancellation("2024-01-15")]), "2024-01-15") == [0, 0, 0, 0, 4800]
+  expect on(ledger_of([cancellation("2034-01-14", true)]), "2034-01-14") == [0, 4800, 0, 0, 0]
 }

@@ -12,6 +12,7 @@ pub type Event =
   | acceleration(Acceleration)
   | departure(Departure)
   | extension(Extension)
+  | cancellation(Cancellation)
   | exercise(Exercise)
 
 pub Event is Json { tag = :member("type") }
@@ -38,6 +39,9 @@ pub data Departure { date: Date, employee: Name, reason: Reason }
 // The board gives someone who has left until the end of `through` to buy.
 pub data Extension { date: Date, grant: Name, through: Date }
 
+// The board ends a grant's vesting. With `includes_vested`, the date is also the last day to buy.
+pub data Cancellation { date: Date, grant: Name, includes_vested: Bool = false }
+
 pub data Exercise { date: Date, grant: Name, shares: SomeShares }
 
 pub fn Event.day(self) -> Day {
@@ -48,6 +52,7 @@ pub fn Event.day(self) -> Day {
     :acceleration(acceleration) => acceleration.date
     :departure(departure) => departure.date
     :extension(extension) => extension.date
+    :cancellation(cancellation) => cancellation.date
     :exercise(exercise) => exercise.date
   }
 
@@ -67,7 +72,8 @@ pub table rank_in_day(event: Event) -> Int {
   :acceleration(_) => 3
   :departure(_)    => 4
   :extension(_)    => 5
-  :exercise(_)     => 6
+  :cancellation(_) => 6
+  :exercise(_)     => 7
 }
 
 pub spec fn Event.is_no_later_than(self, other: Event) -> Bool {

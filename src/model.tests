@@ -33,6 +33,8 @@ pub type Model {
   left: Departure? = none,
   held_until: Date? = none,
   extensions: List<Date> = [],
+  is_cancelled: Bool = false,
+  is_closed: Bool = false,  // The vested shares were cancelled too.
 }
 
 pub fn Model.new(grant: Grant, today: Date) -> Model {
@@ -65,7 +67,9 @@ fn Model.is_on_leave(self) -> Bool { @leave_ends is some(last) and @today <= las
 // The leave turned out to belong to an earlier job than this grant's.
 pub fn Model.forget_leave(edit self) { @leave_ends = none }
 
-fn Model.is_running(self) -> Bool { @left is none and @today <= @grant.expires }
+fn Model.is_running(self) -> Bool {
+  @left is none and not @is_cancelled and @today <= @grant.expires
+}
 
 fn Model.is_in_term(self) -> Bool { @grant.granted <= @today <= @grant.expires }
 
@@ -175,7 +179,7 @@ pub fn Model.accepts(edit self, event: Event) -> Bool {
     :milestone(milestone) => return @reach(milestone.name)
     :sale(_) => if @today >= @grant.granted { @sell() }
     :acceleration(acceleration) => {
-      if not @is_in_term() or @left is not none or @accelerations.has(@today) { return false }
+      if not @is_in_term() or not @is_running() or @accelerations.has(@today) { return false }
       @accelerations.push(@today)
       @speed_up(acceleration.vests, acceleration.waives_conditions)
     }
@@ -184,6 +188,7 @@ pub fn Model.accepts(edit self, event: Event) -> Bool {
       @depart(departure)
     }
     :extension(extension) => return @extend(extension.through)
+    :cancellation(cancellation) => return @cancel(cancellation.includes_vested)
     :exercise(exercise) => {
       if exercise.shares > @exercisable() { return false }
       for _ in 0..exercise.shares {
@@ -237,7 +242,7 @@ fn Model.depart(edit self, departure: Departure) {
   }
 
   if @held_until is none { @forfeit_all() }
-  @piles[0].last_day = @window_from_today(departure.reason)
+  if not @is_closed { @piles[0].last_day = @window_from_today(departure.reason) }
   @left = departure
 }
 
@@ -251,5 +256,17 @@ fn Model.extend(edit self, through: Date) -> Bool {
   }
 
   @extensions.push(last_day)
+  true
+}
+
+fn Model.cancel(edit self, includes_vested: Bool) -> Bool {
+  if not @is_in_term() { return false }
+  @is_cancelled = true
+  @forfeit_all()
+  if includes_vested {
+    @is_closed = true
+    for edit pile in @piles { pile.last_day = min(pile.last_day, @today) }
+  }
+
   true
 }

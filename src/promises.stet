@@ -112,7 +112,8 @@ pub proof fn a_double_trigger_needs_both_events(
 }
 
 // However one day's events are listed, an employee leaves only after that day's leave, milestones,
-// sale and acceleration have counted, and buys only after all that could vest has done so.
+// sale and acceleration have counted. An extension and then a cancellation come next, and the
+// employee buys only after all that could vest has done so.
 pub proof fn a_days_events_count_before_leaving_or_buying(
   ledger: Ledger,
   grant: Grant,
@@ -125,8 +126,9 @@ pub proof fn a_days_events_count_before_leaving_or_buying(
     second = entries[later].event
     first.day() < second.day() or match first {
       :acceleration(_) => second is not (:leave(_) | :milestone(_) | :sale(_))
-      :departure(_) => second is :departure(_) | :extension(_) | :exercise(_)
-      :extension(_) => second is :extension(_) | :exercise(_)
+      :departure(_) => second is :departure(_) | :extension(_) | :cancellation(_) | :exercise(_)
+      :extension(_) => second is :extension(_) | :cancellation(_) | :exercise(_)
+      :cancellation(_) => second is :cancellation(_) | :exercise(_)
       :exercise(_) => second is :exercise(_)
       :leave(_) | :milestone(_) | :sale(_) => true
     }

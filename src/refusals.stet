@@ -18,6 +18,7 @@ pub type Refusal =
   | decided_before_grant(granted: Date)
   | decided_after_expiry(expires: Date)
   | accelerated_after_leaving(last_day: Date)
+  | accelerated_after_cancelling(cancelled: Date)
   | already_accelerated
   | extended_before_leaving
   | extension_ends_before_its_date
@@ -44,6 +45,7 @@ Refusal is Shown {
       :decided_after_expiry(expires) => "the grant's last day was {expires}"
       :accelerated_after_leaving(last_day) =>
         "the employee had left: date the acceleration on the last day of service, {last_day}"
+      :accelerated_after_cancelling(cancelled) => "the grant was cancelled on {cancelled}"
       :already_accelerated => "the grant has another acceleration on that date"
       :extended_before_leaving =>
         "the employee hadn't left by that date, so there's no window to extend"

@@ -37,6 +37,7 @@ pub spec fn concerns(event: Event, grant: Grant, events: [Event]) -> Bool {
     :acceleration(acceleration) => acceleration.grant == grant.id
     :departure(departure) => is_same_job(events, grant, departure.employee, event.day())
     :extension(extension) => extension.grant == grant.id
+    :cancellation(cancellation) => cancellation.grant == grant.id
     :exercise(exercise) => exercise.grant == grant.id
   }
 }

@@ -2,7 +2,9 @@
 import time { Date }
 import ./calendar { Day }
 import ./clauses { SpeedUp }
-import ./events { Acceleration, Departure, Event, Exercise, Extension, Leave, Milestone, Sale }
+import ./events {
+  Acceleration, Cancellation, Departure, Event, Exercise, Extension, Leave, Milestone, Sale,
+}
 import ./position { Position }
 import ./terms { Condition, Grant, Reason, Tranche }
 
@@ -55,6 +57,10 @@ pub fn departure(on: Str, reason: Reason, employee: Str = "Ann") -> Event {
 
 pub fn extension(on: Str, through: Str, grant: Str = "G1") -> Event {
   :extension(Extension { date: date(on), grant, through: date(through) })
+}
+
+pub fn cancellation(on: Str, includes_vested: Bool = false, grant: Str = "G1") -> Event {
+  :cancellation(Cancellation { date: date(on), grant, includes_vested })
 }
 
 pub fn exercise(on: Str, shares: Int, grant: Str = "G1") -> Event {

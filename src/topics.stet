@@ -201,6 +201,7 @@ fn Departures.topic_of(self, event: Event) -> Topic {
     :acceleration(acceleration) => :grant(acceleration.grant)
     :departure(departure) => @job(departure.employee, event.day())
     :extension(extension) => :grant(extension.grant)
+    :cancellation(cancellation) => :grant(cancellation.grant)
     :exercise(exercise) => :grant(exercise.grant)
   }
 }
