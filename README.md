@@ -1,8 +1,8 @@
 # Stock option vesting
 
-A library that replays service, unpaid leave, milestones, exercises, company sales and departures
-into where every share of each grant stands, and the next date on which that changes. A small
-command drives it.
+A library that replays service, unpaid leave, milestones, exercises, company sales, departures and the
+board's decisions into where every share of each grant stands, and the next date on which that
+changes. A small command drives it.
 
     stet build src/vesting/main.stet -o tmp/vesting
     tmp/vesting examples/acme.json --as-of 2026-01-01
@@ -67,6 +67,9 @@ tranches that wait for no milestone together, and is rounded down once.
 | sale | |
 | departure | employee, reason (one of those under `windows`) |
 | exercise | grant, shares |
+| acceleration | grant, vests, *waives_conditions* |
+| extension | grant, through (the new last day to buy) |
+| cancellation | grant, *includes_vested* (false) |
 
 A leave with no `through` is refused if it's dated before its job's first day, which is the earliest
 grant date or vesting start among that job's grants. Add `through`, or date the leave from that day,
@@ -74,6 +77,33 @@ which gives the same counts.
 
 Events may be listed in any order. One that's impossible, such as buying more than is exercisable,
 is named by its index from 0, and no statement is printed. [NOTES.md](NOTES.md) has the finer rules.
+
+## The board's decisions
+
+A decision takes effect on its date, for just the grant that it names, so earlier statements keep
+their counts.
+
+- An **acceleration** vests what a clause would by firing that day, and needs no sale. It can't be
+  dated after the last day of service.
+- An **extension** gives someone who has left longer to buy, up to the grant's expiry. It has to be
+  dated while a purchase window is still open.
+- A **cancellation** forfeits all that's unvested. With `"includes_vested": true`, its date is also
+  the last day to buy.
+
+In [examples/severance.json](examples/severance.json), Ann is dismissed with 2,000 shares vested.
+Her severance gives her six more months of vesting and a year to buy:
+
+    {"type": "departure", "date": "2025-09-30", "employee": "Ann", "reason": "dismissed"},
+    {"type": "acceleration", "date": "2025-09-30", "grant": "A-1", "vests": {"months": 6}},
+    {"type": "extension", "date": "2025-09-30", "grant": "A-1", "through": "2026-09-30"},
+    {"type": "exercise", "date": "2026-06-01", "grant": "A-1", "shares": 2000}
+
+Then `tmp/vesting examples/severance.json --as-of 2026-09-30` prints
+
+    As of 2026-09-30
+    Grant  Employee  Granted  Vested  Unvested  Exercisable  Exercised  Expired  Forfeited  Next change
+    A-1    Ann          4800    2600         0          600       2000        0       2200  2026-10-01
+    Total               4800    2600         0          600       2000        0       2200  2026-10-01
 
 ## What's proved, and what's tested
 

@@ -1,5 +1,6 @@
 import ./src/samples {
-  counts, date, departure, exercise, launch_grant, leave, milestone, sale, usual_grant,
+  acceleration, cancellation, counts, date, departure, exercise, extension, launch_grant, leave,
+  milestone, sale, usual_grant,
 }
 
 fn bob_grant() -> Grant {
@@ -273,7 +274,13 @@ const full_ledger = `
       {"type": "milestone", "date": "2024-04-01", "name": "launch"},
       {"type": "sale", "date": "2024-05-01"},
       {"type": "departure", "date": "2024-06-01", "employee": "Ann", "reason": "disabled"},
-      {"type": "exercise", "date": "2024-07-01", "grant": "G1", "shares": 9}
+      {"type": "exercise", "date": "2024-07-01", "grant": "G1", "shares": 9},
+      {
+        "type": "acceleration", "date": "2024-05-15", "grant": "G1",
+        "vests": {"percent": 10}, "waives_conditions": true
+      },
+      {"type": "extension", "date": "2024-06-15", "grant": "G1", "through": "2025-06-15"},
+      {"type": "cancellation", "date": "2024-08-01", "grant": "G1", "includes_vested": true}
     ]
   }
   `
@@ -308,6 +315,9 @@ test "every field of a ledger is read" {
     sale("2024-05-01"),
     departure("2024-06-01", :disabled),
     exercise("2024-07-01", 9),
+    acceleration("2024-05-15", :percent(10), waives_conditions: true),
+    extension("2024-06-15", "2025-06-15"),
+    cancellation("2024-08-01", includes_vested: true),
   ]
 }
 
@@ -318,6 +328,14 @@ test "a clause waives nothing, and a tranche has no cliff, unless the ledger say
   expect grant.single_trigger?.waives_conditions == false
   expect grant.double_trigger?.waives_conditions == false
   expect grant.tranches[0].every == 1 and grant.tranches[0].cliff == 0
+}
+
+test "a decision waives nothing, and leaves vested shares alone, unless the ledger says so" {
+  source =
+    full_ledger.replace(`, "waives_conditions": true`, "").replace(`, "includes_vested": true`, "")
+  events = Ledger.from_json(source).events
+  expect events[5] == acceleration("2024-05-15", :percent(10), waives_conditions: false)
+  expect events[7] == cancellation("2024-08-01", includes_vested: false)
 }
 
 fn reading_error(right: Str, wrong: Str) -> Text {
@@ -372,6 +390,9 @@ test "every field that holds a name refuses white space at either end" {
     ("events[1].name", `"name": `, "launch"),
     ("events[3].employee", `"2024-06-01", "employee": `, "Ann"),
     ("events[4].grant", `"grant": `, "G1"),
+    ("events[5].grant", `"2024-05-15", "grant": `, "G1"),
+    ("events[6].grant", `"2024-06-15", "grant": `, "G1"),
+    ("events[7].grant", `"2024-08-01", "grant": `, "G1"),
   )
 
   right = "{before}{json.quote(name)}"

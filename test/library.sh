@@ -15,8 +15,8 @@ stet add "$library" acme/vesting
 cat > src/main.stet <<'END'
 import time { Date }
 import acme/vesting {
-  Condition, Departure, DoubleTrigger, Exercise, Grant, Leave, Ledger, Milestone, Sale,
-  SingleTrigger, Tranche, Windows,
+  Acceleration, Cancellation, Condition, Departure, DoubleTrigger, Exercise, Extension, Grant,
+  Leave, Ledger, Milestone, Sale, SingleTrigger, Tranche, Windows,
 }
 
 fn date(text: Str) -> Date { Date.parse(text) else panic("the date is valid") }
@@ -54,12 +54,23 @@ fn main() {
   _ = ledger.statement(next_change) catch refused {
     if refused.reason is :window_closed(last_day) { Console.print("closed after {last_day}") }
   }
+
+  left = date("2025-02-20")
+  ledger.events.append([
+    :acceleration(Acceleration { date: left, grant: "G1", vests: :months(2) }),
+    :extension(Extension { date: left, grant: "G1", through: date("2026-02-20") }),
+    :cancellation(Cancellation { date: date("2025-12-31"), grant: "G1", includes_vested: true }),
+  ])
+  position = ledger.statement(date("2026-01-01")).standings[0].position
+  Console.print("{position.expired} of {position.vested()} expired")
 }
 END
 
 # Ann serves 12 months and the sale adds 6, for 1,800 shares. Her dismissal adds half of the rest.
+# With two more months from the board, she has 2,000 before that half is added.
 stet run src/main.stet > out
 diff - out <<'END'
 2300 of 3300, 2025-03-23
 closed after 2025-03-22
+2399 of 3400 expired
 END

@@ -44,6 +44,24 @@ expect_totals 2020-02-01 'Total 2400000000 0 2400000000 0 0 0 0 2021-01-25'
 # Each employee serves 25 months for 25,000 shares, and the clause adds half of the other 23,000.
 expect_totals 2023-01-01 'Total 2400000000 1825000000 0 0 100020000 1724980000 575000000 never'
 
+# The board then makes three decisions about every grant.
+sed -i '$d' ledger.json
+awk 'BEGIN {
+  for (n = 0; n < 50000; n++) {
+    what = "\"grant\": \"G" n "\""
+    printf ",{\"type\": \"cancellation\", \"date\": \"2023-01-31\", %s,", what
+    printf "\"includes_vested\": true}\n"
+    printf ",{\"type\": \"extension\", \"date\": \"2022-03-20\", %s,", what
+    printf "\"through\": \"2023-03-20\"}\n"
+    printf ",{\"type\": \"acceleration\", \"date\": \"2022-03-20\", %s,", what
+    printf "\"vests\": {\"months\": 3}}\n"
+  }
+  printf "]}\n"
+}' >> ledger.json
+
+# Three more months make 28,000 shares, and the clause adds half of the other 20,000.
+expect_totals 2023-01-01 'Total 2400000000 1900000000 0 1799980000 100020000 0 500000000 2023-02-01'
+
 code=0
 "$PROGRAM" ledger.json --as-of 2023-01-01 > /dev/full 2> err || code=$?
 test "$code" -eq 3

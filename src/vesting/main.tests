@@ -3,6 +3,7 @@ import server/scenarios { CommandResult, run_command }
 import ../samples { date }
 
 const example: [u8] = embed "../../examples/acme.json"
+const severance: [u8] = embed "../../examples/severance.json"
 
 const small_ledger = `
   {
@@ -55,6 +56,19 @@ test "the README's example" with scenarios {
 
   statement = vesting.Ledger.from_json(example).statement(date("2026-01-01"))
   expect statement.standings[0].position.exercisable == 1200
+}
+
+test "the README's severance" with scenarios {
+  stdout = """
+    As of 2026-09-30
+    Grant  Employee  Granted  Vested  Unvested  Exercisable  Exercised  Expired  Forfeited  Next change
+    A-1    Ann          4800    2600         0          600       2000        0       2200  2026-10-01
+    Total               4800    2600         0          600       2000        0       2200  2026-10-01
+
+    """
+  with_tool(() => {
+    expect run_command("- --as-of 2026-09-30", input: severance) == CommandResult { stdout }
+  })
 }
 
 test "a statement is printed as JSON" with scenarios {
@@ -138,5 +152,33 @@ test "a leave with no end doesn't freeze a later job" with scenarios {
     + "2024-01-15: add `through`, or date the leave from that day\n"
   with_tool(() => {
     expect run_ledger(grants, events) == CommandResult { exit_code: 1, stderr }
+  })
+}
+
+test "a decision that's refused is named by its index, and nothing is printed" with scenarios {
+  dismissal =
+    `{"type": "departure", "date": "2025-09-30", "employee": "Ann", "reason": "dismissed"}`
+  (decision, message) = each(
+    (
+      `{"type": "acceleration", "date": "2025-10-01", "grant": "A-1", "vests": {"months": 6}}`,
+      "the employee had left: date the acceleration on the last day of service, 2025-09-30",
+    ),
+    (
+      `{"type": "extension", "date": "2025-12-30", "grant": "A-1", "through": "2026-09-30"}`,
+      "the last day to exercise was 2025-12-29",
+    ),
+    (
+      `{"type": "extension", "date": "2025-10-15", "grant": "A-1", "through": "2025-10-14"}`,
+      "the extension's `through` is before its date",
+    ),
+    (
+      `{"type": "cancellation", "date": "2034-01-15", "grant": "A-1"}`,
+      "the grant's last day was 2034-01-14",
+    ),
+  )
+
+  with_tool(() => {
+    expect run_ledger([plain_grant("A-1", "Ann")], "{dismissal}, {decision}")
+      == CommandResult { exit_code: 1, stderr: "vesting: events[1], grant \"A-1\": {message}\n" }
   })
 }
