@@ -20,9 +20,22 @@ pub spec fn has_left_by(past: [Event], day: Int) -> Bool {
   past.any(event => event is :departure(_) and event.day() <= day)
 }
 
-// The day of a departure is still one of service.
+pub spec fn is_cancelled_by(past: [Event], day: Int) -> Bool {
+  past.any(event => event is :cancellation(_) and event.day() <= day)
+}
+
+// Says whether a cancellation has included the vested shares.
+pub spec fn is_closed_by(past: [Event], day: Int) -> Bool {
+  past.any(
+    event => event is :cancellation(decision) and decision.includes_vested and event.day() <= day
+  )
+}
+
+// The day of a departure or a cancellation is the last one of service that counts for a grant.
 pub spec fn is_in_service(grant: Grant, past: [Event], day: Day) -> Bool {
-  day <= grant.expires.day_number() and not has_left_by(past, day - 1)
+  day <= grant.expires.day_number()
+    and not has_left_by(past, day - 1)
+    and not is_cancelled_by(past, day - 1)
 }
 
 pub spec fn start_of(grant: Grant) -> Day { (grant.vesting_start else grant.granted).day_number() }
@@ -36,6 +49,7 @@ pub spec fn paid_days(grant: Grant, past: [Event], day: Int) -> Int {
   is_paid = day <= grant.expires.day_number()
     and not is_away(past, day - 1)
     and not has_left_by(past, day - 1)
+    and not is_cancelled_by(past, day - 1)
   paid_days(grant, past, day - 1) + if is_paid { 1 } else { 0 }
 }
 
@@ -70,11 +84,16 @@ pub spec fn has_single_trigger(grant: Grant, past: [Event]) -> Bool {
 }
 
 // Says whether there's both a sale and a dismissal without cause within the double trigger's
-// window.
+// window, and no cancellation before the second of them.
 pub spec fn has_both_triggers(grant: Grant, past: [Event]) -> Bool {
   any sale in past {
-    any dismissal in past { are_both_triggers(grant, sale, dismissal) }
+    any dismissal in past { fire_together(grant, past, sale, dismissal) }
   }
+}
+
+pub spec fn fire_together(grant: Grant, past: [Event], sale: Event, dismissal: Event) -> Bool {
+  are_both_triggers(grant, sale, dismissal)
+    and not is_cancelled_by(past, max(sale.day(), dismissal.day()) - 1)
 }
 
 pub spec fn are_both_triggers(grant: Grant, sale: Event, dismissal: Event) -> Bool {
@@ -86,6 +105,20 @@ pub spec fn are_both_triggers(grant: Grant, sale: Event, dismissal: Event) -> Bo
     and departure.reason is :dismissed
     and (sold <= left <= clause.after_sale.end(sold)
       or (clause.before_sale is some(window) and left <= sold <= window.end(left)))
+}
+
+// Says whether a clause's triggers or an acceleration are on record.
+pub spec fn is_sped_up(grant: Grant, past: [Event]) -> Bool {
+  has_single_trigger(grant, past)
+    or has_both_triggers(grant, past)
+    or past.any(event => event is :acceleration(_))
+}
+
+// Says whether a clause's triggers, or an acceleration that waives conditions, are on record.
+pub spec fn may_be_waived(grant: Grant, past: [Event]) -> Bool {
+  has_single_trigger(grant, past)
+    or has_both_triggers(grant, past)
+    or past.any(event => event is :acceleration(decision) and decision.waives_conditions)
 }
 
 pub spec fn window_end(grant: Grant, reason: Reason, from: Day) -> Day {
@@ -100,20 +133,49 @@ pub spec fn window_end(grant: Grant, reason: Reason, from: Day) -> Day {
   min(window.end(from), grant.expires.day_number())
 }
 
-// Says whether the grant is still running on `day`, or the window of its departure is still open.
-pub spec fn is_first_window_open(grant: Grant, past: [Event], day: Day) -> Bool {
-  day <= grant.expires.day_number() and every event in past {
+// Says whether the employee hasn't left, or the grant's own window for their departure lasts to
+// `day`.
+pub spec fn is_in_usual_window(grant: Grant, past: [Event], day: Int) -> Bool {
+  every event in past {
     if event is :departure(departure) { day <= window_end(grant, departure.reason, event.day()) }
   }
 }
 
+// Says whether an extension keeps a window open on `day`, if that was open the day before.
+pub spec fn is_extended_into(past: [Event], day: Int) -> Bool {
+  past.any(
+    event => event is :extension(decision) and event.day() < day <= decision.through.day_number()
+  )
+}
+
+// No window outlasts the grant, or a cancellation that includes vested shares.
+pub spec fn is_past_all_windows(grant: Grant, past: [Event], day: Int) -> Bool {
+  day > grant.expires.day_number() or is_closed_by(past, day - 1)
+}
+
+// Says whether the first window is still open on `day`, which takes extensions with no gap in them
+// once the usual window is over.
+pub spec fn is_first_window_open(grant: Grant, past: [Event], day: Day) -> Bool {
+  not is_past_all_windows(grant, past, day) and every each in calendar.first_day..=day {
+    is_in_usual_window(grant, past, each) or is_extended_into(past, each)
+  }
+}
+
 // A sale that completes a double trigger opens the dismissal's window again.
-pub spec fn is_any_window_open(grant: Grant, past: [Event], day: Day) -> Bool {
-  is_first_window_open(grant, past, day) or any sale in past {
+pub spec fn is_in_second_window(grant: Grant, past: [Event], day: Day) -> Bool {
+  any sale in past {
     any dismissal in past {
-      are_both_triggers(grant, sale, dismissal) and day <= window_end(grant, :dismissed, sale.day())
+      fire_together(grant, past, sale, dismissal)
+        and day <= window_end(grant, :dismissed, sale.day())
     }
   }
+}
+
+pub spec fn is_any_window_open(grant: Grant, past: [Event], day: Day) -> Bool {
+  not is_past_all_windows(grant, past, day)
+    and (is_in_usual_window(grant, past, day)
+      or is_in_second_window(grant, past, day)
+      or past.any(event => event is :extension(decision) and day <= decision.through.day_number()))
 }
 
 // Returns the shares of the tranches whose deadlines had passed by `day` with no milestone.

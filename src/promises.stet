@@ -49,9 +49,9 @@ pub proof fn a_later_statement_takes_nothing_back(
   }
 }
 
-// Unless a clause's triggers are on record, exactly what the schedule says has vested. So a leave
-// delays vesting by just its own days, and nothing vests before a cliff or a milestone, or after a
-// departure.
+// Unless a clause's triggers or an acceleration are on record, exactly what the schedule says has
+// vested. So a leave delays vesting by just its own days, and nothing vests before a cliff or a
+// milestone, or after a departure or a cancellation.
 pub proof fn vesting_follows_paid_service(
   ledger: Ledger,
   grant: Grant,
@@ -61,7 +61,7 @@ pub proof fn vesting_follows_paid_service(
   require ledger.bears_out(standing, grant, as_of) and grant.granted <= as_of
 
   spec past = past_of(grant, ledger.events, as_of.day_number())
-  claim if not facts.has_single_trigger(grant, past) and not facts.has_both_triggers(grant, past) {
+  claim if not facts.is_sped_up(grant, past) {
     standing.position.vested() == facts.scheduled(grant, past, as_of.day_number())
   }
 
@@ -156,14 +156,16 @@ pub proof fn nobody_buys_after_the_window(
 }
 
 // Nothing expires before the first window closes, and until the employee leaves or the grant
-// expires, only a tranche that has missed its deadline is forfeited.
+// expires or is cancelled, only a tranche that has missed its deadline is forfeited.
 pub proof fn nothing_is_lost_early(ledger: Ledger, grant: Grant, as_of: Date, standing: Standing) {
   require ledger.bears_out(standing, grant, as_of)
 
   spec day = as_of.day_number()
   spec past = past_of(grant, ledger.events, day)
   claim if facts.is_first_window_open(grant, past, day) { standing.position.expired == 0 }
-  claim if as_of <= grant.expires and not facts.has_left_by(past, day) {
+  claim if as_of <= grant.expires
+      and not facts.has_left_by(past, day)
+      and not facts.is_cancelled_by(past, day) {
     standing.position.forfeited <= facts.missed(grant, past, day)
   }
 
@@ -173,8 +175,9 @@ pub proof fn nothing_is_lost_early(ledger: Ledger, grant: Grant, as_of: Date, st
   }
 }
 
-// Shares don't stay unvested after a departure or the expiry, unless a sale could still vest them.
-// Nor do those that have missed a deadline, unless a clause may have waived it.
+// Shares don't stay unvested after the expiry or a cancellation, or after a departure unless a sale
+// could still vest them. Nor do those that have missed a deadline, unless that may have been
+// waived.
 pub proof fn what_cant_vest_is_forfeited(
   ledger: Ledger,
   grant: Grant,
@@ -186,11 +189,12 @@ pub proof fn what_cant_vest_is_forfeited(
   spec day = as_of.day_number()
   spec past = past_of(grant, ledger.events, day)
   claim if as_of > grant.expires
+      or facts.is_cancelled_by(past, day)
       or (facts.has_left_by(past, day) and not facts.could_await_a_sale(grant, past, day)) {
     standing.position.unvested == 0
   }
 
-  claim if not facts.has_single_trigger(grant, past) and not facts.has_both_triggers(grant, past) {
+  claim if not facts.may_be_waived(grant, past) {
     standing.position.forfeited >= facts.missed(grant, past, day)
   }
 

@@ -15,12 +15,19 @@ spec fn Account.reflects_triggers(self, past: [Event]) -> Bool {
     and (@departure is not some(departure)
       or past.any(event => event is :departure(same) and same == departure))
     and (@sale is not some(sale) or past.any(event => event is :sale(_) and event.day() == sale))
+    and past.all(
+      event => event is not :cancellation(_) or (@cancelled is some(first) and first <= event.day())
+    )
+    and (@cancelled is not some(first)
+      or past.any(event => event is :cancellation(_) and event.day() == first))
 }
 
 spec fn Account.reflects_service(self, past: [Event]) -> Bool {
   @service.start == facts.start_of(@grant)
-    and @service.ends
-      == min(@grant.expires.day_number(), @departure?.date.day_number() else calendar.last_day)
+    and @service.ends == min(
+      @grant.expires.day_number(),
+      min(@departure?.date.day_number() else calendar.last_day, @cancelled else calendar.last_day),
+    )
     and @service.reached(@today) == @service.start + facts.paid_days(@grant, past, @today)
     and every day in @today..=calendar.last_day {
       @service.is_on_leave(day) == facts.is_away(past, day)
@@ -28,28 +35,37 @@ spec fn Account.reflects_service(self, past: [Event]) -> Bool {
 }
 
 spec fn Account.reflects_lots(self, past: [Event]) -> Bool {
-  is_sped_up = facts.has_single_trigger(@grant, past) or facts.has_both_triggers(@grant, past)
   every lot in @lots {
     is_met = facts.is_met(lot.tranche, @grant, past)
-    if is_sped_up {
-      not (is_met and lot.is_waiting)
-    } else {
-      lot.is_on_schedule() and is_met == not lot.is_waiting
-    }
+    (facts.is_sped_up(@grant, past) or lot.is_on_schedule())
+      and if facts.may_be_waived(@grant, past) {
+        not (is_met and lot.is_waiting)
+      } else {
+        is_met == not lot.is_waiting
+      }
   }
 }
 
 spec fn Account.reflects_windows(self, past: [Event]) -> Bool {
-  first = if @departure is some(departure) {
-    facts.window_end(@grant, departure.reason, departure.date.day_number())
-  } else {
-    @grant.expires.day_number()
-  }
-
-  first <= @buy_by
-    and (@earlier.unbought == 0 or first <= @earlier.buy_by)
+  @reflects_window_ends(past)
     and facts.is_any_window_open(@grant, past, @buy_by)
     and past.all(event => event is not :exercise(_) or event.day() <= @buy_by)
+}
+
+// Neither window ends while the first one should still be open.
+spec fn Account.reflects_window_ends(self, past: [Event]) -> Bool {
+  past.all(
+    event => event is not :extension(_) or (@departure is not none and event.day() <= @buy_by)
+  )
+    and @has_a_gap_after(@buy_by, past)
+    and (@earlier.unbought == 0 or @has_a_gap_after(@earlier.buy_by, past))
+}
+
+spec fn Account.has_a_gap_after(self, last: Day, past: [Event]) -> Bool {
+  facts.is_past_all_windows(@grant, past, last + 1)
+    or (@departure is some(departure)
+      and facts.window_end(@grant, departure.reason, departure.date.day_number()) <= last
+      and not facts.is_extended_into(past, last + 1))
 }
 
 pub proof fn a_new_account_reflects_nothing(grant: Grant, account: Account) {
@@ -116,7 +132,9 @@ proof fn lots_are_reflected(before: Account, past: [Event], event: Event, after:
   triggers_stay_on_record(grant, past, event)
   prove if event is :milestone(_) {
     facts.is_in_service(grant, past, event.day())
-      == (before.departure is none and event.day() <= grant.expires.day_number())
+      == (before.departure is none
+        and before.cancelled is none
+        and event.day() <= grant.expires.day_number())
   }
 
   prove every lot in after.lots {
@@ -134,18 +152,26 @@ proof fn lots_are_reflected(before: Account, past: [Event], event: Event, after:
 proof fn windows_are_reflected(before: Account, past: [Event], event: Event, after: Account) {
   require before.reflects_triggers(past) and before.reflects_windows(past)
   require before.after(event) == after
+  require every earlier in past { earlier.is_no_later_than(event) }
   claim after.reflects_windows(past + [event])
 
-  triggers_are_reflected(before, past, event, after)
-  if before.departure is some(departure) {
-    calendar.later_periods_end_no_sooner(
-      before.grant.windows.dismissed,
-      departure.date.day_number(),
-      event.day(),
-    )
-  }
+  window_ends_are_reflected(before, past, event, after)
+  the_last_window_is_open(before, past, event, after)
+}
 
-  prove facts.is_any_window_open(after.grant, past + [event], after.buy_by)
+proof fn window_ends_are_reflected(before: Account, past: [Event], event: Event, after: Account) {
+  require before.reflects_triggers(past) and before.reflects_window_ends(past)
+  require before.after(event) == after
+  claim after.reflects_window_ends(past + [event])
+}
+
+proof fn the_last_window_is_open(before: Account, past: [Event], event: Event, after: Account) {
+  require before.reflects_triggers(past) and before.reflects_windows(past)
+  require before.after(event) == after
+  require every earlier in past { earlier.is_no_later_than(event) }
+  claim facts.is_any_window_open(after.grant, past + [event], after.buy_by)
+
+  triggers_are_reflected(before, past, event, after)
 }
 
 proof fn triggers_stay_on_record(grant: Grant, past: [Event], event: Event) {
@@ -187,6 +213,10 @@ pub proof fn order_changes_no_fact(grant: Grant, past: [Event], shuffled: [Event
     facts.has_left_by(shuffled, day) == facts.has_left_by(past, day)
   }
 
+  claim every day: Int {
+    facts.is_cancelled_by(shuffled, day) == facts.is_cancelled_by(past, day)
+  }
+
   claim every tranche: Tranche {
     facts.is_met(tranche, grant, shuffled) == facts.is_met(tranche, grant, past)
   }
@@ -204,8 +234,7 @@ pub proof fn vesting_is_as_scheduled(account: Account, past: [Event], day: Day) 
   require account.reflects(past)
     and account.today <= day
     and account.grant.granted.day_number() <= day
-  claim if not facts.has_single_trigger(account.grant, past)
-      and not facts.has_both_triggers(account.grant, past) {
+  claim if not facts.is_sped_up(account.grant, past) {
     account.position(day).vested() == facts.scheduled(account.grant, past, day)
   }
 
@@ -221,7 +250,9 @@ pub proof fn shares_last_as_long_as_promised(account: Account, past: [Event], da
   }
 
   claim if facts.is_first_window_open(grant, past, day) { account.position(day).expired == 0 }
-  claim if day <= grant.expires.day_number() and not facts.has_left_by(past, day) {
+  claim if day <= grant.expires.day_number()
+      and not facts.has_left_by(past, day)
+      and not facts.is_cancelled_by(past, day) {
     account.position(day).forfeited <= facts.missed(grant, past, day)
   }
 }
@@ -231,11 +262,12 @@ pub proof fn forfeits_come_on_time(account: Account, past: [Event], day: Day) {
 
   spec grant = account.grant
   claim if day > grant.expires.day_number()
+      or facts.is_cancelled_by(past, day)
       or (facts.has_left_by(past, day) and not facts.could_await_a_sale(grant, past, day)) {
     account.position(day).unvested == 0
   }
 
-  claim if not facts.has_single_trigger(grant, past) and not facts.has_both_triggers(grant, past) {
+  claim if not facts.may_be_waived(grant, past) {
     account.position(day).forfeited >= facts.missed(grant, past, day)
   }
 }
@@ -249,6 +281,8 @@ pub spec fn Account.is_plain_twin_of(self, other: Account) -> Bool {
     and @lots == other.lots
     and @exercised == other.exercised
     and @sale == other.sale
+    and @accelerated == other.accelerated
+    and @cancelled == other.cancelled
     and @departure == other.departure
     and @buy_by == other.buy_by
     and @earlier.unbought == 0
