@@ -113,19 +113,25 @@ src/promises.stet):
 - It lists every grant made by its date. Each one's five counts are whole numbers, none is
   negative, and they add up to the grant. They come from replaying just that grant's events, by
   date, up to the statement's date.
-- A day's leave, milestones and sale count before its departure, and its purchases come last.
+- A day's leave, milestones and sale count first. Then come its acceleration, departure, extensions,
+  cancellations and purchases, in that order.
 - The exercised shares are the purchases on record, and never more than has vested. No purchase is
   dated after the last window closed, and nothing is exercisable then.
 - Without both a sale and a dismissal without cause within its window, a double trigger vests
   nothing. Just as much has vested as if the grant had no such clause, even after a single trigger.
-- Unless a clause's triggers are on record, the vested shares are exactly what the schedule gives
-  for the days of paid service, in the tranches that need no milestone or reached it in time. So a
-  leave delays vesting by just its own days, and nothing vests before a cliff or after a departure.
+- Unless a clause's triggers or an acceleration are on record, the vested shares are exactly what
+  the schedule gives for the days of paid service up to any cancellation, in the tranches that need
+  no milestone or reached it in time. So a leave delays vesting by just its own days, and nothing
+  vests before a cliff or after a departure.
 - A leave with no end never counts for a job whose first day comes after the leave's date.
 - A later statement of the same ledger never has fewer vested, exercised, expired or forfeited shares.
-- Nothing expires before the first window closes. Until a departure or the expiry, only a tranche
-  that missed its deadline is forfeited. After either, nothing stays unvested, unless a dismissal's
-  `before_sale` period is still running.
+- Nothing expires before the first window closes, with its extensions. Until a departure, a
+  cancellation or the expiry, only a tranche that missed its deadline is forfeited. After any of
+  those, nothing stays unvested, unless it was a dismissal whose `before_sale` period is running.
+- A decision changes no count before its date, and none of another grant's: they're the same as in
+  the ledger without it, if that one is accepted too.
+- After a cancellation, nothing more of that grant vests. No purchase is dated after the grant's
+  expiry, or after a cancellation that includes vested shares.
 - A grant's next change is the first day on which its counts differ, later events included. The
   statement's is the earliest of those, or the date of a grant that is still to come.
 - A ledger is refused exactly when an id is repeated, tranches don't add up, an event other than a
@@ -137,16 +143,23 @@ Proved of each event that is replayed (src/accounts.stet and src/lots.stet):
 
 - A purchase goes through exactly when that many shares are exercisable. A leave is refused only
   during another, and a departure only after another or before the grant date.
+- A decision is refused exactly when it's dated outside the grant's term, or it's an acceleration
+  after a departure, a cancellation or another that day, or it's an extension with no departure, no
+  open window or a `through` before its date.
 - A single trigger fires exactly at the first sale of a grant that is running. A double trigger
-  fires exactly when the second of its events falls in the window, by the expiry. Each adds just
-  its own percentage or months, and ends the wait for a milestone only if it waives that. What it
-  adds is counted as vested, in each tranche that isn't waiting.
-- A clause vests its percentage of the unvested shares that wait for no milestone, short by less than
-  one share, however they're split into tranches. They get it by a running total, in their listed
-  order, and a tranche that's still waiting is rounded down on its own.
+  fires exactly when the second of its events falls in the window, by the expiry and before any
+  cancellation. Each of those, and each acceleration, adds just its own percentage or months, and
+  ends the wait for a milestone only if it waives that. What it adds is counted as vested, in each
+  tranche that isn't waiting.
+- A clause or an acceleration vests its percentage of the unvested shares that wait for no milestone,
+  short by less than one share, however they're split into tranches. They get it by a running total,
+  in their listed order, and a tranche that's still waiting is rounded down on its own.
 - When a sale after a dismissal opens a second window, the shares that had vested before still
   expire with the first. A purchase takes the shares that would expire soonest.
-- A milestone ends the wait of just the tranches that name it, if it comes in time and in service.
+- An extension moves the end of each open window to its `through` or the grant's expiry, whichever
+  is first, unless the window already ends later. A second window never ends before the first.
+- A milestone ends the wait of just the tranches that name it, if it comes in time, in service and
+  before any cancellation.
 
 Proved of the command: the statement that it writes is that of the ledger that it parsed, on the date
 that was asked for. The cells that it passes to be laid out as a table hold each grant's own numbers
@@ -170,6 +183,7 @@ one grant and of a company with several employees, grants and jobs:
 - that the command does print the statement, and nothing else
 - that another project can add the library and call it
 
-test/run.sh runs the built command on 50,000 grants and 220,000 events, which takes it under a second.
-Each sale is replayed for every grant, and each milestone for every tranche of a grant that names it,
-so thousands of both are slow: 4,000 sales of a company with 4,000 grants take some 15 seconds.
+test/run.sh runs the built command on 50,000 grants and 220,000 events, which takes it under a second,
+and again with 150,000 decisions added. Each sale is replayed for every grant, and each milestone or
+acceleration for every tranche of its grant, so thousands of both are slow: 4,000 sales of a company
+with 4,000 grants take some 15 seconds.

@@ -4,8 +4,10 @@
 import time { Date }
 import ./accounts
 import ./calendar { Day }
+import ./events { Exercise }
 import ./facts { past_of }
 import ./history { Standing }
+import ./proofs/decisions
 import ./proofs/replays
 import ./routing
 import ./terms { Grant }
@@ -201,5 +203,84 @@ pub proof fn what_cant_vest_is_forfeited(
   replays.account_reflects_the_ledger(grant, ledger.events, day)
   if replays.account_of(grant, ledger.events, day) is some(account) {
     accounts.forfeits_come_on_time(account, past, day)
+  }
+}
+
+// A decision changes none of my counts before its date, and none of another grant's: they're what
+// they would be if it were struck from the ledger, wherever it's listed.
+pub proof fn a_decision_changes_no_other_count(
+  ledger: Ledger,
+  at: Size,
+  struck: Ledger,
+  grant: Grant,
+  as_of: Date,
+  standing: Standing,
+  otherwise: Standing,
+) {
+  require at < ledger.events.size
+  require struck.events == ledger.events[..at] + ledger.events[at + 1..]
+  require match ledger.events[at] {
+    :acceleration(decision) => as_of < decision.date or decision.grant != grant.id
+    :extension(decision) => as_of < decision.date or decision.grant != grant.id
+    :cancellation(decision) => as_of < decision.date or decision.grant != grant.id
+    else => false
+  }
+
+  require ledger.bears_out(standing, grant, as_of) and struck.bears_out(otherwise, grant, as_of)
+  claim standing.position == otherwise.position
+
+  if accounts.Account.opened(grant) is some(opened) {
+    decisions.striking_changes_no_account(
+      opened,
+      grant,
+      ledger.events,
+      at,
+      struck.events,
+      as_of.day_number(),
+    )
+  }
+}
+
+// After a cancellation, nothing more of that grant vests.
+pub proof fn nothing_vests_after_a_cancellation(
+  ledger: Ledger,
+  grant: Grant,
+  earlier: (Date, Standing),
+  later: (Date, Standing),
+) {
+  require earlier.0 <= later.0
+  require ledger.bears_out(earlier.1, grant, earlier.0)
+    and ledger.bears_out(later.1, grant, later.0)
+  require ledger.events.any(
+    event => event is :cancellation(decision)
+      and decision.grant == grant.id
+      and decision.date <= earlier.0
+  )
+  claim later.1.position.vested() == earlier.1.position.vested()
+
+  what_cant_vest_is_forfeited(ledger, grant, earlier.0, earlier.1)
+  a_later_statement_takes_nothing_back(ledger, grant, earlier, later)
+}
+
+// Whatever the board decides, nothing is bought after the grant's expiry, or after a cancellation
+// that includes vested shares.
+pub proof fn nobody_buys_after_the_grant_ends(ledger: Ledger, grant: Grant, purchase: Exercise) {
+  require ledger.is_valid() and ledger.grants.has(grant)
+  require ledger.events.has(:exercise(purchase)) and purchase.grant == grant.id
+  claim purchase.date <= grant.expires
+  claim every event in ledger.events {
+    if event is :cancellation(decision)
+        and decision.grant == grant.id
+        and decision.includes_vested {
+      purchase.date <= decision.date
+    }
+  }
+
+  replays.account_reflects_the_ledger(grant, ledger.events, calendar.last_day)
+  past = past_of(grant, ledger.events, calendar.last_day)
+  prove past.has(:exercise(purchase))
+  prove not facts.is_closed_by(past, purchase.date.day_number() - 1)
+  prove every event in ledger.events {
+    if event is :cancellation(decision) and decision.grant == grant.id { past.has(event) }
   }
 }

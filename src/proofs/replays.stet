@@ -7,7 +7,7 @@ import ../history { Entry, account_on, is_in_date_order, position_on }
 import ../routing { concerns, history_of, numbered }
 import ../terms { Grant }
 
-spec fn events_by(entries: [Entry], day: Day) -> [Event] {
+pub spec fn events_by(entries: [Entry], day: Day) -> [Event] {
   entries.map(entry => entry.event).filter(event => event.day() <= day)
 }
 
