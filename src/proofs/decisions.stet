@@ -70,7 +70,6 @@ proof fn striking_keeps_the_order(
   prove every entry in before { entry.index != at }
   moved = before.map(entry => renumbered(entry, at))
   prove moved.sorted(comes_before)
-  prove is_permutation(moved, after)
   permutation_sorted(moved, after, comes_before)
 }
 
@@ -111,23 +110,16 @@ proof fn striking_keeps_what_counts(
       .map(entry => renumbered(entry, at))
     == numbered(struck).filter(entry => counts_by(entry.event, grant, struck, day))
 
-  prove events == events[..at] + [events[at]] + events[at + 1..]
   prove every employee: Text {
     every each: Day {
       jobs_left(events, employee, each) == jobs_left(struck, employee, each)
     }
   }
 
-  prove every event: Event {
-    concerns(event, grant, events) == concerns(event, grant, struck)
-  }
-
   all = numbered(events)
   rest = all[..at] + all[at + 1..]
   prove all == all[..at] + [all[at]] + all[at + 1..]
   prove rest.map(entry => renumbered(entry, at)) == numbered(struck)
-  prove all.filter(entry => counts_by(entry.event, grant, events, day))
-    == rest.filter(entry => counts_by(entry.event, grant, events, day))
   numbers_dont_decide_what_counts(rest, at, grant, events, struck, day)
 }
 
