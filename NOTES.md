@@ -2,7 +2,10 @@
 
 ## Open questions about the spec
 
-None.
+- Should an estate get back shares that had expired before the death? The ticket gives the estate a
+  window for each grant, but rules 2, 4 and 13 say that expired shares never return, and they were
+  kept. So if Ann's last day to buy is 2025-12-29 and she dies on 2025-12-30 or later, the death is
+  accepted, her shares stay expired, and the board has no window to extend.
 
 ## Rules that must always hold
 
@@ -24,6 +27,8 @@ None.
     never returns, and nothing is bought after the grant's expiry.
 13. After a cancellation, nothing more of that grant vests. If it includes vested shares, none is
     bought after its date.
+14. Dying after I've left a job never shortens the time to buy that job's shares.
+15. Such a death vests and forfeits none of that job's shares, and changes no count before its date.
 
 ## Other rules
 
@@ -82,12 +87,20 @@ None.
   message gives the last day to buy, whatever else is wrong with it.
 - A departure ends all of the employee's grants. A grant whose date and vesting start are both later
   belongs to a new job. A rehire's vesting start on or before the departure is refused.
+- A death after leaving lengthens each window that's open on its date, in every job that was left,
+  to the grant's `died` window from the death. It never reopens one. A window that a later sale
+  opens lasts at least as long as the estate's, even if none was open at the death.
+- The reason for leaving stays what it was, and so do a double trigger's periods.
+- Any other second departure from a job is refused, as is a death on the day of leaving.
+- Only someone's first death reaches the jobs that they had left. A grant that begins after it
+  belongs to a new job, and a second death is accepted only as the departure from such a job.
 - Terms that look like slips are taken as written: a deadline can be before the grant date, `cliff`
   and `every` can be longer than `months`, and someone who has died can get a new grant.
 - The ledger doesn't record hires. A leave with a `through` that's dated before someone's first
-  grant, or between a departure and their next grant, counts for the job that follows.
-- Also refused: leaves of one job that overlap, a leave or departure in a job that has no grant, and
-  a grant id, milestone or JSON field that isn't known.
+  grant, or between a departure and their next grant, counts for the job that follows. It's refused
+  if they die before that job's first day.
+- Also refused: leaves of one job that overlap, a leave or departure in a job that has no grant
+  (but for a death after leaving), and a grant id, milestone or JSON field that isn't known.
 - White space in a name is whatever would make it blank, which includes zero-width spaces.
 - Events after the statement's date are checked too, and the next change takes them into account.
 - Dates run from the year 0 to 9999, and a grant can have up to 2^63 - 1 shares.
