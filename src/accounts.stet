@@ -27,6 +27,7 @@ pub type Account {
   accelerated: Day? = none,  // This is the day of the latest acceleration.
   cancelled: Day? = none,    // This is the day of the first cancellation.
   departure: Departure? = none,
+  died: Day? = none,      // This is the day of a death that came after the departure.
   forfeits_on: DayAfter,  // Whatever is unvested on this day is forfeited.
   buy_by: Day,            // Whatever is exercisable after this day expires.
   earlier: Batch = Batch {},
@@ -50,6 +51,10 @@ pub type Account {
     max(@granted, @service.ends) <= departure.date.day_number() <= @today
   } else if @cancelled is none {
     @service.ends == @buy_by == @forfeits_on - 1 == @grant.expires.day_number()
+  }
+
+  claim if @died is some(died) {
+    @departure is some(departure) and departure.date.day_number() < died <= @today
   }
 
   // A cancellation leaves nothing unvested.
@@ -198,7 +203,7 @@ pub fn Account.apply(edit self, event: Event) fails Refusal {
         and old @departure is none
         and old @cancelled is none
         and old @accelerated != @today)
-    :departure(_) => fails == (old @departure is not none or @today < @granted)
+    :departure(departure) => succeeds == (old self).accepts(departure)
     :extension(extension) => succeeds
       == (old @departure is not none and @today <= min(old @buy_by, extension.through.day_number()))
     :cancellation(_) => succeeds == @grant.is_in_term(@today)
@@ -218,11 +223,18 @@ pub fn Account.apply(edit self, event: Event) fails Refusal {
 
   // Those triggers are the events that were recorded, and no others.
   claim @sale == if event is :sale(_) and @today >= @granted { @today } else { old @sale }
-  claim if event is :departure(departure) and succeeds {
+  claim if event is :departure(departure) and succeeds and old @departure is none {
     @departure == departure
   } else {
     @departure == old @departure
   }
+
+  claim @died
+    == if event is :departure(_) and succeeds and old @departure is not none {
+      @today
+    } else {
+      old @died
+    }
 
   claim @accelerated
     == if event is :acceleration(_) and succeeds { @today } else { old @accelerated }
@@ -238,16 +250,18 @@ pub fn Account.apply(edit self, event: Event) fails Refusal {
   claim if succeeds { @service == (old self).service_after(event) }
 
   // A purchase window opens at a departure, and once more if a later sale fires the double trigger.
-  // Only the board can move its end.
+  // Only the board or a death can move its end.
   claim if succeeds { @buy_by == (old self).buy_by_after(event) }
 
   // The shares that had vested before such a sale keep their old window, and are bought first.
-  // An extension only lengthens that window while it's open.
+  // An extension or a death only lengthens that window while it's open.
   claim if event is :sale(_) and (old self).clause_fired_by(event) is :double(_) {
     @earlier.buy_by == old @buy_by
       and @earlier.unbought == (old self).vested_by(@today) - @exercised
   } else if event is :extension(extension) and succeeds and @today <= old @earlier.buy_by {
     @earlier == Batch { ..old @earlier, buy_by: @extended(old @earlier.buy_by, extension) }
+  } else if @died != old @died {
+    @earlier == Batch { ..old @earlier, buy_by: @inherited(old @earlier.buy_by, @today) }
   } else {
     bought = if @today <= @earlier.buy_by { @exercised - old @exercised } else { 0 }
     @earlier.buy_by == old @earlier.buy_by
@@ -274,6 +288,15 @@ pub fn Account.after(self, event: Event) -> Account? {
   var next = copy self
   next.apply(event) catch _ { return none }
   next
+}
+
+// The only second departure is a death on a later day than the first, and nobody dies twice.
+spec fn Account.accepts(self, departure: Departure) -> Bool {
+  first = @departure else return departure.date >= @grant.granted
+  departure.reason is :died
+    and departure.date > first.date
+    and first.reason is not :died
+    and @died is none
 }
 
 spec type Fired = single(SingleTrigger) | double(DoubleTrigger) | neither
@@ -344,9 +367,12 @@ spec fn Account.service_after(self, event: Event) -> Service {
 spec fn Account.buy_by_after(self, event: Event) -> Int {
   day = event.day()
   match event {
+    :departure(_) if @departure is not none => @inherited(@buy_by, day)
     :departure(departure) => min(@buy_by, @grant.last_day_to_buy(departure.reason, day))
-    :sale(_) if @clause_fired_by(event) is :double(_) =>
-      max(@buy_by, @grant.last_day_to_buy(:dismissed, day))
+    :sale(_) if @clause_fired_by(event) is :double(_) => {
+      own = max(@buy_by, @grant.last_day_to_buy(:dismissed, day))
+      if @died is some(died) { max(own, @grant.last_day_to_buy(:died, died)) } else { own }
+    }
     :extension(extension) => @extended(@buy_by, extension)
     :cancellation(cancellation) => if cancellation.includes_vested {
       min(@buy_by, day)
@@ -360,6 +386,11 @@ spec fn Account.buy_by_after(self, event: Event) -> Int {
 // An extension never shortens a window, or takes it past the grant's expiry.
 spec fn Account.extended(self, buy_by: Day, extension: Extension) -> Day {
   max(buy_by, min(extension.through.day_number(), @grant.expires.day_number()))
+}
+
+// A death after leaving never shortens a window, or reopens one that has closed.
+spec fn Account.inherited(self, buy_by: Day, died: Day) -> Day {
+  if died <= buy_by { max(buy_by, @grant.last_day_to_buy(:died, died)) } else { buy_by }
 }
 
 spec fn Account.has_both_triggers(self, sale: Day) -> Bool {
@@ -410,9 +441,11 @@ fn Account.sell(edit self, sale: Sale) {
   if @today < @granted { return }
   if @grant.double_trigger is some(clause) and @departure is some(departure) and @is_held() {
     // The dismissal's purchase window may be over, so the shares that vest now get their own.
-    // That lasts at least as long as the old one, which may have been extended.
+    // That lasts at least as long as the old one, which may have been extended, and as the
+    // estate's.
     @earlier = Batch { unbought: @totals(@today).0 - @exercised, buy_by: @buy_by }
     @buy_by = max(@buy_by, @grant.last_day_to_buy(departure.reason, @today))
+    if @died is some(died) { @buy_by = max(@buy_by, @grant.last_day_to_buy(:died, died)) }
     @forfeits_on = @today
     @sale = @today
     @speed_up(clause.vests, clause.waives_conditions)
@@ -460,12 +493,23 @@ fn Account.speed_up(edit self, by: SpeedUp, waives_conditions: Bool) {
 
 fn Account.depart(edit self, departure: Departure) fails Refusal {
   require departure.date.day_number() == @today
-  claim succeeds == (old @departure is none and @today >= @granted)
+  claim succeeds == (old self).accepts(departure)
   claim @position(@today).can_follow((old self).position(@today))
   claim if succeeds { @buy_by == (old self).buy_by_after(:departure(departure)) }
   claim if succeeds { @lots == (old self).lots_after(:departure(departure)) }
 
-  if @departure is not none { fail :already_left }
+  if @departure is some(first) {
+    has_died = first.reason is :died or @died is not none
+    if departure.reason is not :died or departure.date == first.date or has_died {
+      fail :already_left
+    }
+
+    // The estate gets more time to buy. The reason for leaving stays what it was.
+    @died = @today
+    @lengthen_open_windows(@grant.last_day_to_buy(:died, @today))
+    return
+  }
+
   if @today < @granted { fail :left_before_grant }
 
   var forfeits_on: DayAfter = @today
@@ -491,10 +535,14 @@ fn Account.extend(edit self, extension: Extension) fails Refusal {
   if @departure is none { fail :extended_before_leaving }
   if extension.through < extension.date { fail :extension_ends_before_its_date }
 
-  through = min(extension.through, @grant.expires).day_number()
-  @buy_by = max(@buy_by, through)
+  @lengthen_open_windows(min(extension.through, @grant.expires).day_number())
+}
 
-  // Shares whose window has closed stay expired.
+// Shares whose window has closed stay expired.
+fn Account.lengthen_open_windows(edit self, through: Day) {
+  require @departure is not none and through <= @grant.expires.day_number()
+
+  if @today <= @buy_by { @buy_by = max(@buy_by, through) }
   if @today <= @earlier.buy_by { @earlier.buy_by = max(@earlier.buy_by, through) }
 }
 

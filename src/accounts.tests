@@ -312,6 +312,49 @@ test "a sale after the grant has expired is too late" {
   expect dismissed_then([sale("2025-02-01")], grant).on("2025-02-01") == [0, 0, 0, 1200, 3600]
 }
 
+test "a death after leaving lengthens a window up to its last day, and never reopens it" {
+  left = departure("2025-09-30", :resigned)
+  in_time = account_after([left, departure("2025-12-29", :died)])
+  expect in_time.on("2026-12-29") == [0, 2000, 0, 0, 2800]
+  expect in_time.on("2026-12-30") == [0, 0, 0, 2000, 2800]
+
+  late = each("2025-12-30", "2026-03-01", "2034-01-15")
+  var too_late = account_after([left, departure(late, :died)])
+  expect too_late.on(late) == [0, 0, 0, 2000, 2800]
+  expect too_late.apply(exercise(late, 1)) fails :window_closed(date("2025-12-29"))
+}
+
+test "a death lengthens each of two windows that is still open" {
+  // The first window lasts through 2025-02-19, and the second through 2025-03-12.
+  (died, expected) = each(
+    ("2025-02-19", [0, 3000, 0, 0, 1800]),
+    ("2025-02-20", [0, 1800, 0, 1200, 1800]),
+    ("2025-03-12", [0, 1800, 0, 1200, 1800]),
+    ("2025-03-13", [0, 0, 0, 3000, 1800]),
+  )
+
+  expect dismissed_then([sale("2025-02-10"), departure(died, :died)]).on("2026-02-19") == expected
+}
+
+test "a sale's window lasts as long as the estate's, even if none was open at the death" {
+  account = dismissed_then([departure("2025-03-01", :died), sale("2025-04-20")])
+  expect account.on("2026-03-01") == [0, 1800, 0, 1200, 1800]
+  expect account.on("2026-03-02") == [0, 0, 0, 3000, 1800]
+}
+
+test "the only second departure is a first death on a later day" {
+  first = each(Reason.all)
+  second = each(Reason.all)
+  on = each("2025-09-30", "2025-10-01")
+  var account = account_after([departure("2025-09-30", first)])
+  if first is not :died and second is :died and on == "2025-10-01" {
+    account.apply(departure(on, second))
+    expect account.apply(departure(each(on, "2025-10-02"), :died)) fails :already_left
+  } else {
+    expect account.apply(departure(on, second)) fails :already_left
+  }
+}
+
 // Each tranche has the same shares, and vests all at once at its cliff.
 fn in_steps(shares: Int, cliffs: [Int]) -> Grant {
   tranches = cliffs.map(cliff => Tranche { shares, months: 0, cliff })
