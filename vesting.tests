@@ -141,9 +141,9 @@ test "a mistyped leave is named, and not the events that it makes impossible" {
     == early_leave_refusal(1, "2024-01-15")
 }
 
-test "nothing more can happen to a job that has ended" {
+test "a job that has ended can't have a leave, or be left again" {
   left = departure("2025-04-01", :resigned)
-  expect ledger_of([left, each(leave("2025-04-02", none), departure("2025-04-02", :died))])
+  expect ledger_of([left, each(leave("2025-04-02", none), departure("2025-04-02", :disabled))])
       .refusal()
     == "events[1]: that employee had already left"
   expect ledger_of([left, left]).refusal()

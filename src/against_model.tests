@@ -62,7 +62,11 @@ fn draw_grant(edit rng: Rng, id: Str = "G", employee: Str = "Ann", from: Int = 0
     vesting_start: if rng.below(2) == 0 { nth_day(from + draw_days(edit rng, 70)) } else { none },
     expires: nth_day(150 + draw_days(edit rng, 140)),
     tranches,
-    windows: Windows { resigned: draw_period(edit rng), dismissed: draw_period(edit rng) },
+    windows: Windows {
+      resigned: draw_period(edit rng),
+      dismissed: draw_period(edit rng),
+      died: if rng.below(4) > 0 { draw_period(edit rng) } else { :months(12) },
+    },
     single_trigger: if rng.below(3) == 0 { single } else { none },
     double_trigger: if rng.below(4) > 0 { double } else { none },
   }
@@ -124,6 +128,20 @@ fn draw_decisions(edit rng: Rng, n: Int, grant: Str = "G") -> List<Event> {
   events
 }
 
+// Draws the deaths of those who have left, often enough that many come while a window is open.
+fn draw_deaths(edit rng: Rng, n: Int, so_far: [Event]) -> List<Event> {
+  var events = List<Event>()
+  if n % 10 > 2 { return events }
+
+  for event in so_far {
+    if event is :departure(left) and rng.below(15) == 0 {
+      events.push(:departure(Departure { ..left, date: nth_day(n), reason: :died }))
+    }
+  }
+
+  events
+}
+
 // Puts one day's events in the order in which they take effect.
 fn in_order(events: [Event]) -> List<Event> {
   events.filter(event => event is :leave(_))
@@ -145,11 +163,13 @@ test "every day's position and next change, and every refusal, agree with the mo
   set_time_limit(120s)
   var rng = random.new(seed), events = List<Event>(), expected = List<List<Int>>()
   has_decisions = each(false, true)
+  has_deaths = rng.below(2) == 0
   grant = draw_grant(edit rng)
   var model = Company.new([grant], nth_day(-1))
   for n in 0..days {
     model.next_day()
     var drawn = draw_events(edit rng, n)
+    if has_deaths { drawn.append(draw_deaths(edit rng, n, events + drawn)) }
     if has_decisions { drawn.append(draw_decisions(edit rng, n)) }
     for event in in_order(drawn) {
       if model.accepts(event) {
@@ -227,11 +247,13 @@ test "a company's table and refusals agree with the model, in any order of event
   set_time_limit(120s)
   var rng = random.new(seed), events = List<Event>(), lived = List<List<List<Int>>>()
   has_decisions = each(false, true)
+  has_deaths = rng.below(2) == 0
   grants = draw_grants(edit rng)
   var company = Company.new(grants, nth_day(-1))
   for n in 0..days {
     company.next_day()
     var drawn = draw_company_events(edit rng, n, grants.size)
+    if has_deaths { drawn.append(draw_deaths(edit rng, n, events + drawn)) }
     if has_decisions {
       for at in 0..=grants.size { drawn.append(draw_decisions(edit rng, n, "G{at}")) }
     }

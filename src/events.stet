@@ -33,7 +33,7 @@ pub data Sale { date: Date }
 // The board vests what a clause on these terms would by firing on `date`.
 pub data Acceleration { date: Date, grant: Name, vests: SpeedUp, waives_conditions: Bool = false }
 
-// The date is the last day of service.
+// The date is the last day of service, or the day on which someone died after leaving.
 pub data Departure { date: Date, employee: Name, reason: Reason }
 
 // The board gives someone who has left until the end of `through` to buy.

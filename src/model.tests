@@ -31,6 +31,7 @@ pub type Model {
   sales: List<Date> = [],
   accelerations: List<Date> = [],
   left: Departure? = none,
+  estate_until: Date? = none,  // The employee died after leaving.
   held_until: Date? = none,
   extensions: List<Date> = [],
   is_cancelled: Bool = false,
@@ -184,7 +185,8 @@ pub fn Model.accepts(edit self, event: Event) -> Bool {
       @speed_up(acceleration.vests, acceleration.waives_conditions)
     }
     :departure(departure) => {
-      if @left is not none or @today < @grant.granted { return false }
+      if @left is some(left) { return departure.reason is :died and @die_after(left) }
+      if @today < @grant.granted { return false }
       @depart(departure)
     }
     :extension(extension) => return @extend(extension.through)
@@ -224,6 +226,7 @@ fn Model.sell(edit self) {
   if @grant.double_trigger is some(clause) and @held_until is not none {
     var last_day = @window_from_today(:dismissed)
     for through in @extensions { last_day = max(last_day, through) }
+    if @estate_until is some(until) { last_day = max(last_day, until) }
     @piles.push(Pile { last_day })
     @speed_up(clause.vests, clause.waives_conditions)
     @forfeit_all()
@@ -244,6 +247,19 @@ fn Model.depart(edit self, departure: Departure) {
   if @held_until is none { @forfeit_all() }
   if not @is_closed { @piles[0].last_day = @window_from_today(departure.reason) }
   @left = departure
+}
+
+fn Model.die_after(edit self, left: Departure) -> Bool {
+  if left.date == @today or left.reason is :died or @estate_until is not none { return false }
+
+  // A pile whose last day has passed is gone, and so is one that was cancelled before today.
+  last_day = @window_from_today(:died)
+  for edit pile in @piles {
+    if @today <= pile.last_day < last_day { pile.last_day = last_day }
+  }
+
+  @estate_until = last_day
+  true
 }
 
 fn Model.extend(edit self, through: Date) -> Bool {

@@ -29,12 +29,26 @@ pub spec fn has_job_begun(grants: [Grant], events: [Event], employee: Str, day: 
   grants.any(grant => is_same_job(events, grant, employee, day) and first_day_of(grant) <= day)
 }
 
+pub spec fn is_death_of(event: Event, employee: Str) -> Bool {
+  event is :departure(departure) and departure.reason is :died and departure.employee == employee
+}
+
+// Says whether this is the day of the earliest death that's on record for an employee.
+pub spec fn first_dies_on(events: [Event], employee: Str, day: Day) -> Bool {
+  events.any(event => is_death_of(event, employee) and event.day() == day)
+    and not events.any(event => is_death_of(event, employee) and event.day() < day)
+}
+
+// A departure concerns the grants of its own job, but a first death those of every job so far.
 pub spec fn concerns(event: Event, grant: Grant, events: [Event]) -> Bool {
   match event {
     :leave(leave) => is_same_job(events, grant, leave.employee, event.day())
     :milestone(milestone) => grant.tranches.any(tranche => tranche.needs(milestone.name))
     :sale(_) => true
     :acceleration(acceleration) => acceleration.grant == grant.id
+    :departure(death)
+      if death.reason is :died and first_dies_on(events, death.employee, event.day()) =>
+        death.employee == grant.employee and first_day_of(grant) <= event.day()
     :departure(departure) => is_same_job(events, grant, departure.employee, event.day())
     :extension(extension) => extension.grant == grant.id
     :cancellation(cancellation) => cancellation.grant == grant.id

@@ -5,12 +5,13 @@ import ./calendar { Day }
 import ./events { Event, rank_in_day }
 import ./history { Entry }
 import ./refusals { Refusal, Refused }
-import ./routing { concerns, has_job_begun, jobs_left, numbered }
+import ./routing { concerns, first_dies_on, has_job_begun, jobs_left, numbered }
 import ./terms { Grant }
 
 type Topic =
   | grant(id: Text)
   | job(employee: Text, earlier_jobs: Size)
+  | death(employee: Text)
   | milestone(name: Text)
   | company
 
@@ -18,7 +19,7 @@ type Topic =
 fn Topic.refusal(self) -> Refusal? {
   match self {
     :grant(_) => :unknown_grant
-    :job(_, 0) => :unknown_employee
+    :job(_, 0) | :death(_) => :unknown_employee
     :job(_, _) => :already_left
     :milestone(_) => :unknown_milestone
     :company => none
@@ -31,14 +32,24 @@ pub type Index { departures: Departures, entries: Map<Topic, List<Entry>> }
       == numbered(@departures.events).filter(entry => @departures.topic_of(entry.event) == topic)
   }
 
-// The days on which each employee left a job.
-type Departures { days: Map<Text, List<Day>>, events: ProofOnly<List<Event>> }
+// The days on which each employee left a job, and the day of their first death.
+type Departures {
+  days: Map<Text, List<Day>>,
+  deaths: Map<Text, Day>,
+  events: ProofOnly<List<Event>>,
+}
   claim @events.size <= 1 << 48
   claim every _, days in @days { days.is_sorted() }
   claim every employee: Text {
     every day: Day {
       jobs_left(@events, employee, day)
         == if @days.get(employee) is some(days) { days.count(left => left < day) } else { 0 }
+    }
+  }
+
+  claim every employee: Text {
+    every day: Day {
+      first_dies_on(@events, employee, day) == (@deaths.get(employee) == day)
     }
   }
 
@@ -54,6 +65,7 @@ spec fn Departures.follows(self, grant: Grant, topic: Topic) -> Bool {
   match topic {
     :grant(id) => id == grant.id
     :job(_, _) => topic == @job(grant.employee, grant.first_day())
+    :death(employee) => employee == grant.employee and @is_left_to_an_estate(grant)
     :milestone(name) => grant.tranches.any(tranche => tranche.needs(name))
     :company => true
   }
@@ -177,11 +189,13 @@ fn Departures.topics_of(self, grant: Grant) -> Set<Topic> {
   topics.add(:company)
   topics.add(:grant(grant.id))
   topics.add(@job(grant.employee, first_day))
+  if @is_left_to_an_estate(grant) { topics.add(:death(grant.employee)) }
   for at, tranche in grant.tranches {
     invariant every topic: Topic {
       topics.has(topic) == match topic {
         :grant(id) => id == grant.id
         :job(_, _) => topic == @job(grant.employee, first_day)
+        :death(employee) => employee == grant.employee and @is_left_to_an_estate(grant)
         :milestone(name) => grant.tranches[..at].any(each => each.needs(name))
         :company => true
       }
@@ -199,11 +213,18 @@ fn Departures.topic_of(self, event: Event) -> Topic {
     :milestone(milestone) => :milestone(milestone.name)
     :sale(_) => :company
     :acceleration(acceleration) => :grant(acceleration.grant)
+    :departure(death) if death.reason is :died and @deaths.get(death.employee) == event.day() =>
+      :death(death.employee)
     :departure(departure) => @job(departure.employee, event.day())
     :extension(extension) => :grant(extension.grant)
     :cancellation(cancellation) => :grant(cancellation.grant)
     :exercise(exercise) => :grant(exercise.grant)
   }
+}
+
+// A death reaches the grants of the job that it ends, and of every job that was left before.
+fn Departures.is_left_to_an_estate(self, grant: Grant) -> Bool {
+  @deaths.get(grant.employee) is some(died) and grant.first_day() <= died
 }
 
 // Someone who is hired again has a new job, which the old one's leaves and departure don't touch.
@@ -242,7 +263,19 @@ fn Departures.of(events: [Event]) -> Departures {
   }
 
   for _, edit days in by_employee { days.sort() }
-  Departures { days: by_employee, events: proof_only(events) }
+  Departures { days: by_employee, deaths: first_deaths(events), events: proof_only(events) }
+}
+
+fn first_deaths(events: [Event]) -> Map<Text, Day> {
+  var deaths = Map<Text, Day>()
+  for event in events {
+    if event is :departure(departure) and departure.reason is :died {
+      edit earliest = deaths.get_or_insert(departure.employee, event.day())
+      earliest = min(earliest, event.day())
+    }
+  }
+
+  deaths
 }
 
 // Returns the events of one of the indexed grants, in the order in which they take effect.
