@@ -105,6 +105,31 @@ Then `tmp/vesting examples/severance.json --as-of 2026-09-30` prints
     A-1    Ann          4800    2600         0          600       2000        0       2200  2026-10-01
     Total               4800    2600         0          600       2000        0       2200  2026-10-01
 
+## A death after leaving
+
+Keep the first departure, and add another with the reason `died`, dated on the day of the death. In
+[examples/estate.json](examples/estate.json), Ann resigns with 2,000 shares vested, and dies a month
+later:
+
+    {"type": "departure", "date": "2025-09-30", "employee": "Ann", "reason": "resigned"},
+    {"type": "departure", "date": "2025-11-01", "employee": "Ann", "reason": "died"},
+    {"type": "exercise", "date": "2026-06-01", "grant": "A-1", "shares": 1500}
+
+Then `tmp/vesting examples/estate.json --as-of 2026-11-01` prints
+
+    As of 2026-11-01
+    Grant  Employee  Granted  Vested  Unvested  Exercisable  Exercised  Expired  Forfeited  Next change
+    A-1    Ann          4800    2000         0          500       1500        0       2800  2026-11-02
+    Total               4800    2000         0          500       1500        0       2800  2026-11-02
+
+- The estate has each grant's `died` window, counted from the death, unless she already had longer.
+  The board can extend it. **Shares that had expired by the day of the death stay expired.**
+- One event covers every job that she had left, and is also the departure from any that she still had.
+- Her reason for leaving stays what it was, so a sale can still fire a double trigger. The window
+  that it opens lasts at least as long as the estate's.
+- Any other second departure from a job is refused, such as a second death, or one on the day that
+  she left.
+
 ## What's proved, and what's tested
 
 Proved of a statement, for every ledger and date, and for events in any order (vesting.stet and
@@ -184,6 +209,6 @@ one grant and of a company with several employees, grants and jobs:
 - that another project can add the library and call it
 
 test/run.sh runs the built command on 50,000 grants and 220,000 events, which takes it under a second,
-and again with 150,000 decisions added. Each sale is replayed for every grant, and each milestone or
-acceleration for every tranche of its grant, so thousands of both are slow: 4,000 sales of a company
-with 4,000 grants take some 15 seconds.
+and again with 50,000 deaths or 150,000 decisions added. Each sale is replayed for every grant, and
+each milestone or acceleration for every tranche of its grant, so thousands of both are slow: 4,000
+sales of a company with 4,000 grants take some 15 seconds.

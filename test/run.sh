@@ -44,8 +44,20 @@ expect_totals 2020-02-01 'Total 2400000000 0 2400000000 0 0 0 0 2021-01-25'
 # Each employee serves 25 months for 25,000 shares, and the clause adds half of the other 23,000.
 expect_totals 2023-01-01 'Total 2400000000 1825000000 0 0 100020000 1724980000 575000000 never'
 
-# The board then makes three decisions about every grant.
+# Everyone dies on their last day to buy, so nothing expires for another year.
 sed -i '$d' ledger.json
+cp ledger.json unfinished.json
+awk 'BEGIN {
+  for (n = 0; n < 50000; n++) {
+    who = "\"employee\": \"E" n "\""
+    printf ",{\"type\": \"departure\", \"date\": \"2022-06-18\", %s, \"reason\": \"died\"}\n", who
+  }
+  printf "]}\n"
+}' >> ledger.json
+expect_totals 2023-01-01 'Total 2400000000 1825000000 0 1724980000 100020000 0 575000000 2023-06-19'
+
+# Instead, the board makes three decisions about every grant.
+mv unfinished.json ledger.json
 awk 'BEGIN {
   for (n = 0; n < 50000; n++) {
     what = "\"grant\": \"G" n "\""

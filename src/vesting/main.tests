@@ -4,6 +4,7 @@ import ../samples { date }
 
 const example: [u8] = embed "../../examples/acme.json"
 const severance: [u8] = embed "../../examples/severance.json"
+const estate: [u8] = embed "../../examples/estate.json"
 
 const small_ledger = `
   {
@@ -180,5 +181,30 @@ test "a decision that's refused is named by its index, and nothing is printed" w
   with_tool(() => {
     expect run_ledger([plain_grant("A-1", "Ann")], "{dismissal}, {decision}")
       == CommandResult { exit_code: 1, stderr: "vesting: events[1], grant \"A-1\": {message}\n" }
+  })
+}
+
+test "the README's estate" with scenarios {
+  stdout = """
+    As of 2026-11-01
+    Grant  Employee  Granted  Vested  Unvested  Exercisable  Exercised  Expired  Forfeited  Next change
+    A-1    Ann          4800    2000         0          500       1500        0       2800  2026-11-02
+    Total               4800    2000         0          500       1500        0       2800  2026-11-02
+
+    """
+  with_tool(() => {
+    expect run_command("- --as-of 2026-11-01", input: estate) == CommandResult { stdout }
+  })
+}
+
+test "a second death is named by its index, and nothing is printed" with scenarios {
+  events = `
+    {"type": "departure", "date": "2025-09-30", "employee": "Ann", "reason": "resigned"},
+    {"type": "departure", "date": "2025-11-01", "employee": "Ann", "reason": "died"},
+    {"type": "departure", "date": "2025-11-02", "employee": "Ann", "reason": "died"}
+    `
+  stderr = "vesting: events[2]: that employee had already left\n"
+  with_tool(() => {
+    expect run_ledger([plain_grant("A-1", "Ann")], events) == CommandResult { exit_code: 1, stderr }
   })
 }
