@@ -133,11 +133,19 @@ pub spec fn window_end(grant: Grant, reason: Reason, from: Day) -> Day {
   min(window.end(from), grant.expires.day_number())
 }
 
-// Says whether the employee hasn't left, or the grant's own window for their departure lasts to
-// `day`.
+pub spec fn is_death_after_leaving(past: [Event], event: Event) -> Bool {
+  event is :departure(departure)
+    and departure.reason is :died
+    and has_left_by(past, event.day() - 1)
+}
+
+// Says whether the employee hasn't left, or the grant's own window for their reason for leaving
+// lasts to `day`.
 pub spec fn is_in_usual_window(grant: Grant, past: [Event], day: Int) -> Bool {
   every event in past {
-    if event is :departure(departure) { day <= window_end(grant, departure.reason, event.day()) }
+    if event is :departure(departure) and not is_death_after_leaving(past, event) {
+      day <= window_end(grant, departure.reason, event.day())
+    }
   }
 }
 
@@ -148,16 +156,26 @@ pub spec fn is_extended_into(past: [Event], day: Int) -> Bool {
   )
 }
 
+// Says whether a death after leaving keeps a window open on `day`, if that was open the day before.
+pub spec fn is_inherited_into(grant: Grant, past: [Event], day: Int) -> Bool {
+  past.any(
+    event => is_death_after_leaving(past, event)
+      and event.day() < day <= window_end(grant, :died, event.day())
+  )
+}
+
 // No window outlasts the grant, or a cancellation that includes vested shares.
 pub spec fn is_past_all_windows(grant: Grant, past: [Event], day: Int) -> Bool {
   day > grant.expires.day_number() or is_closed_by(past, day - 1)
 }
 
-// Says whether the first window is still open on `day`, which takes extensions with no gap in them
-// once the usual window is over.
+// Says whether the first window is still open on `day`. Once the usual window is over, that takes
+// extensions or an estate's window, with no gap in them.
 pub spec fn is_first_window_open(grant: Grant, past: [Event], day: Day) -> Bool {
   not is_past_all_windows(grant, past, day) and every each in calendar.first_day..=day {
-    is_in_usual_window(grant, past, each) or is_extended_into(past, each)
+    is_in_usual_window(grant, past, each)
+      or is_extended_into(past, each)
+      or is_inherited_into(grant, past, each)
   }
 }
 
@@ -171,11 +189,25 @@ pub spec fn is_in_second_window(grant: Grant, past: [Event], day: Day) -> Bool {
   }
 }
 
+// Says whether one of the employee's own windows lasts to `day`.
+pub spec fn is_in_own_window(grant: Grant, past: [Event], day: Day) -> Bool {
+  is_in_usual_window(grant, past, day)
+    or is_in_second_window(grant, past, day)
+    or past.any(event => event is :extension(decision) and day <= decision.through.day_number())
+}
+
+// An estate has no window if all of the employee's own were over before the death.
+pub spec fn is_in_estates_window(grant: Grant, past: [Event], day: Day) -> Bool {
+  past.any(
+    event => is_death_after_leaving(past, event)
+      and is_in_own_window(grant, past, event.day())
+      and day <= window_end(grant, :died, event.day())
+  )
+}
+
 pub spec fn is_any_window_open(grant: Grant, past: [Event], day: Day) -> Bool {
   not is_past_all_windows(grant, past, day)
-    and (is_in_usual_window(grant, past, day)
-      or is_in_second_window(grant, past, day)
-      or past.any(event => event is :extension(decision) and day <= decision.through.day_number()))
+    and (is_in_own_window(grant, past, day) or is_in_estates_window(grant, past, day))
 }
 
 // Returns the shares of the tranches whose deadlines had passed by `day` with no milestone.

@@ -267,8 +267,12 @@ fn Departures.of(events: [Event]) -> Departures {
 }
 
 fn first_deaths(events: [Event]) -> Map<Text, Day> {
+  claim every employee: Text { is_first_death(result.get(employee), employee, events) }
+
   var deaths = Map<Text, Day>()
-  for event in events {
+  for at, event in events {
+    invariant every employee: Text { is_first_death(deaths.get(employee), employee, events[..at]) }
+
     if event is :departure(departure) and departure.reason is :died {
       edit earliest = deaths.get_or_insert(departure.employee, event.day())
       earliest = min(earliest, event.day())
@@ -276,6 +280,15 @@ fn first_deaths(events: [Event]) -> Map<Text, Day> {
   }
 
   deaths
+}
+
+// None means that the employee hasn't died.
+spec fn is_first_death(day: Day?, employee: Str, events: [Event]) -> Bool {
+  if day is some(died) {
+    first_dies_on(events, employee, died)
+  } else {
+    not events.any(event => routing.is_death_of(event, employee))
+  }
 }
 
 // Returns the events of one of the indexed grants, in the order in which they take effect.

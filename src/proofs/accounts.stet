@@ -11,7 +11,15 @@ pub spec fn Account.reflects(self, past: [Event]) -> Bool {
 
 spec fn Account.reflects_triggers(self, past: [Event]) -> Bool {
   past.all(event => event.day() <= @today)
-    and past.all(event => event is not :departure(departure) or @departure == departure)
+    and past.all(
+      event => event is not :departure(departure)
+        or @departure == departure
+        or (departure.reason is :died and @died == event.day())
+    )
+    and (@died is not some(died)
+      or past.any(
+        event => event is :departure(death) and death.reason is :died and event.day() == died
+      ))
     and (@departure is not some(departure)
       or past.any(event => event is :departure(same) and same == departure))
     and (@sale is not some(sale) or past.any(event => event is :sale(_) and event.day() == sale))
@@ -65,7 +73,8 @@ spec fn Account.has_a_gap_after(self, last: Day, past: [Event]) -> Bool {
   facts.is_past_all_windows(@grant, past, last + 1)
     or (@departure is some(departure)
       and facts.window_end(@grant, departure.reason, departure.date.day_number()) <= last
-      and not facts.is_extended_into(past, last + 1))
+      and not facts.is_extended_into(past, last + 1)
+      and not facts.is_inherited_into(@grant, past, last + 1))
 }
 
 pub proof fn a_new_account_reflects_nothing(grant: Grant, account: Account) {
@@ -171,7 +180,67 @@ proof fn the_last_window_is_open(before: Account, past: [Event], event: Event, a
   require every earlier in past { earlier.is_no_later_than(event) }
   claim facts.is_any_window_open(after.grant, past + [event], after.buy_by)
 
+  grant = before.grant
   triggers_are_reflected(before, past, event, after)
+  departures_are_reflected(before, past)
+  departures_are_reflected(after, past + [event])
+  if before.departure is not none { own_windows_stay_on_record(grant, past, event) }
+
+  // A death only adds time if it came by the end of one of the employee's own windows.
+  day = event.day()
+  if event is :sale(_) and before.clause_fired_by(event) is :double(_) {
+    last = facts.window_end(grant, :dismissed, day)
+    prove before.departure is some(departure)
+      and facts.fire_together(grant, past + [event], event, :departure(departure))
+    prove facts.is_in_second_window(grant, past + [event], last)
+    a_window_lasts_to_earlier_days(grant, past + [event], after.died else day, last)
+  } else if after.died != before.died and day <= before.buy_by {
+    a_window_lasts_to_earlier_days(grant, past + [event], day, before.buy_by)
+  }
+}
+
+proof fn a_window_lasts_to_earlier_days(grant: Grant, past: [Event], earlier: Day, later: Day) {
+  require earlier <= later and facts.is_in_own_window(grant, past, later)
+  claim facts.is_in_own_window(grant, past, earlier)
+}
+
+proof fn own_windows_stay_on_record(grant: Grant, past: [Event], event: Event) {
+  require every earlier in past { earlier.day() <= event.day() }
+  require event is not :departure(_) or facts.is_death_after_leaving(past, event)
+  claim every day: Day {
+    if facts.is_in_own_window(grant, past, day) {
+      facts.is_in_own_window(grant, past + [event], day)
+    }
+  }
+}
+
+// An account tells a death after leaving from the departure itself, just as the plan does.
+proof fn departures_are_reflected(account: Account, past: [Event]) {
+  require account.reflects_triggers(past)
+
+  spec grant = account.grant
+  claim every event in past {
+    facts.is_death_after_leaving(past, event)
+      == (event is :departure(_) and account.died == event.day())
+  }
+
+  claim every day: Int {
+    facts.is_in_usual_window(grant, past, day)
+      == (account.departure is not some(departure)
+        or day <= facts.window_end(grant, departure.reason, departure.date.day_number()))
+  }
+
+  claim every day: Int {
+    facts.is_inherited_into(grant, past, day)
+      == (account.died is some(died) and died < day <= facts.window_end(grant, :died, died))
+  }
+
+  claim every day: Day {
+    facts.is_in_estates_window(grant, past, day)
+      == (account.died is some(died)
+        and facts.is_in_own_window(grant, past, died)
+        and day <= facts.window_end(grant, :died, died))
+  }
 }
 
 proof fn triggers_stay_on_record(grant: Grant, past: [Event], event: Event) {
@@ -203,6 +272,17 @@ pub proof fn order_is_not_reflected(account: Account, past: [Event], shuffled: [
   order_changes_no_fact(grant, past, shuffled)
   order_changes_no_paid_day(grant, past, shuffled, account.today)
   prove account.reflects_triggers(shuffled)
+  departures_are_reflected(account, past)
+  departures_are_reflected(account, shuffled)
+  prove every day: Day {
+    facts.is_in_second_window(grant, shuffled, day) == facts.is_in_second_window(grant, past, day)
+  }
+
+  prove every day: Day {
+    facts.is_in_own_window(grant, shuffled, day) == facts.is_in_own_window(grant, past, day)
+  }
+
+  prove account.reflects_window_ends(shuffled)
   prove account.reflects_windows(shuffled)
 }
 
@@ -255,6 +335,8 @@ pub proof fn shares_last_as_long_as_promised(account: Account, past: [Event], da
       and not facts.is_cancelled_by(past, day) {
     account.position(day).forfeited <= facts.missed(grant, past, day)
   }
+
+  departures_are_reflected(account, past)
 }
 
 pub proof fn forfeits_come_on_time(account: Account, past: [Event], day: Day) {
@@ -284,6 +366,7 @@ pub spec fn Account.is_plain_twin_of(self, other: Account) -> Bool {
     and @accelerated == other.accelerated
     and @cancelled == other.cancelled
     and @departure == other.departure
+    and @died == other.died
     and @buy_by == other.buy_by
     and @earlier.unbought == 0
     and other.earlier.unbought == 0
