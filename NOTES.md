@@ -92,8 +92,8 @@
   opens lasts at least as long as the estate's, even if none was open at the death.
 - The reason for leaving stays what it was, and so do a double trigger's periods.
 - Any other second departure from a job is refused, as is a death on the day of leaving.
-- Only someone's first death reaches the jobs that they had left. A grant that begins after it
-  belongs to a new job, and a second death is accepted only as the departure from such a job.
+- A grant that begins after a death belongs to a new job. A second death is accepted only as the
+  departure from such a job, if the first was also their first departure. It touches no other job.
 - Terms that look like slips are taken as written: a deadline can be before the grant date, `cliff`
   and `every` can be longer than `months`, and someone who has died can get a new grant.
 - The ledger doesn't record hires. A leave with a `through` that's dated before someone's first

@@ -10,6 +10,7 @@ type Holding { grant: Grant, model: Model, has_ended: Bool = false }
 pub type Company {
   holdings: List<Holding>,
   dead: Set<Text> = Set(),
+  died_after_leaving: Set<Text> = Set(),
   have_had_leave: Set<Text> = Set(),  // This counts from each one's latest departure.
 }
 
@@ -37,6 +38,10 @@ pub fn Company.accepts(edit self, event: Event) -> Bool {
     if not @holdings.any(holding => holding.employs(leave.employee, leave.date)) { return false }
   }
 
+  if event is :departure(death) and death.reason is :died {
+    if @died_after_leaving.has(death.employee) { return false }
+  }
+
   is_first_death =
     event is :departure(death) and death.reason is :died and not @dead.has(death.employee)
   var holdings = copy @holdings, answers = List<Bool>()
@@ -58,6 +63,9 @@ pub fn Company.accepts(edit self, event: Event) -> Bool {
     if @have_had_leave.has(departure.employee) and not is_employed { return false }
     _ = @have_had_leave.swap_remove(departure.employee)
     if is_first_death { @dead.add(departure.employee) }
+    has_left =
+      @holdings.any(holding => holding.has_ended and holding.grant.employee == departure.employee)
+    if is_first_death and has_left { @died_after_leaving.add(departure.employee) }
   }
 
   @holdings = holdings

@@ -122,7 +122,7 @@ test "any other second departure is refused" {
   expect refusal(ledger_of([death("2025-09-30"), resignation()]))
     == "events[1], grant \"G1\": {already_left}"
   expect refusal(ledger_of([resignation(), death(), death("2025-11-02")]))
-    == "events[2]: {already_left}"
+    == "events[2], grant \"G1\": {already_left}"
   expect refusal(ledger_of([resignation(), death(), death()]))
     == "events[2], grant \"G1\": {already_left}"
   expect refusal(ledger_of([death("2025-09-30"), death()])) == "events[1]: {already_left}"
@@ -140,7 +140,16 @@ test "a death needs a grant, and leaves no job for a leave between jobs" {
     == "events[1]: that employee had already left"
 }
 
-test "a second death ends a job that began after the first, and touches no other" {
+test "a new grant doesn't allow a second death beside one that came after leaving" {
+  expect refusal(rehired_with([resignation(), death("2025-10-01"), death("2025-12-20")]))
+    == `events[2], grant "G1": that employee had already left`
+
+  left_again = departure("2025-11-15", :resigned)
+  expect refusal(rehired_with([death("2025-09-30"), left_again, death("2025-12-20")]))
+    == "events[2]: that employee had already left"
+}
+
+test "after a death in service, a second one ends a later job and touches no other" {
   ledger = rehired_with([death("2025-09-30"), death("2025-12-20")])
   expect next_change(ledger, "2025-12-20", 0) == date("2026-10-01")
   expect next_change(ledger, "2025-12-20", 1) == date("2026-12-21")

@@ -33,22 +33,30 @@ pub spec fn is_death_of(event: Event, employee: Str) -> Bool {
   event is :departure(departure) and departure.reason is :died and departure.employee == employee
 }
 
-// Says whether this is the day of the earliest death that's on record for an employee.
-pub spec fn first_dies_on(events: [Event], employee: Str, day: Day) -> Bool {
-  events.any(event => is_death_of(event, employee) and event.day() == day)
-    and not events.any(event => is_death_of(event, employee) and event.day() < day)
+pub spec fn has_died_before(events: [Event], employee: Str, day: Day) -> Bool {
+  events.any(event => is_death_of(event, employee) and event.day() < day)
 }
 
-// A departure concerns the grants of its own job, but a first death those of every job so far.
+// Says whether an employee had left a job before the earliest death that's on record for them.
+pub spec fn dies_after_leaving(events: [Event], employee: Str) -> Bool {
+  events.any(
+    event => is_death_of(event, employee)
+      and not has_died_before(events, employee, event.day())
+      and jobs_left(events, employee, event.day()) > 0
+  )
+}
+
+// A departure concerns the grants of its own job. But a death after leaving concerns those of every
+// job so far, and so does any further death, which they refuse.
 pub spec fn concerns(event: Event, grant: Grant, events: [Event]) -> Bool {
   match event {
     :leave(leave) => is_same_job(events, grant, leave.employee, event.day())
     :milestone(milestone) => grant.tranches.any(tranche => tranche.needs(milestone.name))
     :sale(_) => true
     :acceleration(acceleration) => acceleration.grant == grant.id
-    :departure(death)
-      if death.reason is :died and first_dies_on(events, death.employee, event.day()) =>
-        death.employee == grant.employee and first_day_of(grant) <= event.day()
+    :departure(death) if death.reason is :died and dies_after_leaving(events, death.employee) =>
+      death.employee == grant.employee
+        and not has_died_before(events, grant.employee, first_day_of(grant))
     :departure(departure) => is_same_job(events, grant, departure.employee, event.day())
     :extension(extension) => extension.grant == grant.id
     :cancellation(cancellation) => cancellation.grant == grant.id

@@ -5,7 +5,7 @@ import ./calendar { Day }
 import ./events { Event, rank_in_day }
 import ./history { Entry }
 import ./refusals { Refusal, Refused }
-import ./routing { concerns, first_dies_on, has_job_begun, jobs_left, numbered }
+import ./routing { concerns, has_died_before, has_job_begun, is_death_of, jobs_left, numbered }
 import ./terms { Grant }
 
 type Topic =
@@ -47,11 +47,7 @@ type Departures {
     }
   }
 
-  claim every employee: Text {
-    every day: Day {
-      first_dies_on(@events, employee, day) == (@deaths.get(employee) == day)
-    }
-  }
+  claim every employee: Text { is_first_death(@deaths.get(employee), employee, @events) }
 
 pub spec fn Index.events(self) -> [Event] { @departures.events }
 
@@ -213,13 +209,19 @@ fn Departures.topic_of(self, event: Event) -> Topic {
     :milestone(milestone) => :milestone(milestone.name)
     :sale(_) => :company
     :acceleration(acceleration) => :grant(acceleration.grant)
-    :departure(death) if death.reason is :died and @deaths.get(death.employee) == event.day() =>
+    :departure(death) if death.reason is :died and @dies_after_leaving(death.employee) =>
       :death(death.employee)
     :departure(departure) => @job(departure.employee, event.day())
     :extension(extension) => :grant(extension.grant)
     :cancellation(cancellation) => :grant(cancellation.grant)
     :exercise(exercise) => :grant(exercise.grant)
   }
+}
+
+fn Departures.dies_after_leaving(self, employee: Str) -> Bool {
+  claim result == routing.dies_after_leaving(@events, employee)
+
+  @deaths.get(employee) is some(died) and @job(employee, died) is not :job(_, 0)
 }
 
 // A death reaches the grants of the job that it ends, and of every job that was left before.
@@ -285,9 +287,10 @@ fn first_deaths(events: [Event]) -> Map<Text, Day> {
 // None means that the employee hasn't died.
 spec fn is_first_death(day: Day?, employee: Str, events: [Event]) -> Bool {
   if day is some(died) {
-    first_dies_on(events, employee, died)
+    events.any(event => is_death_of(event, employee) and event.day() == died)
+      and not has_died_before(events, employee, died)
   } else {
-    not events.any(event => routing.is_death_of(event, employee))
+    not events.any(event => is_death_of(event, employee))
   }
 }
 

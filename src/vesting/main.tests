@@ -203,7 +203,7 @@ test "a second death is named by its index, and nothing is printed" with scenari
     {"type": "departure", "date": "2025-11-01", "employee": "Ann", "reason": "died"},
     {"type": "departure", "date": "2025-11-02", "employee": "Ann", "reason": "died"}
     `
-  stderr = "vesting: events[2]: that employee had already left\n"
+  stderr = "vesting: events[2], grant \"A-1\": that employee had already left\n"
   with_tool(() => {
     expect run_ledger([plain_grant("A-1", "Ann")], events) == CommandResult { exit_code: 1, stderr }
   })
