@@ -7,8 +7,8 @@ import ./calendar { Day }
 import ./events { Exercise }
 import ./facts { past_of }
 import ./history { Standing }
-import ./proofs/decisions
 import ./proofs/replays
+import ./proofs/striking
 import ./routing
 import ./terms { Grant }
 import ../vesting { Ledger }
@@ -230,7 +230,8 @@ pub proof fn a_decision_changes_no_other_count(
   claim standing.position == otherwise.position
 
   if accounts.Account.opened(grant) is some(opened) {
-    decisions.striking_changes_no_account(
+    striking.only_departures_route(grant, ledger.events, at, struck.events)
+    striking.striking_changes_no_account(
       opened,
       grant,
       ledger.events,

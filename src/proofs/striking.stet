@@ -1,4 +1,4 @@
-// Striking a decision from a ledger renumbers the later events, but leaves them in the same order.
+// Striking an event from a ledger renumbers the later events, but leaves them in the same order.
 import ../accounts { Account }
 import ../calendar { Day }
 import ../events { Event }
@@ -7,7 +7,7 @@ import ../routing { comes_before, concerns, history_of, jobs_left, numbered }
 import ../terms { Grant }
 import ./replays { events_by }
 
-spec fn counts_by(event: Event, grant: Grant, events: [Event], day: Day) -> Bool {
+pub spec fn counts_by(event: Event, grant: Grant, events: [Event], day: Day) -> Bool {
   concerns(event, grant, events) and event.day() <= day
 }
 
@@ -15,13 +15,50 @@ spec fn renumbered(entry: Entry, struck_at: Size) -> Entry {
   if entry.index > struck_at { Entry { ..entry, index: entry.index - 1 } } else { entry }
 }
 
-spec fn history_by(grant: Grant, events: [Event], day: Day) -> [Entry] {
+pub spec fn history_by(grant: Grant, events: [Event], day: Day) -> [Entry] {
   require events.size <= 1 << 48
 
   history_of(grant, events).filter(entry => entry.event.day() <= day)
 }
 
+// Says whether `struck` lacks just one event, which doesn't decide if others concern this grant.
+pub spec fn is_struck(grant: Grant, events: [Event], at: Size, struck: [Event]) -> Bool {
+  at < events.size <= 1 << 48
+    and struck == events[..at] + events[at + 1..]
+    and every event in struck {
+      concerns(event, grant, events) == concerns(event, grant, struck)
+    }
+}
+
+pub spec fn without(entries: [Entry], at: Size) -> [Entry] {
+  entries.filter(entry => entry.index != at)
+}
+
 // A departure is the only event that decides which grants the others concern.
+pub proof fn only_departures_route(grant: Grant, events: [Event], at: Size, struck: [Event]) {
+  require at < events.size <= 1 << 48 and struck == events[..at] + events[at + 1..]
+  require events[at] is not :departure(_)
+  claim is_struck(grant, events, at, struck)
+
+  prove events == events[..at] + [events[at]] + events[at + 1..]
+  prove every employee: Text {
+    every each: Day {
+      jobs_left(events, employee, each) == jobs_left(struck, employee, each)
+    }
+  }
+
+  prove every employee: Text {
+    every each: Day {
+      routing.has_died_before(events, employee, each)
+        == routing.has_died_before(struck, employee, each)
+    }
+  }
+
+  prove every employee: Text {
+    routing.dies_after_leaving(events, employee) == routing.dies_after_leaving(struck, employee)
+  }
+}
+
 pub proof fn striking_changes_no_account(
   opened: Account,
   grant: Grant,
@@ -30,17 +67,36 @@ pub proof fn striking_changes_no_account(
   struck: [Event],
   day: Day,
 ) {
-  require at < events.size <= 1 << 48 and struck == events[..at] + events[at + 1..]
-  require events[at] is not :departure(_)
+  require is_struck(grant, events, at, struck)
   require not concerns(events[at], grant, events) or events[at].day() > day
   claim account_on(opened, history_of(grant, events), day)
     == account_on(opened, history_of(grant, struck), day)
 
+  striking_skips_one_entry(opened, grant, events, at, struck, day)
+  history_sorts_what_counts(grant, events, day)
+  prove without(history_by(grant, events, day), at) == history_by(grant, events, day)
+}
+
+pub proof fn striking_skips_one_entry(
+  opened: Account,
+  grant: Grant,
+  events: [Event],
+  at: Size,
+  struck: [Event],
+  day: Day,
+) {
+  require is_struck(grant, events, at, struck)
+
+  spec entries = history_by(grant, events, day)
+  claim account_on(opened, history_of(grant, events), day)
+    == account_after(opened, events_of(entries))
+  claim account_on(opened, history_of(grant, struck), day)
+    == account_after(opened, events_of(without(entries, at)))
+
   striking_keeps_the_order(grant, events, at, struck, day)
-  prove events_by(history_of(grant, events), day)
-    == history_by(grant, events, day).map(entry => entry.event)
-  prove events_by(history_of(grant, struck), day)
-    == history_by(grant, struck, day).map(entry => entry.event)
+  prove events_by(history_of(grant, events), day) == events_of(entries)
+  prove events_by(history_of(grant, struck), day) == events_of(history_by(grant, struck, day))
+  prove events_of(history_by(grant, struck, day)) == events_of(without(entries, at))
   account_follows_its_events(opened, history_of(grant, events), day)
   account_follows_its_events(opened, history_of(grant, struck), day)
 }
@@ -52,28 +108,26 @@ proof fn striking_keeps_the_order(
   struck: [Event],
   day: Day,
 ) {
-  require at < events.size <= 1 << 48 and struck == events[..at] + events[at + 1..]
-  require events[at] is not :departure(_) and not counts_by(events[at], grant, events, day)
-  claim history_by(grant, events, day).map(entry => renumbered(entry, at))
+  require is_struck(grant, events, at, struck)
+  claim without(history_by(grant, events, day), at).map(entry => renumbered(entry, at))
     == history_by(grant, struck, day)
 
-  before = history_by(grant, events, day)
+  counted = numbered(events).filter(entry => counts_by(entry.event, grant, events, day))
+  before = without(history_by(grant, events, day), at)
   after = history_by(grant, struck, day)
   history_sorts_what_counts(grant, events, day)
   history_sorts_what_counts(grant, struck, day)
   striking_keeps_what_counts(grant, events, at, struck, day)
-  permutation_map(
-    before,
-    numbered(events).filter(entry => counts_by(entry.event, grant, events, day)),
-    entry => renumbered(entry, at),
-  )
+  permutation_filter(history_by(grant, events, day), counted, entry => entry.index != at)
+  permutation_map(before, without(counted, at), entry => renumbered(entry, at))
   prove every entry in before { entry.index != at }
+  prove before.sorted(comes_before)
   moved = before.map(entry => renumbered(entry, at))
   prove moved.sorted(comes_before)
   permutation_sorted(moved, after, comes_before)
 }
 
-proof fn history_sorts_what_counts(grant: Grant, events: [Event], day: Day) {
+pub proof fn history_sorts_what_counts(grant: Grant, events: [Event], day: Day) {
   require events.size <= 1 << 48
 
   spec entries = history_by(grant, events, day)
@@ -103,24 +157,20 @@ proof fn striking_keeps_what_counts(
   struck: [Event],
   day: Day,
 ) {
-  require at < events.size <= 1 << 48 and struck == events[..at] + events[at + 1..]
-  require events[at] is not :departure(_) and not counts_by(events[at], grant, events, day)
-  claim numbered(events)
-      .filter(entry => counts_by(entry.event, grant, events, day))
+  require is_struck(grant, events, at, struck)
+  claim without(numbered(events).filter(entry => counts_by(entry.event, grant, events, day)), at)
       .map(entry => renumbered(entry, at))
     == numbered(struck).filter(entry => counts_by(entry.event, grant, struck, day))
-
-  prove every employee: Text {
-    every each: Day {
-      jobs_left(events, employee, each) == jobs_left(struck, employee, each)
-    }
-  }
 
   all = numbered(events)
   rest = all[..at] + all[at + 1..]
   prove all == all[..at] + [all[at]] + all[at + 1..]
+  prove without(all[..at], at) == all[..at]
+  prove without(all[at + 1..], at) == all[at + 1..]
+  prove without(all, at) == rest
   prove rest.map(entry => renumbered(entry, at)) == numbered(struck)
-  numbers_dont_decide_what_counts(rest, at, grant, events, struck, day)
+  prove every i, entry in rest { entry.event == struck[i] }
+  numbers_dont_decide_what_counts(all, at, grant, events, struck, day)
 }
 
 proof fn what_counts_takes_two_filters(entries: [Entry], grant: Grant, events: [Event], day: Day) {
@@ -142,14 +192,14 @@ proof fn numbers_dont_decide_what_counts(
   struck: [Event],
   day: Day,
 ) {
-  require every event: Event {
-    concerns(event, grant, events) == concerns(event, grant, struck)
+  require every entry in entries {
+    entry.index == at
+      or concerns(entry.event, grant, events) == concerns(entry.event, grant, struck)
   }
 
-  claim entries
-      .filter(entry => counts_by(entry.event, grant, events, day))
+  claim without(entries.filter(entry => counts_by(entry.event, grant, events, day)), at)
       .map(entry => renumbered(entry, at))
-    == entries
+    == without(entries, at)
       .map(entry => renumbered(entry, at))
       .filter(entry => counts_by(entry.event, grant, struck, day))
 
@@ -158,7 +208,9 @@ proof fn numbers_dont_decide_what_counts(
   }
 }
 
-spec fn account_after(opened: Account, past: [Event]) -> Account? {
+pub spec fn events_of(entries: [Entry]) -> [Event] { entries.map(entry => entry.event) }
+
+pub spec fn account_after(opened: Account, past: [Event]) -> Account? {
   last = past.last() else return opened
   before = try account_after(opened, past[..past.size - 1])
   before.after(last)
