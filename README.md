@@ -150,13 +150,18 @@ src/promises.stet):
   vests before a cliff or after a departure.
 - A leave with no end never counts for a job whose first day comes after the leave's date.
 - A later statement of the same ledger never has fewer vested, exercised, expired or forfeited shares.
-- Nothing expires before the first window closes, with its extensions. Until a departure, a
-  cancellation or the expiry, only a tranche that missed its deadline is forfeited. After any of
-  those, nothing stays unvested, unless it was a dismissal whose `before_sale` period is running.
+- Nothing expires before the first window closes, with its extensions and the estate's time. Until a
+  departure, a cancellation or the expiry, only a tranche that missed its deadline is forfeited.
+  After any of those, nothing stays unvested, unless it was a dismissal whose `before_sale` period is
+  running.
 - A decision changes no count before its date, and none of another grant's: they're the same as in
   the ledger without it, if that one is accepted too.
 - After a cancellation, nothing more of that grant vests. No purchase is dated after the grant's
   expiry, or after a cancellation that includes vested shares.
+- Dying after leaving a job never shortens the time to buy that job's shares: on no date are fewer
+  exercisable, or more expired. It vests and forfeits none of them, and changes none of their counts
+  before its date. That's compared with the ledger without the death, if that one is accepted too,
+  and has no other death of that employee.
 - A grant's next change is the first day on which its counts differ, later events included. The
   statement's is the earliest of those, or the date of a grant that is still to come.
 - A ledger is refused exactly when an id is repeated, tranches don't add up, an event other than a
@@ -167,7 +172,8 @@ src/promises.stet):
 Proved of each event that is replayed (src/accounts.stet and src/lots.stet):
 
 - A purchase goes through exactly when that many shares are exercisable. A leave is refused only
-  during another, and a departure only after another or before the grant date.
+  during another. A departure is refused exactly when it's before the grant date, or follows another
+  and isn't a first death on a later day.
 - A decision is refused exactly when it's dated outside the grant's term, or it's an acceleration
   after a departure, a cancellation or another that day, or it's an extension with no departure, no
   open window or a `through` before its date.
@@ -183,6 +189,8 @@ Proved of each event that is replayed (src/accounts.stet and src/lots.stet):
   expire with the first. A purchase takes the shares that would expire soonest.
 - An extension moves the end of each open window to its `through` or the grant's expiry, whichever
   is first, unless the window already ends later. A second window never ends before the first.
+- A death after leaving does the same with the grant's `died` window, reopens none, and leaves the
+  reason for leaving alone. A window that a later sale opens lasts at least as long as the estate's.
 - A milestone ends the wait of just the tranches that name it, if it comes in time, in service and
   before any cancellation.
 
@@ -191,9 +199,10 @@ that was asked for. The cells that it passes to be laid out as a table hold each
 and next change, and the Total row's hold their sums and the statement's next change.
 
 The proofs stop at the plan's definitions, which say what a job, a day of paid service or an open
-window is. Those are in src/routing.stet and src/facts.stet, where a reader can check them. They
-share `Event.day` with the code, so it's only tested that an event counts on its own `date`. Calendar
-months are proved to be counted as NOTES.md says, on top of the standard library's dates.
+window is, and which grants a death covers. Those are in src/routing.stet and src/facts.stet, where a
+reader can check them. They share `Event.day` with the code, so it's only tested that an event counts
+on its own `date`. Calendar months are proved to be counted as NOTES.md says, on top of the standard
+library's dates.
 
 Checked at run time, as a ledger is read: each number is in its range, no name is blank or has
 white space at either end, and no grant or leave ends before it begins.

@@ -45,3 +45,13 @@ pub spec fn Position.can_follow(self, earlier: Position) -> Bool {
     and @expired >= earlier.expired
     and @forfeited >= earlier.forfeited
 }
+
+// The counts are the same, except that some of the other's expired shares may still be exercisable.
+pub spec fn Position.differs_only_by_more_time(self, other: Position) -> Bool {
+  @unvested == other.unvested
+    and @vested() == other.vested()
+    and @exercised == other.exercised
+    and @forfeited == other.forfeited
+    and @exercisable >= other.exercisable
+    and @expired <= other.expired
+}

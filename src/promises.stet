@@ -7,6 +7,7 @@ import ./calendar { Day }
 import ./events { Exercise }
 import ./facts { past_of }
 import ./history { Standing }
+import ./proofs/deaths
 import ./proofs/replays
 import ./proofs/striking
 import ./routing
@@ -283,5 +284,46 @@ pub proof fn nobody_buys_after_the_grant_ends(ledger: Ledger, grant: Grant, purc
   prove not facts.is_closed_by(past, purchase.date.day_number() - 1)
   prove every event in ledger.events {
     if event is :cancellation(decision) and decision.grant == grant.id { past.has(event) }
+  }
+}
+
+// Dying after I've left a job never shortens the time to buy that job's shares, vests and forfeits
+// none of them, and changes no count before its date. That's compared with the ledger that has no
+// death of mine, wherever it's listed.
+pub proof fn dying_after_leaving_only_adds_time(
+  ledger: Ledger,
+  at: Size,
+  struck: Ledger,
+  grant: Grant,
+  as_of: Date,
+  standing: Standing,
+  otherwise: Standing,
+) {
+  require at < ledger.events.size
+  require struck.events == ledger.events[..at] + ledger.events[at + 1..]
+  require routing.is_death_of(ledger.events[at], grant.employee)
+  require not struck.events.any(event => routing.is_death_of(event, grant.employee))
+  require struck.events.any(
+    event => event is :departure(_)
+      and routing.concerns(event, grant, ledger.events)
+      and event.day() < ledger.events[at].day()
+  )
+
+  require ledger.bears_out(standing, grant, as_of) and struck.bears_out(otherwise, grant, as_of)
+  claim standing.position.exercisable >= otherwise.position.exercisable
+  claim standing.position.expired <= otherwise.position.expired
+  claim standing.position.vested() == otherwise.position.vested()
+  claim standing.position.forfeited == otherwise.position.forfeited
+  claim if as_of.day_number() < ledger.events[at].day() { standing.position == otherwise.position }
+
+  if accounts.Account.opened(grant) is some(opened) {
+    deaths.a_death_only_adds_time(
+      opened,
+      grant,
+      ledger.events,
+      at,
+      struck.events,
+      as_of.day_number(),
+    )
   }
 }
