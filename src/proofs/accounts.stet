@@ -271,7 +271,6 @@ pub proof fn order_is_not_reflected(account: Account, past: [Event], shuffled: [
   grant = account.grant
   order_changes_no_fact(grant, past, shuffled)
   order_changes_no_paid_day(grant, past, shuffled, account.today)
-  prove account.reflects_triggers(shuffled)
   departures_are_reflected(account, past)
   departures_are_reflected(account, shuffled)
   prove every day: Day {
@@ -428,11 +427,6 @@ pub proof fn a_death_makes_an_estate(before: Account, death: Event, after: Accou
   claim after.has_left_on(death.day()) or after.is_estate_of(before)
 }
 
-pub proof fn a_departure_stays(before: Account, event: Event, after: Account, day: Day) {
-  require before.after(event) == after and before.has_left_on(day)
-  claim after.has_left_on(day)
-}
-
 pub proof fn an_estate_stays_one(estate: Account, other: Account, event: Event) {
   require estate.is_estate_of(other)
   claim if estate.after(event) is some(next) {
@@ -447,8 +441,6 @@ pub proof fn an_estate_stays_one(estate: Account, other: Account, event: Event) 
 pub proof fn an_estate_loses_nothing(estate: Account, other: Account, day: Day) {
   require estate.is_estate_of(other) and estate.today <= day and other.today <= day
   claim estate.position(day).differs_only_by_more_time(other.position(day))
-
-  vesting_never_goes_back(other, other.today, day)
 }
 
 pub proof fn nobody_leaves_after_having_left(account: Account, past: [Event], day: Day) {

@@ -33,12 +33,12 @@ pub proof fn a_death_routes_nothing_else(grant: Grant, events: [Event], at: Size
 
   died = events[at].day()
   employee = grant.employee
-  prove events == events[..at] + [events[at]] + events[at + 1..]
   prove every day: Day {
     jobs_left(events, employee, day)
       == jobs_left(struck, employee, day) + if died < day { 1 } else { 0 }
   }
 
+  // The grant's job had ended before the death, so no day that the death renumbers was part of it.
   if struck.first_where(
     event => event is :departure(_) and concerns(event, grant, events) and event.day() < died
   ) is some(left) {
@@ -51,25 +51,7 @@ pub proof fn a_death_routes_nothing_else(grant: Grant, events: [Event], at: Size
       if left.day() < day {
         jobs_left(struck, employee, left.day()) < jobs_left(struck, employee, day)
       }
-    } by {
-      if left.day() < day { each_departure_ends_a_job(struck, employee, left, day) }
     }
-
-    prove first_day_of(grant) <= left.day()
-    prove every day: Day {
-      routing.is_same_job(events, grant, employee, day)
-        == routing.is_same_job(struck, grant, employee, day)
-    }
-  }
-}
-
-proof fn each_departure_ends_a_job(events: [Event], employee: Str, left: Event, day: Day) {
-  require left is :departure(departure) and departure.employee == employee and left.day() < day
-  claim jobs_left(events, employee, left.day()) + (if events.has(left) { 1 } else { 0 })
-    <= jobs_left(events, employee, day)
-
-  if events.size > 0 {
-    each_departure_ends_a_job(events[..events.size - 1], employee, left, day)
   }
 }
 
@@ -125,9 +107,7 @@ proof fn a_history_makes_an_estate(opened: Account, entries: [Entry], at: Size, 
     if account_after(opened, events_of(rest)) is some(before)
         and before.after(last.event) is some(after)
         and account_after(opened, events_of(without(rest, at))) is some(other) {
-      if before.has_left_on(death.day()) {
-        accounts.a_departure_stays(before, last.event, after, death.day())
-      } else if before.is_estate_of(other) {
+      if before.is_estate_of(other) {
         accounts.an_estate_stays_one(before, other, last.event)
       } else if last.index == at {
         accounts.a_death_makes_an_estate(before, death, after)

@@ -40,7 +40,6 @@ pub proof fn only_departures_route(grant: Grant, events: [Event], at: Size, stru
   require events[at] is not :departure(_)
   claim is_struck(grant, events, at, struck)
 
-  prove events == events[..at] + [events[at]] + events[at + 1..]
   prove every employee: Text {
     every each: Day {
       jobs_left(events, employee, each) == jobs_left(struck, employee, each)
@@ -119,8 +118,6 @@ proof fn striking_keeps_the_order(
   history_sorts_what_counts(grant, struck, day)
   striking_keeps_what_counts(grant, events, at, struck, day)
   permutation_filter(history_by(grant, events, day), counted, entry => entry.index != at)
-  permutation_map(before, without(counted, at), entry => renumbered(entry, at))
-  prove every entry in before { entry.index != at }
   prove before.sorted(comes_before)
   moved = before.map(entry => renumbered(entry, at))
   prove moved.sorted(comes_before)
@@ -165,11 +162,9 @@ proof fn striking_keeps_what_counts(
   all = numbered(events)
   rest = all[..at] + all[at + 1..]
   prove all == all[..at] + [all[at]] + all[at + 1..]
-  prove without(all[..at], at) == all[..at]
   prove without(all[at + 1..], at) == all[at + 1..]
   prove without(all, at) == rest
   prove rest.map(entry => renumbered(entry, at)) == numbered(struck)
-  prove every i, entry in rest { entry.event == struck[i] }
   numbers_dont_decide_what_counts(all, at, grant, events, struck, day)
 }
 
