@@ -142,55 +142,65 @@ src/promises.stet):
   cancellations and purchases, in that order.
 - The exercised shares are the purchases on record, and never more than has vested. No purchase is
   dated after the last window closed, and nothing is exercisable then.
-- Without both a sale and a dismissal without cause within its window, a double trigger vests
-  nothing. Just as much has vested as if the grant had no such clause, even after a single trigger.
-- Unless a clause's triggers or an acceleration are on record, the vested shares are exactly what
-  the schedule gives for the days of paid service up to any cancellation, in the tranches that need
-  no milestone or reached it in time. So a leave delays vesting by just its own days, and nothing
-  vests before a cliff or after a departure.
+- A double trigger vests nothing without both a sale and a dismissal without cause within its window.
+- Until a clause's triggers or an acceleration are on record, a grant vests exactly what its schedule
+  gives for the days of paid service. A leave delays that by just its own days, and a departure or a
+  cancellation stops it. A tranche waits for its cliff, and for any milestone, which has to come in
+  time.
 - A leave with no end never counts for a job whose first day comes after the leave's date.
 - A later statement of the same ledger never has fewer vested, exercised, expired or forfeited shares.
-- Nothing expires before the first window closes, with its extensions and the estate's time. Until a
-  departure, a cancellation or the expiry, only a tranche that missed its deadline is forfeited.
-  After any of those, nothing stays unvested, unless it was a dismissal whose `before_sale` period is
-  running.
-- A decision changes no count before its date, and none of another grant's: they're the same as in
-  the ledger without it, if that one is accepted too.
+- Nothing expires before the first purchase window closes, counting any time that an extension or a
+  death added to it.
+- Until a departure, a cancellation or the expiry, only a tranche that missed its deadline is
+  forfeited. After any of those, nothing stays unvested, except while a dismissal's `before_sale`
+  period is running.
 - After a cancellation, nothing more of that grant vests. No purchase is dated after the grant's
   expiry, or after a cancellation that includes vested shares.
-- Dying after leaving a job never shortens the time to buy that job's shares: on no date are fewer
-  exercisable, or more expired. It vests and forfeits none of them, and changes none of their counts
-  before its date. That's compared with the ledger without the death, if that one is accepted too,
-  and has no other death of that employee.
 - A grant's next change is the first day on which its counts differ, later events included. The
   statement's is the earliest of those, or the date of a grant that is still to come.
-- A ledger is refused exactly when an id is repeated, tranches don't add up, an event other than a
-  sale concerns no grant, a leave with no end is dated before its job's first day, or a grant
-  refuses an event. Otherwise there's a statement: making one never panics or hangs, given enough
-  memory.
+- A ledger is refused exactly when it has one of these mistakes:
+  - a repeated id, or tranches that don't add up
+  - an event, other than a sale, that concerns no grant, such as a leave after someone's last job
+  - a leave with no end that's dated before its job's first day
+  - an event that one of its grants refuses, as listed below
 
-Proved of each event that is replayed (src/accounts.stet and src/lots.stet):
+  Otherwise there's a statement: making one never panics or hangs, given enough memory.
 
-- A purchase goes through exactly when that many shares are exercisable. A leave is refused only
-  during another. A departure is refused exactly when it's before the grant date, or follows another
-  and isn't a first death on a later day.
-- A decision is refused exactly when it's dated outside the grant's term, or it's an acceleration
-  after a departure, a cancellation or another that day, or it's an extension with no departure, no
-  open window or a `through` before its date.
-- A single trigger fires exactly at the first sale of a grant that is running. A double trigger
-  fires exactly when the second of its events falls in the window, by the expiry and before any
-  cancellation. Each of those, and each acceleration, adds just its own percentage or months, and
-  ends the wait for a milestone only if it waives that. What it adds is counted as vested, in each
-  tranche that isn't waiting.
-- A clause or an acceleration vests its percentage of the unvested shares that wait for no milestone,
-  short by less than one share, however they're split into tranches. They get it by a running total,
-  in their listed order, and a tranche that's still waiting is rounded down on its own.
+Proved by comparing a ledger with the same one minus one event:
+
+- A decision of the board changes no count before its date, and none of another grant's.
+- Dying after leaving a job never shortens the time to buy that job's shares: on no date are fewer
+  exercisable, or more expired. It vests and forfeits none of them, and changes none of their counts
+  before its date. This is proved where the employee has just one death on record.
+
+**Those two proofs apply only if both ledgers are accepted.** So they don't cover a ledger with a
+purchase that only the decision or the death made possible, as in the severance and the estate
+above. The other proofs do cover it.
+
+Proved of each event, as a grant that it concerns replays it (src/accounts.stet and src/lots.stet):
+
+- The grant refuses these events, and no others:
+  - a purchase of more shares than are exercisable
+  - a leave that begins during another
+  - a departure before the grant date
+  - a second departure from its job, unless it's a first death, on a later day than leaving
+  - a decision before the grant date or after the expiry
+  - an acceleration after a departure, after a cancellation, or on the same day as another
+  - an extension with no departure, with no open window, or with a `through` before its date
+- A single trigger fires just at the first sale on or after the grant date, if the employee is still
+  in service. A double trigger fires just when the second of its events falls in its window. Neither
+  fires after the expiry or a cancellation.
+- A clause or an acceleration vests just its own percentage or months. A tranche still waits for its
+  milestone, unless that's waived.
+- A percentage is of the unvested shares that wait for no milestone, and is short by less than one
+  share, however they're split into tranches. It's shared among the tranches as NOTES.md says.
 - When a sale after a dismissal opens a second window, the shares that had vested before still
   expire with the first. A purchase takes the shares that would expire soonest.
-- An extension moves the end of each open window to its `through` or the grant's expiry, whichever
-  is first, unless the window already ends later. A second window never ends before the first.
-- A death after leaving does the same with the grant's `died` window, reopens none, and leaves the
-  reason for leaving alone. A window that a later sale opens lasts at least as long as the estate's.
+- An extension makes each open window last to its `through`. A death after leaving makes each last
+  for the grant's `died` period, counted from the death. Neither shortens a window, reopens one, or
+  takes one past the grant's expiry.
+- A window that a later sale opens lasts at least as long as the first, and as the estate's.
+- A death after leaving doesn't change the reason for leaving.
 - A milestone ends the wait of just the tranches that name it, if it comes in time, in service and
   before any cancellation.
 
