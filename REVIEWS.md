@@ -27,9 +27,9 @@ want. The worst comes first. Unless it says otherwise, A-1 is Ann's, is made on 
 
 1. **Should an estate get back shares that had expired?** This is the open question in NOTES.md. If
    Ann dies on 2025-12-29, her estate can buy 2,000 through 2026-12-29. If she dies a day later, the
-   death is accepted without a word, and it can buy none. After a dismissal for cause, whose window
-   is 0 days, a death never gives the estate any time. The ticket gives the estate a window "for each
-   grant", and none of its cases has a death after a grant's last window had closed.
+   death is accepted without a word, and it can buy none. After a dismissal for cause, whose default
+   window is 0 days, even a death on the next day gives the estate no time. The ticket gives it a
+   window "for each grant", and none of its cases has a death after the last window had closed.
 2. **Should names that look the same be two people?** Ann has a second grant like A-1, whose employee
    is `"Ann\u200e"`. That's an invisible direction mark, which pasted text can carry. The table shows
    "Ann" on both rows, but her resignation stops only the first, and on 2028-02-01 she can buy all
