@@ -8,6 +8,7 @@ import ./src/calendar
 import ./src/clauses
 import ./src/events
 import ./src/history
+import ./src/names
 import ./src/position
 import ./src/refusals
 import ./src/routing { concerns, has_job_begun, history_of }
@@ -87,6 +88,9 @@ pub fn Ledger.statement(self, as_of: Date) -> Statement fails Refused {
   claim if succeeds {
     is_earliest(result.next_change, result.standings, @grants, as_of)
   }
+
+  // Nobody can mistake two employees, two grants or two milestones for one.
+  claim if succeeds { names.have_no_twins(@grants) }
 
   // A ledger is only refused for a mistake, and the statement's date makes no difference to that.
   claim succeeds == @is_valid()

@@ -1,6 +1,7 @@
+import random { Rng }
 import ./events { Event }
 import ./samples { counts, date, departure, milestone, usual_grant }
-import ./terms { Condition, Grant, Tranche }
+import ./terms { Condition, Tranche }
 import ../vesting { Ledger }
 
 fn grant_of(id: Str, employee: Str = "Ann") -> Grant { Grant { ..usual_grant(), id, employee } }
@@ -83,4 +84,89 @@ test "an event still has to match its name exactly" {
     == "events[0]: that employee has no grant by that date"
   expect refusal(grants, [milestone("2025-09-30", "launch\u{200e}")])
     == "events[0]: no grant has a condition with that milestone"
+}
+
+// Each of these is one thing that a reader sees, with the ways in which it can be written.
+const glyphs: List<List<Text>> = [
+  ["e"],
+  ["E"],
+  ["\u{e9}", "e\u{301}", "e\u{341}"],
+  ["\u{1ec7}", "e\u{323}\u{302}", "e\u{302}\u{323}", "\u{ea}\u{323}"],
+  ["\u{d55c}", "\u{1112}\u{1161}\u{11ab}"],
+  ["K", "\u{212a}"],
+  ["\u{ff2b}"],  // This is a wide K, which only resembles the one above.
+]
+
+const spaces: List<Text> = [" ", "  ", "\t", "\n", "\u{a0}", "\u{2003} ", "\u{3000}"]
+
+const invisibles: List<Text> = [
+  "\u{ad}",
+  "\u{34f}",
+  "\u{200b}",
+  "\u{200d}",
+  "\u{200f}",
+  "\u{202e}",
+  "\u{3164}",
+  "\u{fe0f}",
+  "\u{feff}",
+  "\u{e0041}",
+]
+
+fn pick(edit rng: Rng, choices: [Text]) -> Text { choices[rng.below(choices.size)] }
+
+// Draws what a reader sees, which is one or two words of one or two glyphs.
+fn draw_words(edit rng: Rng) -> List<List<Int>> {
+  List.filled_by(
+    1 + rng.below(2),
+    _ => List.filled_by(1 + rng.below(2), _ => rng.below(glyphs.size)),
+  )
+}
+
+// Draws one of the ways to write those words.
+fn draw_spelling(edit rng: Rng, words: [List<Int>]) -> Text {
+  var plain = ""
+  for at, word in words {
+    if at > 0 { plain.add(pick(edit rng, spaces)) }
+    for glyph in word { plain.add(pick(edit rng, glyphs[glyph])) }
+  }
+
+  // A name can only have white space at an end if that's hidden behind a mark.
+  var name = if rng.below(4) == 0 { "\u{200e}{pick(edit rng, spaces)}" } else { "" }
+  for char in plain.chars {
+    if not name.is_empty() and rng.below(4) == 0 { name.add(pick(edit rng, invisibles)) }
+    name.push_char(char)
+  }
+
+  if rng.below(4) == 0 { name.add("{pick(edit rng, spaces)}\u{200e}") }
+  name
+}
+
+test "a ledger is refused just if one name is written in two ways" (seed: u64) {
+  var rng = random.new(seed)
+  kind = each(NameKind.all)
+  words = draw_words(edit rng)
+  other_words = if rng.below(2) == 0 { copy words } else { draw_words(edit rng) }
+  spellings = [draw_spelling(edit rng, words), draw_spelling(edit rng, other_words)]
+
+  var grants = List.filled_by(4, at => grant_needing("A-{at}", ["launch", "profit"]))
+  first = rng.below(2)
+  second = 2 + rng.below(2)
+  for at, name in spellings {
+    edit grant = grants[[first, second][at]]
+    match kind {
+      :id => grant.id = name
+      :employee => grant.employee = name
+      :milestone => grant.tranches[rng.below(2)].condition = Condition { milestone: name }
+    }
+  }
+
+  message = refusal(grants)
+  if spellings[0] == spellings[1] and kind is :id {
+    expect message.ends_with("an earlier grant has the same id")
+  } else if spellings[0] != spellings[1] and words == other_words {
+    expect message.starts_with("grants[{second}]")
+    expect message.ends_with("one in grants[{first}] {alike}")
+  } else {
+    expect message == "none"
+  }
 }

@@ -1,0 +1,43 @@
+// Names are matched exactly, so two that differ only in ways that nobody can see would split one
+// employee, grant or milestone in two.
+import unicode
+import ./terms { Grant }
+
+pub type NameKind = id | employee | milestone
+
+// Two names look the same if they have the same appearance.
+pub fn appearance(name: Str) -> Text {
+  var visible = ""
+  for char in name.chars {
+    if not unicode.is_default_ignorable(char) { visible.push_char(char) }
+  }
+
+  // This comes second, since an invisible character can keep an accent from its letter.
+  composed = unicode.nfc(visible)
+  unicode.words(composed).join(" ")
+}
+
+pub spec fn has_name(grant: Grant, kind: NameKind, name: Str) -> Bool {
+  match kind {
+    :id => grant.id == name
+    :employee => grant.employee == name
+    :milestone => grant.tranches.any(tranche => tranche.needs(name))
+  }
+}
+
+pub spec fn is_used(grants: [Grant], kind: NameKind, name: Str) -> Bool {
+  grants.any(grant => has_name(grant, kind, name))
+}
+
+// Says whether no two ids, no two employees and no two milestones differ but look the same.
+pub spec fn have_no_twins(grants: [Grant]) -> Bool {
+  every kind: NameKind {
+    every a: Text {
+      every b: Text {
+        if is_used(grants, kind, a) and is_used(grants, kind, b) and a != b {
+          appearance(a) != appearance(b)
+        }
+      }
+    }
+  }
+}
