@@ -29,6 +29,7 @@
     bought after its date.
 14. Dying after I've left a job never shortens the time to buy that job's shares.
 15. Such a death vests and forfeits none of that job's shares, and changes no count before its date.
+16. No accepted ledger has two employees, two ids or two milestones that look the same.
 
 ## Other rules
 
@@ -102,5 +103,7 @@
 - Also refused: leaves of one job that overlap, a leave or departure in a job that has no grant
   (but for a death after leaving), and a grant id, milestone or JSON field that isn't known.
 - White space in a name is whatever would make it blank, which includes zero-width spaces.
+- Two milestones that look the same are refused even within one grant. Names of different kinds, such
+  as an id and an employee, aren't compared.
 - Events after the statement's date are checked too, and the next change takes them into account.
 - Dates run from the year 0 to 9999, and a grant can have up to 2^63 - 1 shares.

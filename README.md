@@ -35,9 +35,15 @@ lists, as in test/library.sh.
 It's a JSON object with `grants` and `events`, as in [examples/acme.json](examples/acme.json). Dates
 are YYYY-MM-DD, and a period is `{"days": 90}` or `{"months": 12}`. Fields in *italics* are optional.
 
-Ids, employees and milestones are names, which have to match exactly: **"ann" and "Ann" are two
-people**, and one's departure doesn't stop the other's grant. A name that begins or ends with white
-space, even a tab or a no-break space, is refused. Nothing is trimmed.
+Ids, employees and milestones are names, which have to match exactly. A name that begins or ends with
+white space, even a tab or a no-break space, is refused. Nothing is trimmed.
+
+A ledger is also refused if its grants have two ids, two employees or two milestones that differ but
+look the same. They look the same if they're equal once invisible characters (Unicode's default
+ignorable ones) are dropped, accents are encoded in one way (NFC), and each run of white space counts
+as one space, or as none at either end. Case, and letters that merely resemble each other, such as a
+Latin and a Cyrillic A, still make different names: **"ann" and "Ann" are two people**, and one's
+departure doesn't stop the other's grant.
 
 | A grant's field | Meaning |
 |-|-|
@@ -160,6 +166,7 @@ src/promises.stet):
   statement's is the earliest of those, or the date of a grant that is still to come.
 - A ledger is refused exactly when it has one of these mistakes:
   - a repeated id, or tranches that don't add up
+  - two ids, two employees or two milestones that differ but look the same
   - an event, other than a sale, that concerns no grant, such as a leave after someone's last job
   - a leave with no end that's dated before its job's first day
   - an event that one of its grants refuses, as listed below
@@ -221,6 +228,7 @@ Only tested, by examples and against models that live through random histories a
 one grant and of a company with several employees, grants and jobs:
 
 - the order of one day's leave, milestones and sale among themselves
+- which names look the same, as `appearance` in src/names.stet works that out
 - reading JSON, its defaults, and which ledger the command reads
 - which mistake a refusal names, and in what words
 - the table's headings and layout, writing JSON, the choice between those, and the exit codes

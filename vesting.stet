@@ -50,6 +50,7 @@ pub type Position = position.Position
 pub type Refused = refusals.Refused
 pub type Refusal = refusals.Refusal
 pub type Place = refusals.Place
+pub type NameKind = names.NameKind
 
 // The events may be in any order.
 pub data Ledger { grants: List<Grant>, events: List<Event> = [] }
@@ -98,6 +99,7 @@ pub fn Ledger.statement(self, as_of: Date) -> Statement fails Refused {
   claim terminates
 
   check_ids(@grants)
+  names.check_twins(@grants)
   index = topics.Index(@grants, @events)
   index.check_endless_leaves(@grants, @events)
   var standings = List<Standing>(), changes = List<Date>()
@@ -145,10 +147,11 @@ spec fn is_earliest(next: Date?, standings: [Standing], grants: [Grant], as_of: 
   }
 }
 
-// Ids are unique, every event but a sale concerns some grant, no leave without an end comes before
-// its job, and no grant refuses its events.
+// Ids are unique, no two names look the same, every event but a sale concerns some grant, no leave
+// without an end comes before its job, and no grant refuses its events.
 pub spec fn Ledger.is_valid(self) -> Bool {
   @grants.all_distinct(grant => grant.id)
+    and names.have_no_twins(@grants)
     and @events.all(
       event => event is :sale(_) or @grants.any(grant => concerns(event, grant, @events))
     )

@@ -1,10 +1,12 @@
 // The reasons why a grant or an event can't be accepted.
 import json
 import time { Date }
+import ./names { NameKind }
 import ./terms { Shares }
 
 pub type Refusal =
   | id_taken
+  | looks_the_same(kind: NameKind, name: Text, other_grant: Size)
   | tranches_dont_add_up
   | unknown_grant
   | unknown_employee
@@ -27,6 +29,9 @@ Refusal is Shown {
   fn text(self) -> Text {
     match self {
       :id_taken => "an earlier grant has the same id"
+      :looks_the_same(kind, name, other_grant) =>
+        "the {kind.name} {json.quote(name)} and one in grants[{other_grant}] look the same, "
+          + "but are written differently"
       :tranches_dont_add_up => "the tranches don't add up to the grant's shares"
       :unknown_grant => "no grant has that id"
       :unknown_employee => "that employee has no grant by that date"

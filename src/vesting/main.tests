@@ -210,7 +210,7 @@ test "a second death is named by its index, and nothing is printed" with scenari
 }
 
 test "an invisible mark doesn't make a second Ann" with scenarios {
-  stderr = `vesting: grants[1], grant "A-2": the employee "Ann\u{200e}" and one in grants[0] `
+  stderr = `vesting: grants[1], grant "A-2": the employee "Ann\xe2\x80\x8e" and one in grants[0] `
     + "look the same, but are written differently\n"
   with_tool(() => {
     expect run_ledger([plain_grant("A-1", "Ann"), plain_grant("A-2", "Ann\u{200e}")])
