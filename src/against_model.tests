@@ -33,11 +33,12 @@ fn draw_speed_up(edit rng: Rng) -> SpeedUp {
 fn draw_tranche(edit rng: Rng) -> Tranche {
   deadline: Date? = if rng.below(2) == 0 { nth_day(draw_days(edit rng, days)) } else { none }
   condition = Condition { milestone: "m{rng.below(2)}", deadline }
+  needs_no_service = rng.below(8) == 0
   Tranche {
     shares: 1 + rng.below(100),
-    months: rng.below(12),
+    months: if needs_no_service { 0 } else { rng.below(12) },
     every: 1 + rng.below(3),
-    cliff: rng.below(4),
+    cliff: if needs_no_service { 0 } else { rng.below(4) },
     condition: if rng.below(3) == 0 { condition } else { none },
   }
 }

@@ -27,6 +27,7 @@ pub type Model {
   expired: Int = 0,
   forfeited: Int = 0,
   paid_days: Int = 0,
+  has_started: Bool = false,  // The vesting start came while the grant was running.
   leave_ends: Date? = none,
   sales: List<Date> = [],
   accelerations: List<Date> = [],
@@ -80,6 +81,7 @@ pub fn Model.next_day(edit self) {
   is_paid = @left is none and not @is_on_leave()
   if is_paid and @start() <= @today < @grant.expires { @paid_days += 1 }
   @today = plus(@today, :days(1))
+  if @today == @start() and @is_running() { @has_started = true }
 
   for edit pile in @piles {
     if @today > pile.last_day { @expired += replace(edit pile.shares, 0) }
@@ -107,7 +109,8 @@ fn Model.months_served(self) -> Int {
   months
 }
 
-fn Part.earned(self, months_served: Int) -> Int {
+fn Part.earned(self, months_served: Int, has_started: Bool) -> Int {
+  if not has_started and @credit == 0 { return @early }
   months = months_served + @credit
   var due = 0
   for month in 0..=months {
@@ -126,7 +129,7 @@ fn Model.vest(edit self) {
   served = @months_served()
   for edit part in @parts {
     if not part.is_met or part.unvested == 0 { continue }
-    shares = part.earned(served) - part.vested
+    shares = part.earned(served, @has_started) - part.vested
     part.unvested -= shares
     part.vested += shares
     @piles[@piles.size - 1].shares += shares
@@ -149,7 +152,7 @@ fn Model.speed_up(edit self, by: SpeedUp, waives_conditions: Bool) {
         part.early += shares
         given += shares
       } else {
-        part.early += (part.tranche.shares - part.earned(served)) * percent / 100
+        part.early += (part.tranche.shares - part.earned(served, @has_started)) * percent / 100
       }
       :months(months) => part.credit += months
     }

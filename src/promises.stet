@@ -75,6 +75,20 @@ pub proof fn vesting_follows_paid_service(
   }
 }
 
+// Unless a clause or an acceleration speeds it up, nothing vests before my vesting start.
+pub proof fn nothing_vests_before_the_vesting_start(
+  ledger: Ledger,
+  grant: Grant,
+  as_of: Date,
+  standing: Standing,
+) {
+  require ledger.bears_out(standing, grant, as_of) and grant.granted <= as_of
+  require not facts.is_sped_up(grant, past_of(grant, ledger.events, as_of.day_number()))
+  claim if grant.vesting_start is some(start) and as_of < start { standing.position.vested() == 0 }
+
+  vesting_follows_paid_service(ledger, grant, as_of, standing)
+}
+
 // A leave with no end never holds up a job whose first day comes after the leave's date. So on any
 // day before that, I can only be away on a leave whose end is on record.
 pub proof fn no_job_is_frozen_before_it_begins(ledger: Ledger, grant: Grant, day: Day) {
