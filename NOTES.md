@@ -30,6 +30,7 @@
 14. Dying after I've left a job never shortens the time to buy that job's shares.
 15. Such a death vests and forfeits none of that job's shares, and changes no count before its date.
 16. No accepted ledger has two employees, two ids or two milestones that look the same.
+17. Unless a clause or an acceleration speeds it up, nothing vests before my vesting start.
 
 ## Other rules
 
@@ -44,13 +45,16 @@
   schedule. One that's still waiting is rounded down on its own, and one that missed its deadline
   counts for nothing.
 - An installment that's due on the day of a departure, or on the first day of a leave, vests.
-- Every unpaid day counts, with no grace period. A leave moves the cliff and the installments, but
-  not the expiry, a milestone's deadline or any window.
+- Every unpaid day from the vesting start on counts, with no grace period. A leave moves the cliff and
+  the installments, but not the vesting start, the expiry, a milestone's deadline or any window.
 - Unless a grant says otherwise, vested shares can be bought for 90 days after a resignation or a
   dismissal, for 12 months after disability or death, and only on the day of a dismissal for cause.
 - Events of one day take effect in this order: leave, milestone, sale, acceleration, departure,
   extension, cancellation, exercise.
 - Service before the grant date vests on that date. A grant isn't in statements before it.
+- Until a tranche with no months and no cliff is due, it's unvested like any other: a departure
+  forfeits it, a percentage vests its part, and one extra month or more vests it all. Reaching or
+  waiving its milestone doesn't bring the day forward.
 - When a grant expires, its exercisable shares expire and its unvested shares are forfeited. No
   window outlasts it.
 - A milestone counts for every grant that names it, even one that is made later, and the tranche

@@ -66,6 +66,9 @@ tranches that wait for no milestone together, and is rounded down once.
 | *cliff* | The initial waiting period, in months (0) |
 | *condition* | A milestone that has to be reached as well, and its *deadline* |
 
+A tranche with `months` 0 and no cliff is due on the vesting start, or on the grant date if that's
+later. No leave moves that day.
+
 | An event's type | Its fields, besides `type` and `date` |
 |-|-|
 | leave | employee, *through* (the last unpaid day, once it's known) |
@@ -151,8 +154,8 @@ src/promises.stet):
 - A double trigger vests nothing without both a sale and a dismissal without cause within its window.
 - Until a clause's triggers or an acceleration are on record, a grant vests exactly what its schedule
   gives for the days of paid service. A leave delays that by just its own days, and a departure or a
-  cancellation stops it. A tranche waits for its cliff, and for any milestone, which has to come in
-  time.
+  cancellation stops it. Nothing vests before the vesting start. A tranche waits for its cliff, and
+  for any milestone, which has to come in time.
 - A leave with no end never counts for a job whose first day comes after the leave's date.
 - A later statement of the same ledger never has fewer vested, exercised, expired or forfeited shares.
 - Nothing expires before the first purchase window closes, counting any time that an extension or a

@@ -64,8 +64,10 @@ pub spec fn is_met(tranche: Tranche, grant: Grant, past: [Event]) -> Bool {
   )
 }
 
-// Returns what paid service and milestones alone have vested by the end of `day`.
+// Returns what paid service and milestones alone have vested by the end of `day`. That's nothing
+// unless the employee was still in service at the vesting start, on leave or not.
 pub spec fn scheduled(grant: Grant, past: [Event], day: Day) -> Int {
+  if day < start_of(grant) or not is_in_service(grant, past, start_of(grant)) { return 0 }
   served = calendar.whole_months(start_of(grant), start_of(grant) + paid_days(grant, past, day))
   grant.tranches.sum(tranche => if is_met(tranche, grant, past) {
     tranche.scheduled(served)

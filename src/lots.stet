@@ -1,6 +1,7 @@
 // A tranche, together with what has happened to it.
 import ./calendar { Day, Months }
 import ./clauses { Percent, SpeedUp }
+import ./service { Served, not_started }
 import ./terms { Shares, Tranche }
 
 pub type Lot {
@@ -18,26 +19,39 @@ pub fn Lot.new(take tranche: Tranche) -> Lot {
 
 pub spec fn Lot.is_on_schedule(self) -> Bool { @extra_months == 0 and @extra_shares == 0 }
 
-// Returns the shares that need no more service.
-fn Lot.earned(self, served: Months) -> Shares {
-  claim result <= @tranche.shares
-  claim result == min(@tranche.shares, @tranche.scheduled(served + @extra_months) + @extra_shares)
+// Nothing is due before the vesting start, unless there are extra months. Those count from it.
+fn Lot.scheduled(self, served: Served) -> Shares {
+  claim if served != not_started { result == @tranche.scheduled(served + @extra_months) }
+  claim if served == not_started {
+    result == if @extra_months > 0 { @tranche.scheduled(@extra_months) } else { 0 }
+  }
 
-  scheduled = @tranche.scheduled(served + @extra_months)
+  if served == not_started and @extra_months == 0 { return 0 }
+  @tranche.scheduled(max(served, 0) + @extra_months)
+}
+
+// Returns the shares that need no more service.
+fn Lot.earned(self, served: Served) -> Shares {
+  claim result <= @tranche.shares
+  claim result == min(@tranche.shares, @scheduled(served) + @extra_shares)
+
+  scheduled = @scheduled(served)
   scheduled + min(@extra_shares, @tranche.shares - scheduled)
 }
 
-fn Lot.unearned(self, served: Months) -> Shares { @tranche.shares - @earned(served) }
+fn Lot.unearned(self, served: Served) -> Shares { @tranche.shares - @earned(served) }
 
 // The schedule keeps running while a lot waits, so it catches up when its condition is met.
-pub fn Lot.vested(self, served: Months) -> Shares {
+pub fn Lot.vested(self, served: Served) -> Shares {
   claim result <= @tranche.shares
   claim if @is_waiting { result == 0 }
-  claim if not @is_waiting and @is_on_schedule() { result == @tranche.scheduled(served) }
+  claim if not @is_waiting and @is_on_schedule() {
+    result == if served == not_started { 0 } else { @tranche.scheduled(served) }
+  }
 
   // What a clause has added does vest, and no more than that.
   claim if not @is_waiting {
-    result == min(@tranche.shares, @tranche.scheduled(served + @extra_months) + @extra_shares)
+    result == min(@tranche.shares, @scheduled(served) + @extra_shares)
   }
 
   if @is_waiting { 0 } else { @earned(served) }
@@ -74,12 +88,12 @@ fn Lot.keeps_waiting(self, waives_conditions: Bool, day: Day) -> Bool {
 }
 
 // Adds up the vested shares that a clause finds, once any lots that it waives have caught up.
-pub spec fn caught_up(lots: [Lot], waives_conditions: Bool, served: Months, day: Day) -> Int {
+pub spec fn caught_up(lots: [Lot], waives_conditions: Bool, served: Served, day: Day) -> Int {
   lots.sum(lot => if lot.keeps_waiting(waives_conditions, day) { 0 } else { lot.earned(served) })
 }
 
 // Adds up the shares that are then unvested, and wait for no milestone.
-pub spec fn pooled(lots: [Lot], waives_conditions: Bool, served: Months, day: Day) -> Int {
+pub spec fn pooled(lots: [Lot], waives_conditions: Bool, served: Served, day: Day) -> Int {
   lots.sum(lot => if lot.keeps_waiting(waives_conditions, day) {
     0
   } else {
@@ -92,7 +106,7 @@ pub fn sped_up(
   lots: [Lot],
   by: SpeedUp,
   waives_conditions: Bool,
-  served: Months,
+  served: Served,
   day: Day,
 ) -> List<Lot> {
   proved require lots.sum(lot => lot.tranche.shares) <= Int.max_value()
@@ -143,7 +157,7 @@ fn Lot.sped_up(
   self,
   by: SpeedUp,
   waives_conditions: Bool,
-  served: Months,
+  served: Served,
   day: Day,
   pooled_before: Shares,
 ) -> Lot {
@@ -178,7 +192,7 @@ fn Lot.sped_up(
       // way. A lot that may never vest stays out of it.
       before = if is_waiting { 0 } else { pooled_before }
       early = percent_of(before + @unearned(served), percent) - percent_of(before, percent)
-      ahead = @earned(served) + early - @tranche.scheduled(served + @extra_months)
+      ahead = @earned(served) + early - @scheduled(served)
       Lot { ..self, is_waiting, extra_shares: ahead }
     }
     :months(months) => {
@@ -186,7 +200,8 @@ fn Lot.sped_up(
       extra_months = min(@extra_months + months, calendar.all_months)
 
       // More months of service can only release more shares.
-      proof terms.schedule_never_goes_back(@tranche, served + @extra_months, served + extra_months)
+      spec from = max(served, 0)
+      proof terms.schedule_never_goes_back(@tranche, from + @extra_months, from + extra_months)
       Lot { ..self, is_waiting, extra_months }
     }
   }
@@ -196,10 +211,14 @@ fn percent_of(shares: Shares, percent: Percent) -> Shares {
   shares.mul_div(percent, 100, :floor) else never
 }
 
-pub proof fn lot_never_goes_back(lot: Lot, earlier: Months, later: Months) {
+pub proof fn lot_never_goes_back(lot: Lot, earlier: Served, later: Served) {
   require earlier <= later
   claim lot.vested(earlier) <= lot.vested(later)
 
   // A clause shifts both ends of the schedule by the same months.
-  terms.schedule_never_goes_back(lot.tranche, earlier + lot.extra_months, later + lot.extra_months)
+  terms.schedule_never_goes_back(
+    lot.tranche,
+    max(earlier, 0) + lot.extra_months,
+    max(later, 0) + lot.extra_months,
+  )
 }

@@ -1,5 +1,9 @@
 // The clock that a grant's schedules run on. It stands still during unpaid leave.
-import ./calendar { Day, DayAfter, Months, whole_months }
+import ./calendar { Day, DayAfter, whole_months }
+
+// Whole months of service. Even 0 are only served by someone who has reached the vesting start.
+pub const not_started = -1
+pub type Served = Int where not_started <= it <= calendar.all_months
 
 pub type Service {
   pub readonly start: Day,
@@ -18,7 +22,9 @@ pub fn Service.reached(self, day: Day) -> Day {
   @banked + max(0, min(day, @ends) - max(@start, @back_on))
 }
 
-pub fn Service.months(self, day: Day) -> Months { whole_months(@start, @reached(day)) }
+pub fn Service.months(self, day: Day) -> Served {
+  if min(day, @ends) < @start { not_started } else { whole_months(@start, @reached(day)) }
+}
 
 pub fn Service.is_on_leave(self, day: Day) -> Bool { day < @back_on }
 
