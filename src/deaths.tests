@@ -5,7 +5,7 @@ import ./events { Event }
 import ./samples {
   cancellation, counts, date, departure, exercise, extension, leave, sale, usual_grant,
 }
-import ./terms { Grant, Tranche, Windows }
+import ./terms { Grant, Reason, Tranche, Windows }
 import ../vesting { Ledger }
 
 // This leaves 2,000 shares to buy through 2025-12-29.
@@ -178,4 +178,32 @@ test "the estate's window ends with the grant, or a cancellation of the vested s
   expect on(ledger, next) == [0, 0, 0, 2000, 2800]
   expect next_change(ledger_of([cancellation(cancelled), resignation(), death()]), "2025-10-31")
     == date("2026-11-02")
+}
+
+fn with_second_grant(granted: Str, events: List<Event>) -> Ledger {
+  second = Grant { ..usual_grant(), id: "G2", granted: date(granted) }
+  Ledger { grants: [usual_grant(), second], events }
+}
+
+fn too_late(at: Size, died: Str) -> Text {
+  "grants[{at}], grant \"G{at + 1}\": the grant is dated after its employee's death on {died}"
+}
+
+test "a grant can't be dated after a death, whether or not its employee had left before" {
+  var ledger = with_second_grant("2025-11-02", [death()])
+  if each(false, true) { ledger.events.push(resignation()) }
+  ledger.grants[1].vesting_start = date(each("2025-11-02", "2025-10-01", "2024-01-15"))
+  expect refusal(ledger) == too_late(1, "2025-11-01")
+}
+
+test "a grant on the day of a death is forfeited" {
+  ledger = with_second_grant("2025-11-01", [death()])
+  expect on(ledger, "2025-11-01", 0) == [0, 2100, 0, 0, 2700]
+  expect on(ledger, "2025-11-01", 1) == [0, 0, 0, 0, 4800]
+}
+
+test "a grant after any other departure is a rehire" {
+  reason = each(Reason.resigned, :dismissed, :dismissed_for_cause, :disabled)
+  ledger = with_second_grant("2025-10-01", [departure("2025-09-30", reason)])
+  expect on(ledger, "2026-10-01", 1) == [3600, 1200, 0, 0, 0]
 }

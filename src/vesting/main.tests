@@ -217,3 +217,13 @@ test "an invisible mark doesn't make a second Ann" with scenarios {
       == CommandResult { exit_code: 1, stderr }
   })
 }
+
+test "a grant after a death is named, and nothing is printed" with scenarios {
+  grants = [plain_grant("A-1", "Ann"), plain_grant("A-2", "Ann", "2025-11-02")]
+  death = `{"type": "departure", "date": "2025-11-01", "employee": "Ann", "reason": "died"}`
+  stderr = `vesting: grants[1], grant "A-2": `
+    + "the grant is dated after its employee's death on 2025-11-01\n"
+  with_tool(() => {
+    expect run_ledger(grants, death) == CommandResult { exit_code: 1, stderr }
+  })
+}
