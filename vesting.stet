@@ -11,7 +11,7 @@ import ./src/history
 import ./src/names
 import ./src/position
 import ./src/refusals
-import ./src/routing { concerns, has_job_begun, history_of }
+import ./src/routing { concerns, has_job_begun, history_of, is_death_of }
 import ./src/terms
 import ./src/topics
 
@@ -92,6 +92,15 @@ pub fn Ledger.statement(self, as_of: Date) -> Statement fails Refused {
 
   // Nobody can mistake two employees, two grants or two milestones for one.
   claim if succeeds { names.have_no_twins(@grants) }
+
+  // No grant is dated after its employee's death.
+  claim if succeeds {
+    every grant in @grants {
+      every event in @events {
+        if is_death_of(event, grant.employee) { grant.granted.day_number() <= event.day() }
+      }
+    }
+  }
 
   // A ledger is only refused for a mistake, and the statement's date makes no difference to that.
   claim succeeds == @is_valid()

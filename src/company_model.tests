@@ -7,12 +7,7 @@ import ./terms { Grant }
 
 type Holding { grant: Grant, model: Model, has_ended: Bool = false }
 
-pub type Company {
-  holdings: List<Holding>,
-  dead: Set<Text> = Set(),
-  died_after_leaving: Set<Text> = Set(),
-  have_had_leave: Set<Text> = Set(),  // This counts from each one's latest departure.
-}
+pub type Company { holdings: List<Holding>, dead: Set<Text> = Set() }
 
 pub fn Company.new(grants: [Grant], today: Date) -> Company {
   Company { holdings: grants.map(grant => Holding { grant, model: Model.new(grant, today) }) }
@@ -39,14 +34,16 @@ pub fn Company.accepts(edit self, event: Event) -> Bool {
   }
 
   if event is :departure(death) and death.reason is :died {
-    if @died_after_leaving.has(death.employee) { return false }
+    if @dead.has(death.employee) { return false }
+    for holding in @holdings {
+      grant = holding.grant
+      if grant.employee == death.employee and grant.granted > death.date { return false }
+    }
   }
 
-  is_first_death =
-    event is :departure(death) and death.reason is :died and not @dead.has(death.employee)
   var holdings = copy @holdings, answers = List<Bool>()
   for edit holding in holdings {
-    if holding.hears(event, is_first_death) is some(answer) { answers.push(answer) }
+    if holding.hears(event) is some(answer) { answers.push(answer) }
   }
 
   is_accepted = match event {
@@ -56,29 +53,18 @@ pub fn Company.accepts(edit self, event: Event) -> Bool {
   }
 
   if not is_accepted { return false }
-  if event is :leave(leave) { @have_had_leave.add(leave.employee) }
-  if event is :departure(departure) {
-    // A leave that was waiting for the next job would be left with none.
-    is_employed = @holdings.any(holding => holding.employs(departure.employee, departure.date))
-    if @have_had_leave.has(departure.employee) and not is_employed { return false }
-    _ = @have_had_leave.swap_remove(departure.employee)
-    if is_first_death { @dead.add(departure.employee) }
-    has_left =
-      @holdings.any(holding => holding.has_ended and holding.grant.employee == departure.employee)
-    if is_first_death and has_left { @died_after_leaving.add(departure.employee) }
-  }
-
+  if event is :departure(death) and death.reason is :died { @dead.add(death.employee) }
   @holdings = holdings
   true
 }
 
 // Says whether the grant accepts the event, or returns none if that's no business of this grant.
-fn Holding.hears(edit self, event: Event, is_first_death: Bool) -> Bool? {
+fn Holding.hears(edit self, event: Event) -> Bool? {
   match event {
     :leave(leave) => if not @is_open_to(leave.employee) { return none }
     :departure(departure) => {
       if @grant.employee != departure.employee { return none }
-      if @has_ended and not is_first_death { return none }
+      if @has_ended and departure.reason is not :died { return none }
       if @is_yet_to_begin(departure.date) {
         @model.forget_leave()
         return none

@@ -4,7 +4,7 @@
 import time { Date }
 import ./accounts
 import ./calendar { Day }
-import ./events { Exercise }
+import ./events { Event, Exercise }
 import ./facts { past_of }
 import ./history { Standing }
 import ./proofs/deaths
@@ -299,6 +299,14 @@ pub proof fn nobody_buys_after_the_grant_ends(ledger: Ledger, grant: Grant, purc
   prove every event in ledger.events {
     if event is :cancellation(decision) and decision.grant == grant.id { past.has(event) }
   }
+}
+
+// Nobody goes on earning shares after dying: each of their grants has had its last day of service.
+pub proof fn service_ends_with_a_death(ledger: Ledger, grant: Grant, death: Event, day: Day) {
+  require ledger.is_valid() and ledger.grants.has(grant)
+  require ledger.events.has(death) and routing.is_death_of(death, grant.employee)
+  require death.day() <= day
+  claim facts.has_left_by(past_of(grant, ledger.events, day), death.day())
 }
 
 // Dying after I've left a job never shortens the time to buy that job's shares, vests and forfeits
