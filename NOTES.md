@@ -31,6 +31,7 @@
 15. Such a death vests and forfeits none of that job's shares, and changes no count before its date.
 16. No accepted ledger has two employees, two ids or two milestones that look the same.
 17. Unless a clause or an acceleration speeds it up, nothing vests before my vesting start.
+18. No accepted grant is dated after its employee's death.
 
 ## Other rules
 
@@ -97,13 +98,12 @@
   opens lasts at least as long as the estate's, even if none was open at the death.
 - The reason for leaving stays what it was, and so do a double trigger's periods.
 - Any other second departure from a job is refused, as is a death on the day of leaving.
-- A grant that begins after a death belongs to a new job. A second death is accepted only as the
-  departure from such a job, if the first was also their first departure. It touches no other job.
-- Terms that look like slips are taken as written: a deadline can be before the grant date, `cliff`
-  and `every` can be longer than `months`, and someone who has died can get a new grant.
+- A grant on the day of a death is accepted, whatever its vesting start. The refusal of a later one
+  gives the earliest death on record, and comes before that of any event.
+- Terms that look like slips are taken as written: a deadline can be before the grant date, and
+  `cliff` and `every` can be longer than `months`.
 - The ledger doesn't record hires. A leave with a `through` that's dated before someone's first
-  grant, or between a departure and their next grant, counts for the job that follows. It's refused
-  if they die before that job's first day.
+  grant, or between a departure and their next grant, counts for the job that follows.
 - Also refused: leaves of one job that overlap, a leave or departure in a job that has no grant
   (but for a death after leaving), and a grant id, milestone or JSON field that isn't known.
 - White space in a name is whatever would make it blank, which includes zero-width spaces.

@@ -84,6 +84,9 @@ A leave with no `through` is refused if it's dated before its job's first day, w
 grant date or vesting start among that job's grants. Add `through`, or date the leave from that day,
 which gives the same counts.
 
+A grant that's dated after its employee's death is refused, whether or not they had left before.
+After any other departure, it's a rehire.
+
 Events may be listed in any order. One that's impossible, such as buying more than is exercisable,
 is named by its index from 0, and no statement is printed. [NOTES.md](NOTES.md) has the finer rules.
 
@@ -156,6 +159,7 @@ src/promises.stet):
   gives for the days of paid service. A leave delays that by just its own days, and a departure or a
   cancellation stops it. Nothing vests before the vesting start. A tranche waits for its cliff, and
   for any milestone, which has to come in time.
+- A death ends the service for every one of the employee's grants, if that hadn't ended already.
 - A leave with no end never counts for a job whose first day comes after the leave's date.
 - A later statement of the same ledger never has fewer vested, exercised, expired or forfeited shares.
 - Nothing expires before the first purchase window closes, counting any time that an extension or a
@@ -170,6 +174,7 @@ src/promises.stet):
 - A ledger is refused exactly when it has one of these mistakes:
   - a repeated id, or tranches that don't add up
   - two ids, two employees or two milestones that differ but look the same
+  - a grant that's dated after its employee's death
   - an event, other than a sale, that concerns no grant, such as a leave after someone's last job
   - a leave with no end that's dated before its job's first day
   - an event that one of its grants refuses, as listed below

@@ -11,7 +11,7 @@ import ./src/history
 import ./src/names
 import ./src/position
 import ./src/refusals
-import ./src/routing { concerns, has_job_begun, history_of, is_death_of }
+import ./src/routing { concerns, has_died_before, has_job_begun, history_of, is_death_of }
 import ./src/terms
 import ./src/topics
 
@@ -109,6 +109,7 @@ pub fn Ledger.statement(self, as_of: Date) -> Statement fails Refused {
 
   check_ids(@grants)
   names.check_twins(@grants)
+  topics.check_deaths(@grants, @events)
   index = topics.Index(@grants, @events)
   index.check_endless_leaves(@grants, @events)
   var standings = List<Standing>(), changes = List<Date>()
@@ -156,11 +157,15 @@ spec fn is_earliest(next: Date?, standings: [Standing], grants: [Grant], as_of: 
   }
 }
 
-// Ids are unique, no two names look the same, every event but a sale concerns some grant, no leave
-// without an end comes before its job, and no grant refuses its events.
+// Ids are unique, no two names look the same, no grant comes after a death, every event but a sale
+// concerns some grant, no leave without an end comes before its job, and no grant refuses its
+// events.
 pub spec fn Ledger.is_valid(self) -> Bool {
   @grants.all_distinct(grant => grant.id)
     and names.have_no_twins(@grants)
+    and @grants.all(
+      grant => not has_died_before(@events, grant.employee, grant.granted.day_number())
+    )
     and @events.all(
       event => event is :sale(_) or @grants.any(grant => concerns(event, grant, @events))
     )

@@ -159,7 +159,7 @@ test "a grant can't count service from a job that ended before it was made" {
 
 test "a rehire's vesting start has to come after the departure" {
   first = Grant { ..usual_grant(), id: "G0", granted: date("2020-01-15") }
-  events: List<Event> = [departure("2021-06-30", each(:resigned, :died))]
+  events: List<Event> = [departure("2021-06-30", each(:resigned, :disabled))]
   var ledger = Ledger {
     grants: [first, Grant { ..usual_grant(), vesting_start: date("2021-06-30") }],
     events,

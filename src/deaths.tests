@@ -130,29 +130,26 @@ test "any other second departure is refused" {
     == "events[2], grant \"G2\": {already_left}"
 }
 
+fn too_late(at: Size, died: Str) -> Text {
+  "grants[{at}], grant \"G{at + 1}\": the grant is dated after its employee's death on {died}"
+}
+
 test "a death needs a grant, and leaves no job for a leave between jobs" {
   expect refusal(ledger_of([departure("2025-11-01", :died, "Cy")]))
     == "events[0]: that employee has no grant by that date"
-  expect refusal(ledger_of([death("2024-01-14")]))
-    == "events[0]: that employee has no grant by that date"
-  away = leave("2025-10-01", "2025-10-02")
-  expect refusal(rehired_with([resignation(), away, death("2025-10-14")]))
-    == "events[1]: that employee had already left"
+  expect refusal(ledger_of([death("2024-01-14")])) == too_late(0, "2024-01-14")
+  events: List<Event> = [resignation(), leave("2025-10-01", "2025-10-02"), death("2025-10-14")]
+  expect refusal(ledger_of(events)) == "events[1]: that employee had already left"
+  expect refusal(rehired_with(events)) == too_late(1, "2025-10-14")
 }
 
-test "a new grant doesn't allow a second death beside one that came after leaving" {
+test "a new grant doesn't allow a second death" {
   expect refusal(rehired_with([resignation(), death("2025-10-01"), death("2025-12-20")]))
-    == `events[2], grant "G1": that employee had already left`
+    == too_late(1, "2025-10-01")
 
-  left_again = departure("2025-11-15", :resigned)
-  expect refusal(rehired_with([death("2025-09-30"), left_again, death("2025-12-20")]))
-    == "events[2]: that employee had already left"
-}
-
-test "after a death in service, a second one ends a later job and touches no other" {
-  ledger = rehired_with([death("2025-09-30"), death("2025-12-20")])
-  expect next_change(ledger, "2025-12-20", 0) == date("2026-10-01")
-  expect next_change(ledger, "2025-12-20", 1) == date("2026-12-21")
+  var events: List<Event> = [death("2025-12-20"), death("2025-09-30")]
+  if each(false, true) { events.push(departure("2025-11-15", :resigned)) }
+  expect refusal(rehired_with(events)) == too_late(1, "2025-09-30")
 }
 
 test "shares that had expired before the death stay expired" {
@@ -183,10 +180,6 @@ test "the estate's window ends with the grant, or a cancellation of the vested s
 fn with_second_grant(granted: Str, events: List<Event>) -> Ledger {
   second = Grant { ..usual_grant(), id: "G2", granted: date(granted) }
   Ledger { grants: [usual_grant(), second], events }
-}
-
-fn too_late(at: Size, died: Str) -> Text {
-  "grants[{at}], grant \"G{at + 1}\": the grant is dated after its employee's death on {died}"
 }
 
 test "a grant can't be dated after a death, whether or not its employee had left before" {

@@ -307,6 +307,8 @@ pub proof fn service_ends_with_a_death(ledger: Ledger, grant: Grant, death: Even
   require ledger.events.has(death) and routing.is_death_of(death, grant.employee)
   require death.day() <= day
   claim facts.has_left_by(past_of(grant, ledger.events, day), death.day())
+
+  deaths.a_death_concerns_every_grant(ledger, grant, death)
 }
 
 // Dying after I've left a job never shortens the time to buy that job's shares, vests and forfeits

@@ -8,6 +8,7 @@ pub type Refusal =
   | id_taken
   | looks_the_same(kind: NameKind, name: Text, other_grant: Size)
   | tranches_dont_add_up
+  | granted_after_death(died: Date)
   | unknown_grant
   | unknown_employee
   | unknown_milestone
@@ -33,6 +34,7 @@ Refusal is Shown {
         "the {kind.name} {json.quote(name)} and one in grants[{other_grant}] look the same, "
           + "but are written differently"
       :tranches_dont_add_up => "the tranches don't add up to the grant's shares"
+      :granted_after_death(died) => "the grant is dated after its employee's death on {died}"
       :unknown_grant => "no grant has that id"
       :unknown_employee => "that employee has no grant by that date"
       :unknown_milestone => "no grant has a condition with that milestone"

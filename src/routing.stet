@@ -47,7 +47,7 @@ pub spec fn dies_after_leaving(events: [Event], employee: Str) -> Bool {
 }
 
 // A departure concerns the grants of its own job. But a death after leaving concerns those of every
-// job so far, and so does any further death, which they refuse.
+// job, and so does any further death, which they refuse.
 pub spec fn concerns(event: Event, grant: Grant, events: [Event]) -> Bool {
   match event {
     :leave(leave) => is_same_job(events, grant, leave.employee, event.day())
@@ -56,7 +56,6 @@ pub spec fn concerns(event: Event, grant: Grant, events: [Event]) -> Bool {
     :acceleration(acceleration) => acceleration.grant == grant.id
     :departure(death) if death.reason is :died and dies_after_leaving(events, death.employee) =>
       death.employee == grant.employee
-        and not has_died_before(events, grant.employee, first_day_of(grant))
     :departure(departure) => is_same_job(events, grant, departure.employee, event.day())
     :extension(extension) => extension.grant == grant.id
     :cancellation(cancellation) => cancellation.grant == grant.id

@@ -61,7 +61,7 @@ spec fn Departures.follows(self, grant: Grant, topic: Topic) -> Bool {
   match topic {
     :grant(id) => id == grant.id
     :job(_, _) => topic == @job(grant.employee, grant.first_day())
-    :death(employee) => employee == grant.employee and @is_left_to_an_estate(grant)
+    :death(employee) => employee == grant.employee and @dies_after_leaving(grant.employee)
     :milestone(name) => grant.tranches.any(tranche => tranche.needs(name))
     :company => true
   }
@@ -185,13 +185,13 @@ fn Departures.topics_of(self, grant: Grant) -> Set<Topic> {
   topics.add(:company)
   topics.add(:grant(grant.id))
   topics.add(@job(grant.employee, first_day))
-  if @is_left_to_an_estate(grant) { topics.add(:death(grant.employee)) }
+  if @dies_after_leaving(grant.employee) { topics.add(:death(grant.employee)) }
   for at, tranche in grant.tranches {
     invariant every topic: Topic {
       topics.has(topic) == match topic {
         :grant(id) => id == grant.id
         :job(_, _) => topic == @job(grant.employee, first_day)
-        :death(employee) => employee == grant.employee and @is_left_to_an_estate(grant)
+        :death(employee) => employee == grant.employee and @dies_after_leaving(grant.employee)
         :milestone(name) => grant.tranches[..at].any(each => each.needs(name))
         :company => true
       }
@@ -222,11 +222,6 @@ fn Departures.dies_after_leaving(self, employee: Str) -> Bool {
   claim result == routing.dies_after_leaving(@events, employee)
 
   @deaths.get(employee) is some(died) and @job(employee, died) is not :job(_, 0)
-}
-
-// A death reaches the grants of the job that it ends, and of every job that was left before.
-fn Departures.is_left_to_an_estate(self, grant: Grant) -> Bool {
-  @deaths.get(grant.employee) is some(died) and grant.first_day() <= died
 }
 
 // Someone who is hired again has a new job, which the old one's leaves and departure don't touch.
@@ -266,6 +261,21 @@ fn Departures.of(events: [Event]) -> Departures {
 
   for _, edit days in by_employee { days.sort() }
   Departures { days: by_employee, deaths: first_deaths(events), events: proof_only(events) }
+}
+
+// A later grant would count as a new job, in which someone who has died would go on earning shares.
+pub fn check_deaths(grants: [Grant], events: [Event]) fails Refused {
+  claim succeeds == every grant in grants {
+    not has_died_before(events, grant.employee, grant.granted.day_number())
+  }
+
+  deaths = first_deaths(events)
+  for at, grant in grants {
+    if deaths.get(grant.employee) is some(died) and died < grant.granted.day_number() {
+      reason: Refusal = :granted_after_death(Date.from_day_number(died))
+      fail Refused { place: :grant(at), grant: grant.id, reason }
+    }
+  }
 }
 
 fn first_deaths(events: [Event]) -> Map<Text, Day> {

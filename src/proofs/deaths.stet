@@ -1,4 +1,5 @@
-// Compares a grant's history with the same one, less a death that came after leaving its job.
+// Shows which grants a death concerns, and compares a grant's history with the same one, less a
+// death that came after leaving its job.
 import ../accounts { Account }
 import ../calendar { Day }
 import ../events { Event }
@@ -6,8 +7,28 @@ import ../facts { past_of }
 import ../history { Entry, position_on }
 import ../routing { concerns, first_day_of, history_of, is_death_of, jobs_left }
 import ../terms { Grant }
+import ../../vesting { Ledger }
 import ./replays
 import ./striking { account_after, events_of, without }
+
+pub proof fn a_death_concerns_every_grant(ledger: Ledger, grant: Grant, death: Event) {
+  require ledger.is_valid() and ledger.grants.has(grant)
+  require ledger.events.has(death) and is_death_of(death, grant.employee)
+  claim concerns(death, grant, ledger.events)
+
+  // Someone who dies without ever having left has had just one job.
+  events = ledger.events
+  employee = grant.employee
+  if not routing.dies_after_leaving(events, employee)
+      and events.filter(event => is_death_of(event, employee)).min_by(event => event.day())
+        is some(first) {
+    prove not routing.has_died_before(events, employee, first.day())
+    prove jobs_left(events, employee, first.day()) == 0
+    prove every each in ledger.grants {
+      if each.employee == employee { jobs_left(events, employee, first_day_of(each)) == 0 }
+    }
+  }
+}
 
 // Says whether `struck` lacks just the employee's one death, which came after this grant's job.
 pub spec fn lacks_a_death_after_leaving(
