@@ -160,6 +160,7 @@ src/promises.stet):
   cancellation stops it. Nothing vests before the vesting start. A tranche waits for its cliff, and
   for any milestone, which has to come in time.
 - A death ends the service for every one of the employee's grants, if that hadn't ended already.
+  No accepted ledger has two deaths of one employee.
 - A leave with no end never counts for a job whose first day comes after the leave's date.
 - A later statement of the same ledger never has fewer vested, exercised, expired or forfeited shares.
 - Nothing expires before the first purchase window closes, counting any time that an extension or a
@@ -186,7 +187,7 @@ Proved by comparing a ledger with the same one minus one event:
 - A decision of the board changes no count before its date, and none of another grant's.
 - Dying after leaving a job never shortens the time to buy that job's shares: on no date are fewer
   exercisable, or more expired. It vests and forfeits none of them, and changes none of their counts
-  before its date. This is proved where the employee has just one death on record.
+  before its date.
 
 **Those two proofs apply only if both ledgers are accepted.** So they don't cover a ledger with a
 purchase that only the decision or the death made possible, as in the severance and the estate

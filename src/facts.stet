@@ -12,6 +12,10 @@ pub spec fn past_of(grant: Grant, events: [Event], day: Day) -> [Event] {
 
 pub spec fn shares_bought(past: [Event]) -> Int { past.sum(event => event.shares_bought()) }
 
+pub spec fn deaths(past: [Event]) -> Int {
+  past.count(event => event is :departure(departure) and departure.reason is :died)
+}
+
 pub spec fn is_away(past: [Event], day: Int) -> Bool {
   past.any(event => event is :leave(leave) and event.day() <= day <= leave.last_day())
 }

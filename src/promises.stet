@@ -311,6 +311,24 @@ pub proof fn service_ends_with_a_death(ledger: Ledger, grant: Grant, death: Even
   deaths.a_death_concerns_every_grant(ledger, grant, death)
 }
 
+// A second death is always refused.
+pub proof fn nobody_dies_twice(ledger: Ledger, employee: Str) {
+  require ledger.is_valid()
+  claim ledger.events.count(event => routing.is_death_of(event, employee)) <= 1
+
+  if ledger.grants.first_where(grant => grant.employee == employee) is some(grant) {
+    prove every event in ledger.events {
+      if routing.is_death_of(event, employee) { routing.concerns(event, grant, ledger.events) }
+    } by {
+      deaths.a_death_concerns_every_grant(ledger, grant, event)
+    }
+
+    replays.account_reflects_the_ledger(grant, ledger.events, calendar.last_day)
+    prove ledger.events.count(event => routing.is_death_of(event, employee))
+      == facts.deaths(past_of(grant, ledger.events, calendar.last_day))
+  }
+}
+
 // Dying after I've left a job never shortens the time to buy that job's shares, vests and forfeits
 // none of them, and changes no count before its date. That's compared with the ledger that has no
 // death of mine, wherever it's listed.

@@ -3,6 +3,7 @@ part of accounts
 
 pub spec fn Account.reflects(self, past: [Event]) -> Bool {
   @exercised == facts.shares_bought(past)
+    and facts.deaths(past) == (if @died is not none or @departure?.reason == :died { 1 } else { 0 })
     and @reflects_triggers(past)
     and @reflects_service(past)
     and @reflects_lots(past)
