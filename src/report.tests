@@ -1,5 +1,7 @@
+import json
+import ./bidi_model { laid_out }
 import ./events { Event }
-import ./samples { date, departure, usual_grant }
+import ./samples { date, departure, exercise, usual_grant }
 import ./terms { Grant, Tranche }
 import ../vesting { Ledger }
 
@@ -42,4 +44,26 @@ test "the totals may be larger than any one grant can be" {
 
   both = "18446744073709551614"
   expect last_line(grants, "2024-01-15") == "Total {both} {both} 0 {both} 0 0 0 2034-01-15"
+}
+
+// The employee has bought 1,000 shares.
+fn statement_of(id: Str, employee: Str) -> Statement {
+  grant = Grant { ..usual_grant(), id, employee }
+  Ledger { grants: [grant], events: [exercise("2025-06-01", 1000, id)] }.statement(
+    date("2026-01-01")
+  )
+}
+
+test "a Hebrew or Arabic name doesn't mirror its row" {
+  (id, id_seen) = each(("A-1", "A-1"), ("\u{5d0}-1", "1-\u{5d0}"))
+  (name, name_seen) = each(
+    ("\u{5e9}\u{5e8}\u{5d4}", "\u{5d4}\u{5e8}\u{5e9}"),
+    ("\u{633}\u{627}\u{631}\u{629}", "\u{629}\u{631}\u{627}\u{633}"),
+  )
+
+  statement = statement_of(id, name)
+  seen = laid_out(as_table(statement).lines()[2], guesses: each(false, true))
+  expect seen.words().list().join(" ")
+    == "{id_seen} {name_seen} 4800 2300 2500 1300 1000 0 0 2026-01-15"
+  expect json.encode(statement).contains("\"grant\":\"{id}\",\"employee\":\"{name}\",")
 }
