@@ -1,8 +1,9 @@
 import json
-import ./bidi_model { laid_out }
+import random { Rng }
+import ./bidi_model { laid_out, without_marks }
 import ./events { Event }
 import ./samples { date, departure, exercise, usual_grant }
-import ./terms { Grant, Tranche }
+import ./terms { Grant, Name, Tranche }
 import ../vesting { Ledger }
 
 // Returns the table's last line, with one space between its cells.
@@ -66,4 +67,43 @@ test "a Hebrew or Arabic name doesn't mirror its row" {
   expect seen.words().list().join(" ")
     == "{id_seen} {name_seen} 4800 2300 2500 1300 1000 0 0 2026-01-15"
   expect json.encode(statement).contains("\"grant\":\"{id}\",\"employee\":\"{name}\",")
+}
+
+// Latin, Cyrillic, three kinds of digits, punctuation, direction marks and an override.
+const other_chars = "Az\u{416}1\u{661}\u{6f1}-!  \u{200e}\u{200f}\u{202e}"
+
+const right_to_left_letters =
+  "\u{5d0}\u{5d1}\u{633}\u{710}\u{780}\u{7ca}\u{fb20}\u{fefb}\u{10900}\u{1e900}"
+
+fn draw_name(edit rng: Rng) -> Name {
+  var chars = other_chars.char_list()
+  if rng.below(2) == 0 { chars.append(right_to_left_letters.char_list()) }
+  loop {
+    var text = ""
+    for _ in 0..=rng.below(10) { text.push_char(chars[rng.below(chars.size)]) }
+    if Name.of(text) is some(name) { return name }
+  }
+}
+
+test "every cell is seen under its heading, and reads as it would alone" (seed: u64) {
+  var rng = random.new(seed)
+  printed = as_table(statement_of(draw_name(edit rng), draw_name(edit rng)))
+  [_, headings, line, _] = printed.lines() else panic("there's one grant")
+  if not bidi_model.has_right_to_left(line) { expect printed == without_marks(printed) }
+
+  // Every character that's left takes up one column.
+  chars = without_marks(line).char_list().map(char => "{char}")
+  employee = headings.cut_text("Employee").0.size
+  granted = headings.cut_text("Granted").0.size
+  numbers = chars[granted..].join("")
+  expect numbers
+    == "   4800    2300      2500         1300       1000        0          0  2026-01-15"
+  expect laid_out(line, guesses: each(false, true))
+    == laid_out(chars[..employee].join("")) + laid_out(chars[employee..granted].join("")) + numbers
+}
+
+test "a table with no right-to-left characters has no marks" {
+  name = each("Jos\u{e9}", "\u{674e}\u{660e}", "A\u{feff}nn", "Ann\u{200f}", "\u{6f1}\u{6f2}")
+  printed = as_table(statement_of(name, name))
+  expect printed == without_marks(printed)
 }
