@@ -109,5 +109,8 @@
 - White space in a name is whatever would make it blank, which includes zero-width spaces.
 - Two milestones that look the same are refused even within one grant. Names of different kinds, such
   as an id and an employee, aren't compared.
+- A row of the table that has a right-to-left character gets a left-to-right mark (U+200E) at its
+  start, and after each cell that has one. That's any character in Unicode's ranges for right-to-left
+  scripts, except a Persian digit. No other row gets a mark.
 - Events after the statement's date are checked too, and the next change takes them into account.
 - Dates run from the year 0 to 9999, and a grant can have up to 2^63 - 1 shares.

@@ -21,6 +21,9 @@ together. `--json` prints JSON instead, and `-` reads the ledger from standard i
 is 1 if the ledger is refused, 2 if the command line is wrong or the file can't be read, and 3 if
 the output was lost.
 
+A row with a Hebrew, Arabic or other right-to-left name has invisible direction marks, which keep its
+cells under their headings. So take names from the JSON, which has them exactly as they were given.
+
 To use it from another Stet project, run `stet add DIR acme/vesting` there, with this folder as DIR
 and any scope for acme. A `Ledger` can also be built directly, from the records that vesting.stet
 lists, as in test/library.sh.
@@ -240,7 +243,7 @@ one grant and of a company with several employees, grants and jobs:
 - which names look the same, as `appearance` in src/names.stet works that out
 - reading JSON, its defaults, and which ledger the command reads
 - which mistake a refusal names, and in what words
-- the table's headings and layout, writing JSON, the choice between those, and the exit codes
+- the table's headings, layout and direction marks, writing JSON, the choice between those, and the exit codes
 - that the command does print the statement, and nothing else
 - that another project can add the library and call it
 

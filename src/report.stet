@@ -2,6 +2,7 @@
 import time { Date }
 import unicode
 import ./history { Standing }
+import ./layout
 import ./position { Position }
 import ../vesting { Statement }
 
@@ -28,7 +29,7 @@ fn Column.shares(self, position: Position) -> Int {
 }
 
 pub fn as_table(statement: Statement) -> Text {
-  claim before unicode.format_table(rows, _) {
+  claim before layout.lined_up(rows, _) {
     rows.size == statement.standings.size + 2
       and shows(rows[rows.size - 1], statement.standings, statement.next_change)
       and every at, standing in statement.standings {
@@ -42,7 +43,7 @@ pub fn as_table(statement: Statement) -> Text {
 
   var alignments: List<unicode.Align> = [:left, :left]
   alignments.grow_by(Column.all.size, :right)
-  "As of {statement.as_of}\n{unicode.format_table(rows, alignments)}"
+  "As of {statement.as_of}\n{layout.lined_up(rows, alignments)}"
 }
 
 fn grant_row(standing: Standing) -> List<Text> {

@@ -34,7 +34,8 @@ fn main() -> u8 {
   // Nothing is written unless there is a statement, and then it's that statement.
   claim before io.write_stdout(written) {
     any Ledger.statement(_, _) returned made {
-      written == report.as_table(made) or written == json.encode(made) + "\n"
+      (any report.as_table(of) returned laid_out { identical(of, made) and written == laid_out })
+        or written == json.encode(made) + "\n"
     }
   }
 
