@@ -406,3 +406,14 @@ test "every field that holds a name refuses white space at either end" {
 
   expect reading_error(right, "{before}\"\"") == "\"{field}\": can't be blank"
 }
+
+test "a period or `vests` with both units is refused as that" {
+  expect reading_error(`{"months": 5}`, `{"days": 3, "months": 2}`)
+    == `"grants[0].windows.died": takes days or months, not both`
+  expect reading_error(`{"months": 6}`, `{"percent": 3, "months": 2}`)
+    == `"grants[0].single_trigger.vests": takes percent or months, not both`
+
+  both = each(`{"percent": 3, "months": 2}`, `{"months": 2, "percent": 3}`)
+  expect reading_error(`{"percent": 10}`, both)
+    == `"events[5].vests": takes percent or months, not both`
+}

@@ -227,3 +227,13 @@ test "a grant after a death is named, and nothing is printed" with scenarios {
     expect run_ledger(grants, death) == CommandResult { exit_code: 1, stderr }
   })
 }
+
+test "two units are named, and nothing is printed" with scenarios {
+  with_tool(() => {
+    expect_refused(
+      `"tranches"`,
+      `"windows": {"died": {"days": 3, "months": 2}}, "tranches"`,
+      `"grants[0].windows.died": takes days or months, not both`,
+    )
+  })
+}
