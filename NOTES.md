@@ -106,6 +106,8 @@
   grant, or between a departure and their next grant, counts for the job that follows.
 - Also refused: leaves of one job that overlap, a leave or departure in a job that has no grant
   (but for a death after leaving), and a grant id, milestone or JSON field that isn't known.
+- A period or `vests` with both units is refused as "not both", whatever their values. With a unit and
+  then any other member, the message says that it takes nothing more.
 - White space in a name is whatever would make it blank, which includes zero-width spaces.
 - Two milestones that look the same are refused even within one grant. Names of different kinds, such
   as an id and an employee, aren't compared.

@@ -36,7 +36,8 @@ lists, as in test/library.sh.
 ## The ledger
 
 It's a JSON object with `grants` and `events`, as in [examples/acme.json](examples/acme.json). Dates
-are YYYY-MM-DD, and a period is `{"days": 90}` or `{"months": 12}`. Fields in *italics* are optional.
+are YYYY-MM-DD, and a period is `{"days": 90}` or `{"months": 12}`, but not both. Fields in *italics*
+are optional.
 
 Ids, employees and milestones are names, which have to match exactly. A name that begins or ends with
 white space, even a tab or a no-break space, is refused. Nothing is trimmed.

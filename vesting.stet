@@ -14,6 +14,7 @@ import ./src/refusals
 import ./src/routing { concerns, has_died_before, has_job_begun, history_of, is_death_of }
 import ./src/terms
 import ./src/topics
+import ./src/units
 
 // What a ledger is made of.
 pub type Grant = terms.Grant
@@ -66,7 +67,7 @@ pub Statement is Json { writes_null = true }
 
 // A field that isn't known is refused, so that a misspelled "cliff" can't go unnoticed.
 pub fn Ledger.from_json(source: [u8]) -> Ledger fails json.Error {
-  json.decode_strict<Ledger>(source)
+  json.decode_strict<Ledger>(source) catch e { fail units.second_unit(source, e) else e }
 }
 
 // Says where every share stands at the end of `as_of`. If any grant or event is refused, even a
