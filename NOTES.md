@@ -2,10 +2,7 @@
 
 ## Open questions about the spec
 
-- Should an estate get back shares that had expired before the death? The ticket gives the estate a
-  window for each grant, but rules 2, 4 and 13 say that expired shares never return, and they were
-  kept. So if Ann's last day to buy is 2025-12-29 and she dies on 2025-12-30 or later, the death is
-  accepted, her shares stay expired, and the board has no window to extend.
+None.
 
 ## Rules that must always hold
 
@@ -104,6 +101,8 @@
   `cliff` and `every` can be longer than `months`.
 - The ledger doesn't record hires. A leave with a `through` that's dated before someone's first
   grant, or between a departure and their next grant, counts for the job that follows.
+- A leave's `through` is taken as written, however distant. Even 9999-12-31 is an end.
+- Someone who is rehired with no new grant has no departure to record, and one is refused.
 - Also refused: leaves of one job that overlap, a leave or departure in a job that has no grant
   (but for a death after leaving), and a grant id, milestone or JSON field that isn't known.
 - A period or `vests` with both units is refused as "not both", whatever their values. With a unit and

@@ -94,6 +94,14 @@ After any other departure, it's a rehire.
 Events may be listed in any order. One that's impossible, such as buying more than is exercisable,
 is named by its index from 0, and no statement is printed. [NOTES.md](NOTES.md) has the finer rules.
 
+Take care with these, since nothing in a statement warns of them:
+
+- **A milestone's name is company-wide,** so each target needs its own. Once a name is reached, it
+  counts for every grant that uses it, even one that's made years later.
+- **A purchase that's listed twice counts twice.**
+- **A percentage is of what's unvested that day,** so an earlier acceleration or leave can move later
+  counts either way. Someone can end up with fewer shares for an acceleration, or more for a leave.
+
 ## The board's decisions
 
 A decision takes effect on its date, for just the grant that it names, so earlier statements keep

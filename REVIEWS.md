@@ -1,5 +1,8 @@
 # Reviews
 
+The owner has settled all ten questions below. The program's answers to 2, 3, 4 and 7 have changed
+since, and the rest stand. README.md and NOTES.md say what holds today.
+
 ## 2027-01-07, at 87bbae2
 
 **No bug found.**
