@@ -257,6 +257,6 @@ one grant and of a company with several employees, grants and jobs:
 - that another project can add the library and call it
 
 test/run.sh runs the built command on 50,000 grants and 220,000 events, which takes it under a second,
-and again with 50,000 deaths or 150,000 decisions added. Each sale is replayed for every grant, and
-each milestone or acceleration for every tranche of its grant, so thousands of both are slow: 4,000
-sales of a company with 4,000 grants take some 15 seconds.
+and again with 50,000 deaths or 150,000 decisions added, and with Hebrew names. Each sale is replayed
+for every grant, and each milestone or acceleration for every tranche of its grant, so thousands of
+both are slow: 4,000 sales of a company with 4,000 grants take some 15 seconds.

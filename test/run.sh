@@ -74,6 +74,12 @@ awk 'BEGIN {
 # Three more months make 28,000 shares, and the clause adds half of the other 20,000.
 expect_totals 2023-01-01 'Total 2400000000 1900000000 0 1799980000 100020000 0 500000000 2023-02-01'
 
+# Every employee gets a Hebrew name that ends in a direction mark, so each name is indexed by how it
+# looks, and each row is marked.
+sed -i 's/"E\([0-9]*\)"/"\\u05e9\\u05e8\\u05d4 \1\\u200f"/g' ledger.json
+expect_totals 2023-01-01 'Total 2400000000 1900000000 0 1799980000 100020000 0 500000000 2023-02-01'
+test "$(grep -c "^$(printf '\342\200\216')" out)" -eq 50000
+
 code=0
 "$PROGRAM" ledger.json --as-of 2023-01-01 > /dev/full 2> err || code=$?
 test "$code" -eq 3
