@@ -252,7 +252,8 @@ one grant and of a company with several employees, grants and jobs:
 - which names look the same, as `appearance` in src/names.stet works that out
 - reading JSON, its defaults, and which ledger the command reads
 - which mistake a refusal names, and in what words
-- the table's headings, layout and direction marks, writing JSON, the choice between those, and the exit codes
+- the table's headings, layout and direction marks, writing JSON, the choice between those, and the
+  exit codes
 - that the command does print the statement, and nothing else
 - that another project can add the library and call it
 

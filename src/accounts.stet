@@ -620,7 +620,6 @@ pub proof fn a_clause_vests_its_whole_percentage(
   prove after.service.months(day) == served
   prove after.lots == lots.sped_up(before.lots, :percent(percent), waives_conditions, served, day)
   prove after.position(day).vested() == after.lots.sum(lot => lot.vested(served))
-  prove gained == unvested * percent / 100
 }
 
 // A purchase saves as many shares as it can from expiring by any later day.

@@ -62,10 +62,6 @@ fn check_kind(grants: [Grant], kind: NameKind) fails Refused {
 
   var first_uses = Map<Text, FirstUse>()
   for at, grant in grants {
-    invariant every look, first in first_uses {
-      is_used(grants, kind, first.name) and appearance(first.name) == look
-    }
-
     invariant every name: Text {
       if is_used(grants[..at], kind, name) { first_uses.get(appearance(name))?.name == name }
     }

@@ -53,6 +53,7 @@ pub proof fn only_departures_route(grant: Grant, events: [Event], at: Size, stru
     }
   }
 
+  // So each death concerns the same grants as it did.
   prove every employee: Text {
     routing.dies_after_leaving(events, employee) == routing.dies_after_leaving(struck, employee)
   }
