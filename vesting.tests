@@ -1,61 +1,48 @@
+import ./src/ledgers { all_on, ledger_of, refusal }
 import ./src/samples {
-  acceleration, cancellation, counts, date, departure, exercise, extension, launch_grant, leave,
+  acceleration, cancellation, date, departure, exercise, extension, grant_of, launch_grant, leave,
   milestone, sale, usual_grant,
 }
 
-fn bob_grant() -> Grant {
-  Grant { ..usual_grant(), id: "G2", employee: "Bob", granted: date("2024-06-01") }
-}
-
 // Ann's grant is dated 2024-01-15, and Bob's 2024-06-01.
-fn ledger_of(events: [Event]) -> Ledger {
-  Ledger { grants: [usual_grant(), bob_grant()], events: copy events }
-}
-
-// Lists each grant's unvested, exercisable, exercised, expired and forfeited shares.
-fn Ledger.on(self, text: Str) -> List<List<Int>> {
-  @statement(date(text)).standings.map(standing => counts(standing.position))
-}
-
-fn Ledger.refusal(self) -> Text {
-  _ = @statement(date("2024-01-01")) catch refused { return "{refused}" }
-  "none"
+fn ann_and_bob(events: [Event]) -> Ledger {
+  Ledger { grants: [usual_grant(), grant_of("G2", "Bob", "2024-06-01")], events: copy events }
 }
 
 test "events reach their own grants, in date order, up to the statement's date" {
-  ledger = ledger_of([
+  ledger = ann_and_bob([
     exercise("2025-07-01", 500),
     exercise("2025-06-01", 100, "G2"),
     exercise("2025-01-15", 1200),
   ])
-  expect ledger.on("2025-06-30") == [[3100, 500, 1200, 0, 0], [3600, 1100, 100, 0, 0]]
-  expect ledger.on("2025-07-01") == [[3100, 0, 1700, 0, 0], [3500, 1200, 100, 0, 0]]
+  expect all_on(ledger, "2025-06-30") == [[3100, 500, 1200, 0, 0], [3600, 1100, 100, 0, 0]]
+  expect all_on(ledger, "2025-07-01") == [[3100, 0, 1700, 0, 0], [3500, 1200, 100, 0, 0]]
 }
 
 test "a grant appears on its date, and that is a change" {
-  statement = ledger_of([]).statement(date("2024-05-31"))
+  statement = ann_and_bob([]).statement(date("2024-05-31"))
   expect statement.standings.map(standing => standing.grant) == ["G1"]
   expect statement.next_change == date("2024-06-01")
-  expect ledger_of([]).statement(date("2024-06-01")).next_change == date("2025-01-15")
+  expect ann_and_bob([]).statement(date("2024-06-01")).next_change == date("2025-01-15")
 }
 
 test "an event that is already recorded can be the next change" {
-  ledger = ledger_of([exercise("2025-01-20", 1), exercise("2025-01-25", 1)])
+  ledger = ann_and_bob([exercise("2025-01-20", 1), exercise("2025-01-25", 1)])
   expect ledger.statement(date("2025-01-15")).next_change == date("2025-01-20")
   expect ledger.statement(date("2025-01-14")).next_change == date("2025-01-15")
 }
 
 test "a recorded leave puts off the next change of that employee's grants alone" {
-  statement = ledger_of([leave("2024-12-01", "2024-12-31")]).statement(date("2024-06-01"))
+  statement = ann_and_bob([leave("2024-12-01", "2024-12-31")]).statement(date("2024-06-01"))
   expect statement.standings[0].next_change == date("2025-02-15")
   expect statement.standings[1].next_change == date("2025-06-01")
-  expect ledger_of([leave("2024-12-01", none, "Cy")]).refusal()
+  expect refusal(ann_and_bob([leave("2024-12-01", none, "Cy")]))
     == "events[0]: that employee has no grant by that date"
 }
 
 test "someone who is hired again starts afresh, and the old grant stays closed" {
   ledger = Ledger {
-    grants: [usual_grant(), Grant { ..usual_grant(), id: "G3", granted: date("2026-01-01") }],
+    grants: [usual_grant(), grant_of("G3", granted: "2026-01-01")],
     events: [
       departure("2027-02-01", :died),
       leave("2025-02-01", none),
@@ -63,32 +50,27 @@ test "someone who is hired again starts afresh, and the old grant stays closed" 
     ],
   }
 
-  expect ledger.on("2027-02-01") == [[0, 0, 0, 1200, 3600], [0, 1300, 0, 0, 3500]]
+  expect all_on(ledger, "2027-02-01") == [[0, 0, 0, 1200, 3600], [0, 1300, 0, 0, 3500]]
 }
 
 test "each of three jobs gets its own events, however the departures are listed" {
-  grants = ["2024-01-15", "2026-01-01", "2028-01-01"].map(granted => Grant {
-    ..usual_grant(),
-    id: granted,
-    granted: date(granted),
-  })
-
+  grants = ["2024-01-15", "2026-01-01", "2028-01-01"].map(made => grant_of(made, granted: made))
   var events: List<Event> = [departure("2025-04-01", :resigned)]
   events.insert(each(0..2), departure("2027-02-01", :resigned))
   events.insert(each(0..3), departure("2029-07-01", :resigned))
   events.push(leave("2026-03-01", "2026-03-01"))
-  expect Ledger { grants, events }.on("2029-07-01")
+  expect all_on(Ledger { grants, events }, "2029-07-01")
     == [[0, 0, 0, 1400, 3400], [0, 0, 0, 1200, 3600], [0, 1800, 0, 0, 3000]]
 }
 
 test "a leave and a departure reach all of the job's grants, even one made during the leave" {
-  refresher = Grant { ..usual_grant(), id: "G3", granted: date("2024-06-01") }
+  refresher = grant_of("G3", granted: "2024-06-01")
   ledger = Ledger {
-    grants: [usual_grant(), bob_grant(), refresher],
+    grants: [usual_grant(), grant_of("G2", "Bob", "2024-06-01"), refresher],
     events: [departure("2025-07-01", :resigned), leave("2024-05-01", "2024-06-10")],
   }
 
-  expect ledger.on("2025-07-01")
+  expect all_on(ledger, "2025-07-01")
     == [[0, 1600, 0, 0, 3200], [3500, 1300, 0, 0, 0], [0, 1200, 0, 0, 3600]]
 }
 
@@ -98,67 +80,62 @@ fn early_leave_refusal(index: Int, first_day: Str) -> Text {
 }
 
 test "a leave with no end can't be dated between two jobs" {
-  grants: List<Grant> = [
-    Grant { ..usual_grant(), id: "G0", granted: date("2020-01-15") },
-    usual_grant(),
-  ]
+  grants: List<Grant> = [grant_of("G0", granted: "2020-01-15"), usual_grant()]
   left = departure("2021-06-30", :resigned)
-  expect Ledger { grants, events: [left, leave("2021-07-01", none)] }.refusal()
+  expect refusal(Ledger { grants, events: [left, leave("2021-07-01", none)] })
     == early_leave_refusal(1, "2024-01-15")
-  expect Ledger { grants, events: [left, leave("2021-06-30", none)] }.on("2026-01-15")
+  expect all_on(Ledger { grants, events: [left, leave("2021-06-30", none)] }, "2026-01-15")
     == [[0, 0, 0, 1700, 3100], [2400, 2400, 0, 0, 0]]
 }
 
 // Ann's job begins on 2023-11-01, and has two grants.
 fn backdated_job(away: Event) -> Ledger {
   first = Grant { ..usual_grant(), vesting_start: date("2023-11-01") }
-  second = Grant { ..usual_grant(), id: "G3", granted: date("2025-01-15") }
+  second = grant_of("G3", granted: "2025-01-15")
   Ledger { grants: [first, second], events: [away] }
 }
 
 test "a job's first day is its earliest grant date or vesting start, however they're listed" {
   var ledger = backdated_job(leave("2023-10-31", none))
   if each(false, true) { ledger.grants.reverse() }
-  expect ledger.refusal() == early_leave_refusal(0, "2023-11-01")
-  expect backdated_job(leave("2023-11-01", none)).on("2026-01-15")
+  expect refusal(ledger) == early_leave_refusal(0, "2023-11-01")
+  expect all_on(backdated_job(leave("2023-11-01", none)), "2026-01-15")
     == [[4800, 0, 0, 0, 0], [4800, 0, 0, 0, 0]]
 
   grants: List<Grant> = [Grant { ..usual_grant(), vesting_start: date("2024-03-01") }]
-  expect Ledger { grants, events: [leave("2024-01-14", none)] }.refusal()
+  expect refusal(Ledger { grants, events: [leave("2024-01-14", none)] })
     == early_leave_refusal(0, "2024-01-15")
-  expect Ledger { grants, events: [leave("2024-01-15", none)] }.refusal() == "none"
+  expect refusal(Ledger { grants, events: [leave("2024-01-15", none)] }) == "none"
 }
 
 test "a leave with an end can begin before its job's first day" {
   ledger = backdated_job(leave("2023-10-31", "2023-11-10"))
-  expect ledger.on("2024-11-10")[0] == [4800, 0, 0, 0, 0]
-  expect ledger.on("2024-11-11")[0] == [3600, 1200, 0, 0, 0]
+  expect all_on(ledger, "2024-11-10")[0] == [4800, 0, 0, 0, 0]
+  expect all_on(ledger, "2024-11-11")[0] == [3600, 1200, 0, 0, 0]
 }
 
 test "a mistyped leave is named, and not the events that it makes impossible" {
   later = each(exercise("2025-02-01", 1), leave("2024-03-01", "2024-03-07"))
-  expect ledger_of([later, leave("2014-06-01", none)]).refusal()
+  expect refusal(ann_and_bob([later, leave("2014-06-01", none)]))
     == early_leave_refusal(1, "2024-01-15")
 }
 
 test "a job that has ended can't have a leave, or be left again" {
   left = departure("2025-04-01", :resigned)
-  expect ledger_of([left, each(leave("2025-04-02", none), departure("2025-04-02", :disabled))])
-      .refusal()
-    == "events[1]: that employee had already left"
-  expect ledger_of([left, left]).refusal()
+  later = each(leave("2025-04-02", none), departure("2025-04-02", :disabled))
+  expect refusal(ann_and_bob([left, later])) == "events[1]: that employee had already left"
+  expect refusal(ann_and_bob([left, left]))
     == `events[1], grant "G1": that employee had already left`
 }
 
 test "a grant can't count service from a job that ended before it was made" {
   grant = Grant { ..usual_grant(), vesting_start: date("2023-01-01") }
-  expect Ledger { grants: [grant], events: [departure("2023-12-01", :resigned)] }.statement(
-    date("2025-01-01")
-  ) fails Refused { reason: :left_before_grant, .. }
+  ledger = ledger_of([departure("2023-12-01", :resigned)], grant)
+  expect ledger.statement(date("2025-01-01")) fails Refused { reason: :left_before_grant, .. }
 }
 
 test "a rehire's vesting start has to come after the departure" {
-  first = Grant { ..usual_grant(), id: "G0", granted: date("2020-01-15") }
+  first = grant_of("G0", granted: "2020-01-15")
   events: List<Event> = [departure("2021-06-30", each(:resigned, :disabled))]
   var ledger = Ledger {
     grants: [first, Grant { ..usual_grant(), vesting_start: date("2021-06-30") }],
@@ -167,7 +144,7 @@ test "a rehire's vesting start has to come after the departure" {
 
   expect ledger.statement(date("2024-01-15")) fails Refused { reason: :left_before_grant, .. }
   ledger.grants[1].vesting_start = date("2021-07-01")
-  expect ledger.on("2024-01-15")[1] == [1800, 3000, 0, 0, 0]
+  expect all_on(ledger, "2024-01-15")[1] == [1800, 3000, 0, 0, 0]
 }
 
 test "an early deadline, and a cliff or an interval past the schedule's end, are taken as written" {
@@ -178,9 +155,9 @@ test "an early deadline, and a cliff or an interval past the schedule's end, are
     Tranche { shares: 3000, months: 12, cliff: 24 },
   ]
   ledger = Ledger { grants: [Grant { ..usual_grant(), tranches }] }
-  expect ledger.on(each("2024-01-15", "2025-01-14")) == [[4000, 0, 0, 0, 800]]
-  expect ledger.on(each("2025-01-15", "2026-01-14")) == [[3000, 1000, 0, 0, 800]]
-  expect ledger.on("2026-01-15") == [[0, 4000, 0, 0, 800]]
+  expect all_on(ledger, each("2024-01-15", "2025-01-14")) == [[4000, 0, 0, 0, 800]]
+  expect all_on(ledger, each("2025-01-15", "2026-01-14")) == [[3000, 1000, 0, 0, 800]]
+  expect all_on(ledger, "2026-01-15") == [[0, 4000, 0, 0, 800]]
 }
 
 test "a milestone on the last day of service counts, however the events are listed" {
@@ -189,7 +166,7 @@ test "a milestone on the last day of service counts, however the events are list
     departure("2025-02-01", :dismissed_for_cause),
     milestone("2025-02-01"),
   ]
-  expect Ledger { grants: [launch_grant()], events }.on("2025-02-01") == [[0, 0, 1500, 0, 4500]]
+  expect all_on(ledger_of(events, launch_grant()), "2025-02-01") == [[0, 0, 1500, 0, 4500]]
 }
 
 test "a leave, a sale and a purchase on the last day of service count too" {
@@ -198,13 +175,12 @@ test "a leave, a sale and a purchase on the last day of service count too" {
   events.insert(each(0..2), leave("2025-02-01", none))
   events.insert(each(0..3), sale("2025-02-01"))
   events.insert(each(0..4), exercise("2025-02-01", 3000))
-  expect Ledger { grants: [Grant { ..usual_grant(), double_trigger: clause }], events }.on(
-    "2025-02-01"
-  ) == [[0, 0, 3000, 0, 1800]]
+  ledger = ledger_of(events, Grant { ..usual_grant(), double_trigger: clause })
+  expect all_on(ledger, "2025-02-01") == [[0, 0, 3000, 0, 1800]]
 }
 
 test "a milestone that no grant names is refused" {
-  expect Ledger { grants: [launch_grant()], events: [milestone("2025-02-01", "lunch")] }.refusal()
+  expect refusal(ledger_of([milestone("2025-02-01", "lunch")], launch_grant()))
     == "events[0]: no grant has a condition with that milestone"
 }
 
@@ -213,23 +189,24 @@ test "an empty ledger never changes" {
 }
 
 test "a refusal says where the mistake is, even after the statement's date" {
-  expect ledger_of([exercise("2025-02-01", 1), exercise("2025-01-15", 1200)]).refusal()
+  expect refusal(ann_and_bob([exercise("2025-02-01", 1), exercise("2025-01-15", 1200)]))
     == `events[0], grant "G1": only 0 shares can be exercised on that date`
-  expect ledger_of([exercise("2025-02-01", 1, "G3")]).refusal() == "events[0]: no grant has that id"
-  expect Ledger { grants: [usual_grant(), usual_grant()] }.refusal()
+  expect refusal(ann_and_bob([exercise("2025-02-01", 1, "G3")]))
+    == "events[0]: no grant has that id"
+  expect refusal(Ledger { grants: [usual_grant(), usual_grant()] })
     == `grants[1], grant "G1": an earlier grant has the same id`
-  expect Ledger { grants: [Grant { ..usual_grant(), shares: 1 }] }.refusal()
+  expect refusal(Ledger { grants: [Grant { ..usual_grant(), shares: 1 }] })
     == `grants[0], grant "G1": the tranches don't add up to the grant's shares`
 }
 
 test "a refusal gives its reason" {
-  expect ledger_of([leave("2024-03-07", none), leave("2024-03-01", "2024-03-07")]).refusal()
+  expect refusal(ann_and_bob([leave("2024-03-07", none), leave("2024-03-01", "2024-03-07")]))
     == `events[0], grant "G1": the leave begins before an earlier one has ended`
-  expect ledger_of([exercise("2025-06-14", 1), departure("2025-03-15", :resigned)]).refusal()
+  expect refusal(ann_and_bob([exercise("2025-06-14", 1), departure("2025-03-15", :resigned)]))
     == `events[0], grant "G1": the last day to exercise was 2025-06-13`
 
   grant = Grant { ..usual_grant(), vesting_start: date("2023-01-01") }
-  expect Ledger { grants: [grant], events: [departure("2023-12-01", :resigned)] }.refusal()
+  expect refusal(ledger_of([departure("2023-12-01", :resigned)], grant))
     == `events[0], grant "G1": `
       + "the employee left after the vesting start, but before the grant was made"
 }
@@ -242,10 +219,10 @@ test "a grant can last from the calendar's first day to its last" {
     tranches: [Tranche { shares: 4800, months: 120_000, every: 60_000 }],
   }
 
-  ledger = Ledger { grants: [grant], events: [departure("9999-12-31", :died)] }
+  ledger = ledger_of([departure("9999-12-31", :died)], grant)
   expect ledger.statement(date("0000-01-01")).next_change == date("5000-01-01")
   expect ledger.statement(date("5000-01-01")).next_change == date("9999-12-31")
-  expect ledger.on("9999-12-31") == [[0, 2400, 0, 0, 2400]]
+  expect all_on(ledger, "9999-12-31") == [[0, 2400, 0, 0, 2400]]
   expect ledger.statement(date("9999-12-31")).next_change is none
 }
 
@@ -364,9 +341,9 @@ test "a stray space is refused in an id, a milestone and an event" {
 }
 
 test "names that differ in any other way are other people's" {
-  other = Grant { ..usual_grant(), id: "G2", employee: each("Ann Lee", "ann") }
+  other = grant_of("G2", each("Ann Lee", "ann"))
   ledger = Ledger { grants: [usual_grant(), other], events: [departure("2025-01-15", :resigned)] }
-  expect ledger.on("2028-01-15") == [[0, 0, 0, 1200, 3600], [0, 4800, 0, 0, 0]]
+  expect all_on(ledger, "2028-01-15") == [[0, 0, 0, 1200, 3600], [0, 4800, 0, 0, 0]]
 }
 
 test "a name can begin or end with just those characters that aren't blank alone" {

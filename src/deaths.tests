@@ -1,9 +1,9 @@
 // A death after leaving, as a caller of the library sees it.
-import time { Date }
 import ./clauses { DoubleTrigger }
 import ./events { Event }
+import ./ledgers { ledger_of, next_change, on, refusal }
 import ./samples {
-  cancellation, counts, date, departure, exercise, extension, leave, sale, usual_grant,
+  cancellation, date, departure, exercise, extension, grant_of, leave, sale, usual_grant,
 }
 import ./terms { Grant, Reason, Tranche, Windows }
 import ../vesting { Ledger }
@@ -12,24 +12,6 @@ import ../vesting { Ledger }
 fn resignation() -> Event { departure("2025-09-30", :resigned) }
 
 fn death(on: Str = "2025-11-01") -> Event { departure(on, :died) }
-
-fn ledger_of(events: [Event], grant: Grant = usual_grant()) -> Ledger {
-  Ledger { grants: [grant], events: copy events }
-}
-
-// Lists a grant's unvested, exercisable, exercised, expired and forfeited shares.
-fn on(ledger: Ledger, text: Str, at: Size = 0) -> List<Int> {
-  counts(ledger.statement(date(text)).standings[at].position)
-}
-
-fn next_change(ledger: Ledger, text: Str, at: Size = 0) -> Date? {
-  ledger.statement(date(text)).standings[at].next_change
-}
-
-fn refusal(ledger: Ledger) -> Text {
-  _ = ledger.statement(date("2025-01-01")) catch refused { return "{refused}" }
-  "none"
-}
 
 test "the estate can buy for a year from the death" {
   var ledger = ledger_of([death(), resignation(), exercise("2026-06-01", 1500)])
@@ -48,7 +30,7 @@ test "each grant has its own window for a death, which shortens nothing" {
       usual_grant(),
       Grant { ..usual_grant(), id: "G2", windows: Windows { died: :months(18) } },
       Grant { ..usual_grant(), id: "G3", windows: Windows { died: :days(30) } },
-      Grant { ..usual_grant(), id: "G4", employee: "Bob" },
+      grant_of("G4", "Bob"),
     ],
     events: [resignation(), departure("2025-09-30", :resigned, "Bob"), death()],
   }
@@ -178,7 +160,7 @@ test "the estate's window ends with the grant, or a cancellation of the vested s
 }
 
 fn with_second_grant(granted: Str, events: List<Event>) -> Ledger {
-  second = Grant { ..usual_grant(), id: "G2", granted: date(granted) }
+  second = grant_of("G2", granted: granted)
   Ledger { grants: [usual_grant(), second], events }
 }
 

@@ -1,31 +1,13 @@
 // The board's decisions, as a caller of the library sees them.
-import time { Date }
 import ./clauses { DoubleTrigger, SingleTrigger }
 import ./events { Event }
+import ./ledgers { ledger_of, next_change, on, refusal }
 import ./samples {
-  acceleration, cancellation, counts, date, departure, exercise, extension, launch_grant, leave,
+  acceleration, cancellation, date, departure, exercise, extension, grant_of, launch_grant, leave,
   milestone, sale, usual_grant,
 }
 import ./terms { Condition, Grant, Tranche }
 import ../vesting { Ledger, Refused }
-
-fn ledger_of(events: [Event], grant: Grant = usual_grant()) -> Ledger {
-  Ledger { grants: [grant], events: copy events }
-}
-
-// Lists a grant's unvested, exercisable, exercised, expired and forfeited shares.
-fn on(ledger: Ledger, text: Str, at: Size = 0) -> List<Int> {
-  counts(ledger.statement(date(text)).standings[at].position)
-}
-
-fn next_change(ledger: Ledger, text: Str, at: Size = 0) -> Date? {
-  ledger.statement(date(text)).standings[at].next_change
-}
-
-fn refusal(ledger: Ledger) -> Text {
-  _ = ledger.statement(date("2025-01-01")) catch refused { return "{refused}" }
-  "none"
-}
 
 fn half_at_a_sale() -> Grant {
   Grant { ..usual_grant(), single_trigger: SingleTrigger { vests: :percent(50) } }
@@ -97,7 +79,7 @@ test "an acceleration needs a known grant, and a date in its term" {
 
 test "a severance gives one grant more shares and more time, and leaves the past alone" {
   ledger = Ledger {
-    grants: [usual_grant(), Grant { ..usual_grant(), id: "G2" }],
+    grants: [usual_grant(), grant_of("G2")],
     events: [
       extension("2025-09-30", "2026-09-30"),
       departure("2025-09-30", :dismissed),
@@ -149,7 +131,7 @@ test "an extension needs a departure, an open window and a day that isn't past" 
 
 test "leaving an earlier job doesn't let a new job's grant be extended" {
   ledger = Ledger {
-    grants: [usual_grant(), Grant { ..usual_grant(), id: "G2", granted: date("2025-10-01") }],
+    grants: [usual_grant(), grant_of("G2", granted: "2025-10-01")],
     events: [departure("2025-09-30", :resigned), extension("2025-10-15", "2026-09-30", "G2")],
   }
 

@@ -1,10 +1,8 @@
 import random { Rng }
-import ./events { Event }
-import ./samples { counts, date, departure, milestone, usual_grant }
+import ./ledgers { all_on, refusal }
+import ./samples { departure, grant_of, milestone }
 import ./terms { Condition, Tranche }
 import ../vesting { Ledger }
-
-fn grant_of(id: Str, employee: Str = "Ann") -> Grant { Grant { ..usual_grant(), id, employee } }
 
 // The grant has a tranche for each milestone.
 fn grant_needing(id: Str, milestones: [Str]) -> Grant {
@@ -15,11 +13,6 @@ fn grant_needing(id: Str, milestones: [Str]) -> Grant {
   })
 
   Grant { ..grant_of(id), shares: 4800 * milestones.size, tranches }
-}
-
-fn refusal(grants: List<Grant>, events: List<Event> = []) -> Text {
-  _ = Ledger { grants, events }.statement(date("2024-01-01")) catch refused { return "{refused}" }
-  "none"
 }
 
 const alike = "look the same, but are written differently"
@@ -35,21 +28,22 @@ test "two employees can't look the same" {
     ("Ann Lee", "Ann  Lee"),
   )
 
-  expect refusal([grant_of("A-1", first), grant_of("A-2", second)])
+  expect refusal(Ledger { grants: [grant_of("A-1", first), grant_of("A-2", second)] })
     == "grants[1], grant \"A-2\": the employee \"{second}\" and one in grants[0] {alike}"
 }
 
 test "two ids can't look the same" {
   id = "A-1\u{200e}"
-  expect refusal([grant_of("A-1"), grant_of(id)])
+  expect refusal(Ledger { grants: [grant_of("A-1"), grant_of(id)] })
     == "grants[1], grant \"{id}\": the id \"{id}\" and one in grants[0] {alike}"
 }
 
 test "two milestones can't look the same, even in one grant" {
   name = "launch\u{200e}"
-  expect refusal([grant_needing("A-1", ["launch"]), grant_needing("A-2", [name])])
+  grants: List<Grant> = [grant_needing("A-1", ["launch"]), grant_needing("A-2", [name])]
+  expect refusal(Ledger { grants })
     == "grants[1], grant \"A-2\": the milestone \"{name}\" and one in grants[0] {alike}"
-  expect refusal([grant_needing("A-1", ["launch", name])])
+  expect refusal(Ledger { grants: [grant_needing("A-1", ["launch", name])] })
     == "grants[0], grant \"A-1\": the milestone \"{name}\" and one in grants[0] {alike}"
 }
 
@@ -60,7 +54,7 @@ fn after_resigning(first: Str, second: Str) -> List<List<Int>> {
     events: [departure("2025-09-30", :resigned, first)],
   }
 
-  ledger.statement(date("2028-02-01")).standings.map(standing => counts(standing.position))
+  all_on(ledger, "2028-02-01")
 }
 
 test "case, an accent, a space or a letter of another script makes another person" {
@@ -75,14 +69,14 @@ test "a name that's always written one way is one person" {
 }
 
 test "an id, an employee and a milestone can look like each other" {
-  expect refusal([grant_needing("Ann\u{200e}", ["A\u{ad}nn"])]) == "none"
+  expect refusal(Ledger { grants: [grant_needing("Ann\u{200e}", ["A\u{ad}nn"])] }) == "none"
 }
 
 test "an event still has to match its name exactly" {
   grants: List<Grant> = [grant_needing("A-1", ["launch"])]
-  expect refusal(grants, [departure("2025-09-30", :resigned, "Ann\u{200e}")])
+  expect refusal(Ledger { grants, events: [departure("2025-09-30", :resigned, "Ann\u{200e}")] })
     == "events[0]: that employee has no grant by that date"
-  expect refusal(grants, [milestone("2025-09-30", "launch\u{200e}")])
+  expect refusal(Ledger { grants, events: [milestone("2025-09-30", "launch\u{200e}")] })
     == "events[0]: no grant has a condition with that milestone"
 }
 
@@ -160,7 +154,7 @@ test "a ledger is refused just if one name is written in two ways" (seed: u64) {
     }
   }
 
-  message = refusal(grants)
+  message = refusal(Ledger { grants })
   if spellings[0] == spellings[1] and kind is :id {
     expect message.ends_with("an earlier grant has the same id")
   } else if spellings[0] != spellings[1] and words == other_words {

@@ -2,7 +2,8 @@ import json
 import random { Rng }
 import ./bidi_model { laid_out, without_marks }
 import ./events { Event }
-import ./samples { date, departure, exercise, usual_grant }
+import ./ledgers { ledger_of }
+import ./samples { date, departure, exercise, grant_of }
 import ./terms { Grant, Name, Tranche }
 import ../vesting { Ledger }
 
@@ -12,24 +13,23 @@ fn last_line(grants: List<Grant>, as_of: Str, events: List<Event> = []) -> Text 
   (lines.lines().last() else panic("there's a Total row")).words().list().join(" ")
 }
 
-fn grant_of(employee: Str, granted: Str) -> Grant {
-  Grant { ..usual_grant(), id: employee, employee, granted: date(granted) }
-}
-
 test "the Total row has the earliest next change, wherever that grant is listed" {
-  var grants: List<Grant> = [grant_of("Ann", "2024-03-01"), grant_of("Bob", "2024-02-01")]
-  grants.insert(each(0..3), grant_of("Cy", "2024-01-15"))
+  var grants: List<Grant> = [
+    grant_of("A-1", "Ann", "2024-03-01"),
+    grant_of("B-1", "Bob", "2024-02-01"),
+  ]
+  grants.insert(each(0..3), grant_of("C-1", "Cy"))
   expect last_line(grants, "2024-06-01") == "Total 14400 0 14400 0 0 0 0 2025-01-15"
 }
 
 test "the Total row's next change passes over a grant that never changes again" {
-  grants: List<Grant> = [grant_of("Ann", "2024-01-15"), grant_of("Bob", "2024-02-01")]
+  grants: List<Grant> = [grant_of("A-1", "Ann"), grant_of("B-1", "Bob", "2024-02-01")]
   expect last_line(grants, "2024-06-01", [departure("2024-05-01", :resigned)])
     == "Total 9600 0 4800 0 0 0 4800 2025-02-01"
 }
 
 test "the Total row's next change can be a grant that isn't listed yet" {
-  grants: List<Grant> = [grant_of("Ann", "2024-01-15"), grant_of("Bob", "2024-07-01")]
+  grants: List<Grant> = [grant_of("A-1", "Ann"), grant_of("B-1", "Bob", "2024-07-01")]
   expect last_line(grants, "2024-06-01") == "Total 4800 0 4800 0 0 0 0 2024-07-01"
   expect last_line(grants, "2024-01-01") == "Total 0 0 0 0 0 0 0 2024-01-15"
   expect last_line([], "2024-01-01") == "Total 0 0 0 0 0 0 0 never"
@@ -38,7 +38,7 @@ test "the Total row's next change can be a grant that isn't listed yet" {
 test "the totals may be larger than any one grant can be" {
   shares = Int.max_value()
   grants = ["Ann", "Bob"].map(employee => Grant {
-    ..grant_of(employee, "2024-01-15"),
+    ..grant_of(employee, employee),
     shares,
     tranches: [Tranche { shares, months: 0 }],
   })
@@ -49,10 +49,8 @@ test "the totals may be larger than any one grant can be" {
 
 // The employee has bought 1,000 shares.
 fn statement_of(id: Str, employee: Str) -> Statement {
-  grant = Grant { ..usual_grant(), id, employee }
-  Ledger { grants: [grant], events: [exercise("2025-06-01", 1000, id)] }.statement(
-    date("2026-01-01")
-  )
+  ledger = ledger_of([exercise("2025-06-01", 1000, id)], grant_of(id, employee))
+  ledger.statement(date("2026-01-01"))
 }
 
 test "a Hebrew or Arabic name doesn't mirror its row" {

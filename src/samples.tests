@@ -24,6 +24,11 @@ pub fn usual_grant() -> Grant {
   }
 }
 
+// The usual grant, with another id, employee or date.
+pub fn grant_of(id: Str, employee: Str = "Ann", granted: Str = "2024-01-15") -> Grant {
+  Grant { ..usual_grant(), id, employee, granted: date(granted) }
+}
+
 // The usual grant, and 1,200 more shares that also need a launch by the end of 2025.
 pub fn launch_grant() -> Grant {
   condition = Condition { milestone: "launch", deadline: date("2025-12-31") }

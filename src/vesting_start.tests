@@ -1,28 +1,19 @@
 // A tranche that asks for no service, in a grant whose vesting starts after it's made.
-import time { Date }
-import ./events { Event }
+import ./ledgers { ledger_of, next_change, on }
 import ./samples {
-  acceleration, cancellation, counts, date, departure, exercise, leave, milestone, usual_grant,
+  acceleration, cancellation, date, departure, exercise, leave, milestone, usual_grant,
 }
 import ./terms { Condition, Grant, Tranche }
-import ../vesting { Ledger }
+import ../vesting
 
-// The grant is made on 2024-01-15.
-fn ledger_of(events: [Event], start: Str = "2025-01-15", condition: Condition? = none) -> Ledger {
+// The grant is made on 2024-01-15, and all of it is due at the vesting start.
+fn due_at(start: Str = "2025-01-15", condition: Condition? = none) -> Grant {
   tranches: List<Tranche> = [Tranche { shares: 4800, months: 0, condition }]
-  grant = Grant { ..usual_grant(), vesting_start: date(start), tranches }
-  Ledger { grants: [grant], events: copy events }
+  Grant { ..usual_grant(), vesting_start: date(start), tranches }
 }
-
-// Lists the unvested, exercisable, exercised, expired and forfeited shares.
-fn on(ledger: Ledger, text: Str) -> List<Int> {
-  counts(ledger.statement(date(text)).standings[0].position)
-}
-
-fn next_change(ledger: Ledger, text: Str) -> Date? { ledger.statement(date(text)).next_change }
 
 test "the tranche is due on the vesting start, and no leave moves that day" {
-  var ledger = ledger_of([])
+  var ledger = ledger_of([], due_at())
   if each(false, true) { ledger.events.push(leave("2025-01-10", "2025-01-20")) }
   for early in ["2024-01-15", "2025-01-14"] {
     expect on(ledger, early) == [4800, 0, 0, 0, 0]
@@ -30,44 +21,46 @@ test "the tranche is due on the vesting start, and no leave moves that day" {
   }
 
   expect on(ledger, "2025-01-15") == [0, 4800, 0, 0, 0]
-  expect on(ledger_of([leave("2024-06-01", none)]), "2025-01-15") == [0, 4800, 0, 0, 0]
+  expect on(ledger_of([leave("2024-06-01", none)], due_at()), "2025-01-15") == [0, 4800, 0, 0, 0]
 }
 
 test "it's due on the grant date if that's later" {
-  expect on(ledger_of([], each("2023-01-15", "2024-01-15")), "2024-01-15") == [0, 4800, 0, 0, 0]
+  expect on(ledger_of([], due_at(each("2023-01-15", "2024-01-15"))), "2024-01-15")
+    == [0, 4800, 0, 0, 0]
 }
 
 test "it can't be bought early" {
-  expect on(ledger_of([exercise("2024-02-01", 1)]), "2025-01-15") fails vesting.Refused {
+  expect on(ledger_of([exercise("2024-02-01", 1)], due_at()), "2025-01-15") fails vesting.Refused {
     reason: :not_exercisable(0),
     ..,
   }
 }
 
 test "a departure, a cancellation or the expiry before that day forfeits it" {
-  ended = ledger_of([each(departure("2025-01-14", :resigned), cancellation("2025-01-14"))])
+  ended =
+    ledger_of([each(departure("2025-01-14", :resigned), cancellation("2025-01-14"))], due_at())
   expect on(ended, each("2025-01-14", "2025-01-15")) == [0, 0, 0, 0, 4800]
-  expect on(ledger_of([], "2034-01-15"), "2034-01-15") == [0, 0, 0, 0, 4800]
+  expect on(ledger_of([], due_at("2034-01-15")), "2034-01-15") == [0, 0, 0, 0, 4800]
 
-  in_time = ledger_of([departure("2025-01-15", :resigned)])
+  in_time = ledger_of([departure("2025-01-15", :resigned)], due_at())
   expect on(in_time, "2025-01-15") == [0, 4800, 0, 0, 0]
   expect next_change(in_time, "2025-01-15") == date("2025-04-16")
 }
 
 test "a percentage vests its part, and the rest waits" {
-  ledger = ledger_of([acceleration("2024-06-01", :percent(25))])
+  ledger = ledger_of([acceleration("2024-06-01", :percent(25))], due_at())
   expect on(ledger, each("2024-06-01", "2025-01-14")) == [3600, 1200, 0, 0, 0]
   expect on(ledger, "2025-01-15") == [0, 4800, 0, 0, 0]
 }
 
 test "one extra month or more vests it all" {
   (months, vested) = each((0, 0), (1, 4800), (12, 4800))
-  expect on(ledger_of([acceleration("2024-06-01", :months(months))]), "2024-06-01")
+  expect on(ledger_of([acceleration("2024-06-01", :months(months))], due_at()), "2024-06-01")
     == [4800 - vested, vested, 0, 0, 0]
 }
 
 test "extra months before the vesting start all count toward another tranche's schedule" {
-  var ledger = ledger_of([acceleration("2024-06-01", :months(12))])
+  var ledger = ledger_of([acceleration("2024-06-01", :months(12))], due_at())
   ledger.grants[0].tranches = usual_grant().tranches
   expect on(ledger, each("2024-06-01", "2025-01-15")) == [3600, 1200, 0, 0, 0]
 }
@@ -76,7 +69,7 @@ test "reaching or waiving its milestone doesn't bring the day forward" {
   event =
     each(milestone("2024-06-01"), acceleration("2024-06-01", :months(0), waives_conditions: true))
 
-  ledger = ledger_of([event], condition: Condition { milestone: "launch" })
+  ledger = ledger_of([event], due_at(condition: Condition { milestone: "launch" }))
   expect on(ledger, "2024-06-01") == [4800, 0, 0, 0, 0]
   expect next_change(ledger, "2024-06-01") == date("2025-01-15")
 }
