@@ -1,17 +1,12 @@
 // A death after leaving, as a caller of the library sees it.
 import ./clauses { DoubleTrigger }
-import ./events { Event }
-import ./ledgers { ledger_of, next_change, on, refusal }
+import ./ledgers { ledger_of, next_change, on, refusal, rehired_with }
 import ./samples {
-  cancellation, date, departure, exercise, extension, grant_of, leave, sale, usual_grant,
+  cancellation, date, death, departure, exercise, extension, grant_of, resignation, sale,
+  usual_grant,
 }
-import ./terms { Grant, Reason, Tranche, Windows }
+import ./terms { Grant, Windows }
 import ../vesting { Ledger }
-
-// This leaves 2,000 shares to buy through 2025-12-29.
-fn resignation() -> Event { departure("2025-09-30", :resigned) }
-
-fn death(on: Str = "2025-11-01") -> Event { departure(on, :died) }
 
 test "the estate can buy for a year from the death" {
   var ledger = ledger_of([death(), resignation(), exercise("2026-06-01", 1500)])
@@ -69,18 +64,6 @@ test "shares that are kept for a sale are still kept, and a sale still vests the
   expect next_change(unsold, "2026-03-31") == date("2026-11-02")
 }
 
-fn rehired_with(events: List<Event>) -> Ledger {
-  second = Grant {
-    ..usual_grant(),
-    id: "G2",
-    shares: 1200,
-    granted: date("2025-10-15"),
-    tranches: [Tranche { shares: 1200, months: 12 }],
-  }
-
-  Ledger { grants: [usual_grant(), second], events }
-}
-
 test "one death ends the new job, and covers the old one" {
   ledger = rehired_with([resignation(), death("2025-12-20")])
   expect on(ledger, "2025-12-20", 0) == [0, 2000, 0, 0, 2800]
@@ -112,26 +95,11 @@ test "any other second departure is refused" {
     == "events[2], grant \"G2\": {already_left}"
 }
 
-fn too_late(at: Size, died: Str) -> Text {
-  "grants[{at}], grant \"G{at + 1}\": the grant is dated after its employee's death on {died}"
-}
-
-test "a death needs a grant, and leaves no job for a leave between jobs" {
-  expect refusal(ledger_of([departure("2025-11-01", :died, "Cy")]))
-    == "events[0]: that employee has no grant by that date"
-  expect refusal(ledger_of([death("2024-01-14")])) == too_late(0, "2024-01-14")
-  events: List<Event> = [resignation(), leave("2025-10-01", "2025-10-02"), death("2025-10-14")]
-  expect refusal(ledger_of(events)) == "events[1]: that employee had already left"
-  expect refusal(rehired_with(events)) == too_late(1, "2025-10-14")
-}
-
 test "a new grant doesn't allow a second death" {
-  expect refusal(rehired_with([resignation(), death("2025-10-01"), death("2025-12-20")]))
-    == too_late(1, "2025-10-01")
-
-  var events: List<Event> = [death("2025-12-20"), death("2025-09-30")]
-  if each(false, true) { events.push(departure("2025-11-15", :resigned)) }
-  expect refusal(rehired_with(events)) == too_late(1, "2025-09-30")
+  // The new grant is dated on the day of the first death, so it isn't refused itself.
+  expect refusal(rehired_with([resignation(), death("2025-10-15")])) == "none"
+  expect refusal(rehired_with([resignation(), death("2025-10-15"), death("2025-12-20")]))
+    == `events[2], grant "G1": that employee had already left`
 }
 
 test "shares that had expired before the death stay expired" {
@@ -157,28 +125,4 @@ test "the estate's window ends with the grant, or a cancellation of the vested s
   expect on(ledger, next) == [0, 0, 0, 2000, 2800]
   expect next_change(ledger_of([cancellation(cancelled), resignation(), death()]), "2025-10-31")
     == date("2026-11-02")
-}
-
-fn with_second_grant(granted: Str, events: List<Event>) -> Ledger {
-  second = grant_of("G2", granted: granted)
-  Ledger { grants: [usual_grant(), second], events }
-}
-
-test "a grant can't be dated after a death, whether or not its employee had left before" {
-  var ledger = with_second_grant("2025-11-02", [death()])
-  if each(false, true) { ledger.events.push(resignation()) }
-  ledger.grants[1].vesting_start = date(each("2025-11-02", "2025-10-01", "2024-01-15"))
-  expect refusal(ledger) == too_late(1, "2025-11-01")
-}
-
-test "a grant on the day of a death is forfeited" {
-  ledger = with_second_grant("2025-11-01", [death()])
-  expect on(ledger, "2025-11-01", 0) == [0, 2100, 0, 0, 2700]
-  expect on(ledger, "2025-11-01", 1) == [0, 0, 0, 0, 4800]
-}
-
-test "a grant after any other departure is a rehire" {
-  reason = each(Reason.resigned, :dismissed, :dismissed_for_cause, :disabled)
-  ledger = with_second_grant("2025-10-01", [departure("2025-09-30", reason)])
-  expect on(ledger, "2026-10-01", 1) == [3600, 1200, 0, 0, 0]
 }

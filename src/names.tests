@@ -1,6 +1,6 @@
 import random { Rng }
 import ./ledgers { all_on, refusal }
-import ./samples { departure, grant_of, milestone }
+import ./samples { departure, grant_of, milestone, usual_grant }
 import ./terms { Condition, Tranche }
 import ../vesting { Ledger }
 
@@ -163,4 +163,10 @@ test "a ledger is refused just if one name is written in two ways" (seed: u64) {
   } else {
     expect message == "none"
   }
+}
+
+test "names that differ in any other way are other people's" {
+  other = grant_of("G2", each("Ann Lee", "ann"))
+  ledger = Ledger { grants: [usual_grant(), other], events: [departure("2025-01-15", :resigned)] }
+  expect all_on(ledger, "2028-01-15") == [[0, 0, 0, 1200, 3600], [0, 4800, 0, 0, 0]]
 }

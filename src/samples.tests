@@ -82,3 +82,8 @@ pub fn counts(position: Position) -> List<Int> {
     position.forfeited,
   ]
 }
+
+// This leaves 2,000 shares of the usual grant to buy through 2025-12-29.
+pub fn resignation() -> Event { departure("2025-09-30", :resigned) }
+
+pub fn death(on: Str = "2025-11-01") -> Event { departure(on, :died) }

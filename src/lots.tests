@@ -3,7 +3,7 @@ import ./ledgers { ledger_of, next_change, on }
 import ./samples {
   acceleration, cancellation, date, departure, exercise, leave, milestone, usual_grant,
 }
-import ./terms { Condition, Grant, Tranche }
+import ./terms { Condition, Grant }
 import ../vesting
 
 // The grant is made on 2024-01-15, and all of it is due at the vesting start.
