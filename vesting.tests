@@ -1,7 +1,7 @@
 import ./src/ledgers { all_on, ann_and_bob, full_ledger, ledger_of, reading_error, refusal }
 import ./src/samples {
-  acceleration, cancellation, date, departure, exercise, extension, launch_grant, leave, milestone,
-  sale, usual_grant,
+  acceleration, cancellation, date, departure, exercise, extension, grant_of, launch_grant, leave,
+  milestone, sale, usual_grant,
 }
 
 test "events reach their own grants, in date order, up to the statement's date" {
@@ -12,6 +12,16 @@ test "events reach their own grants, in date order, up to the statement's date" 
   ])
   expect all_on(ledger, "2025-06-30") == [[3100, 500, 1200, 0, 0], [3600, 1100, 100, 0, 0]]
   expect all_on(ledger, "2025-07-01") == [[3100, 0, 1700, 0, 0], [3500, 1200, 100, 0, 0]]
+}
+
+test "a purchase that's listed twice counts twice" {
+  small = exercise("2025-06-01", 600, "A-1")
+  expect all_on(ledger_of([small, small], grant_of("A-1")), "2025-06-01")
+    == [[3200, 400, 1200, 0, 0]]
+
+  large = exercise("2025-06-01", 1000, "A-1")
+  expect refusal(ledger_of([large, large], grant_of("A-1")))
+    == `events[1], grant "A-1": only 600 shares can be exercised on that date`
 }
 
 test "a grant appears on its date, and that is a change" {
@@ -65,6 +75,12 @@ test "a leave, a sale and a purchase on the last day of service count too" {
   events.insert(each(0..4), exercise("2025-02-01", 3000))
   ledger = ledger_of(events, Grant { ..usual_grant(), double_trigger: clause })
   expect all_on(ledger, "2025-02-01") == [[0, 0, 3000, 0, 1800]]
+}
+
+test "a milestone counts for a grant that is made long after it" {
+  tranche = Tranche { shares: 4800, months: 0, condition: Condition { milestone: "launch" } }
+  grant = Grant { ..usual_grant(), granted: date("2026-01-15"), tranches: [tranche] }
+  expect all_on(ledger_of([milestone("2024-06-01")], grant), "2026-01-15") == [[0, 4800, 0, 0, 0]]
 }
 
 test "a milestone that no grant names is refused" {

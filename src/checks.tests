@@ -1,6 +1,6 @@
 // The mistakes for which a whole ledger is refused, before any grant is replayed.
 import ./events { Event }
-import ./ledgers { all_on, ann_and_bob, ledger_of, on, refusal, rehired_with }
+import ./ledgers { all_on, ann_and_bob, ledger_of, next_change, on, refusal, rehired_with }
 import ./samples { date, death, departure, exercise, grant_of, leave, resignation, usual_grant }
 import ./terms { Grant, Reason }
 import ../vesting { Ledger }
@@ -43,6 +43,13 @@ test "a leave with an end can begin before its job's first day" {
   ledger = backdated_job(leave("2023-10-31", "2023-11-10"))
   expect all_on(ledger, "2024-11-10")[0] == [4800, 0, 0, 0, 0]
   expect all_on(ledger, "2024-11-11")[0] == [3600, 1200, 0, 0, 0]
+}
+
+test "a distant end is an end" {
+  ledger = ledger_of([leave("2023-06-01", "9999-12-31")])
+  expect on(ledger, "2028-02-01") == [4800, 0, 0, 0, 0]
+  expect next_change(ledger, "2028-02-01") == date("2034-01-15")
+  expect on(ledger, "2034-01-15") == [0, 0, 0, 0, 4800]
 }
 
 test "a mistyped leave is named, and not the events that it makes impossible" {
@@ -95,4 +102,33 @@ test "a death needs a grant, and leaves no job for a leave between jobs" {
   events: List<Event> = [resignation(), leave("2025-10-01", "2025-10-02"), death("2025-10-14")]
   expect refusal(ledger_of(events)) == "events[1]: that employee had already left"
   expect refusal(rehired_with(events)) == too_late(1, "2025-10-14")
+}
+
+test "of several mistakes, the one that's checked for first is named" {
+  var ledger = Ledger {
+    grants: [grant_of("A-1"), Grant { ..grant_of("A-2"), shares: 1 }],
+    events: [exercise("2025-06-01", 4800, "A-1")],
+  }
+
+  expect refusal(ledger)
+    == `events[0], grant "A-1": only 1,600 shares can be exercised on that date`
+
+  ledger.events.push(leave("2023-06-01", none))
+  expect refusal(ledger) == early_leave_refusal(1, "2024-01-15")
+
+  ledger.events.push(exercise("2025-06-01", 1, "Z-9"))
+  expect refusal(ledger) == "events[2]: no grant has that id"
+
+  ledger.events.push(death("2025-11-01"))
+  ledger.grants.push(grant_of("A-3", granted: "2025-11-02"))
+  expect refusal(ledger)
+    == `grants[2], grant "A-3": the grant is dated after its employee's death on 2025-11-01`
+
+  ledger.grants.push(grant_of("A-4", "A\u{ad}nn"))
+  expect refusal(ledger)
+    == "grants[3], grant \"A-4\": the employee \"A\u{ad}nn\" and one in grants[0] "
+      + "look the same, but are written differently"
+
+  ledger.grants.push(grant_of("A-1"))
+  expect refusal(ledger) == `grants[4], grant "A-1": an earlier grant has the same id`
 }

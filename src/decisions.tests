@@ -56,6 +56,14 @@ test "an acceleration comes after its day's sale and before its departure, howev
   expect on(ledger_of(events, half_at_a_sale()), "2025-06-01") == [0, 3800, 0, 0, 1000]
 }
 
+test "an acceleration can leave fewer shares, since a later percentage is of what's unvested" {
+  var ledger = ledger_of([sale("2025-01-01"), departure("2025-02-20", :resigned)], half_at_a_sale())
+  expect on(ledger, "2025-02-20") == [0, 3700, 0, 0, 1100]
+
+  ledger.events.push(acceleration("2024-12-20", :months(1)))
+  expect on(ledger, "2025-02-20") == [0, 3200, 0, 0, 1600]
+}
+
 test "an acceleration is refused after the departure, or beside another" {
   late = acceleration(each("2025-10-01", "2034-01-15"), :months(6))
   expect refusal(ledger_of([late, departure("2025-09-30", :dismissed)]))

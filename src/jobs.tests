@@ -47,6 +47,11 @@ test "a job that has ended can't have a leave, or be left again" {
     == `events[1], grant "G1": that employee had already left`
 }
 
+test "someone who gets no new grant can't leave a second time" {
+  events = [departure("2025-09-30", :resigned), departure("2026-06-01", :resigned)]
+  expect refusal(ledger_of(events)) == "events[1]: that employee had already left"
+}
+
 test "a grant can't count service from a job that ended before it was made" {
   grant = Grant { ..usual_grant(), vesting_start: date("2023-01-01") }
   ledger = ledger_of([departure("2023-12-01", :resigned)], grant)

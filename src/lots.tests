@@ -1,7 +1,8 @@
 // A tranche that asks for no service, in a grant whose vesting starts after it's made.
+import ./clauses { DoubleTrigger }
 import ./ledgers { ledger_of, next_change, on }
 import ./samples {
-  acceleration, cancellation, date, departure, exercise, leave, milestone, usual_grant,
+  acceleration, cancellation, date, departure, exercise, leave, milestone, sale, usual_grant,
 }
 import ./terms { Condition, Grant }
 import ../vesting
@@ -45,6 +46,16 @@ test "a departure, a cancellation or the expiry before that day forfeits it" {
   in_time = ledger_of([departure("2025-01-15", :resigned)], due_at())
   expect on(in_time, "2025-01-15") == [0, 4800, 0, 0, 0]
   expect next_change(in_time, "2025-01-15") == date("2025-04-16")
+}
+
+test "if it's kept in case of a sale, it doesn't vest when that day comes" {
+  clause = DoubleTrigger { vests: :percent(25), before_sale: :months(6), after_sale: :months(12) }
+  grant = Grant { ..due_at(), double_trigger: clause }
+  ledger = ledger_of([departure("2024-12-01", :dismissed), sale("2025-02-01")], grant)
+  expect on(ledger, "2025-01-15") == [4800, 0, 0, 0, 0]
+  expect next_change(ledger, "2025-01-15") == date("2025-02-01")
+  expect on(ledger, "2025-02-01") == [0, 1200, 0, 0, 3600]
+  expect next_change(ledger, "2025-02-01") == date("2025-05-03")
 }
 
 test "a percentage vests its part, and the rest waits" {
