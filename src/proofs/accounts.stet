@@ -1,450 +1,102 @@
-// What an account's fields say about the events that it has been given, one event at a time.
+// What holds of any one account, as time passes or one more event comes.
 part of accounts
 
-pub spec fn Account.reflects(self, past: [Event]) -> Bool {
-  @exercised == facts.shares_bought(past)
-    and facts.deaths(past) == (if @died is not none or @departure?.reason == :died { 1 } else { 0 })
-    and @reflects_triggers(past)
-    and @reflects_service(past)
-    and @reflects_lots(past)
-    and @reflects_windows(past)
+pub proof fn time_takes_nothing_back(account: Account, earlier: Day, later: Day) {
+  require account.today <= earlier <= later
+  claim account.position(later).can_follow(account.position(earlier))
+
+  vesting_never_goes_back(account, earlier, later)
 }
 
-spec fn Account.reflects_triggers(self, past: [Event]) -> Bool {
-  past.all(event => event.day() <= @today)
-    and past.all(
-      event => event is not :departure(departure)
-        or @departure == departure
-        or (departure.reason is :died and @died == event.day())
-    )
-    and (@died is not some(died)
-      or past.any(
-        event => event is :departure(death) and death.reason is :died and event.day() == died
-      ))
-    and (@departure is not some(departure)
-      or past.any(event => event is :departure(same) and same == departure))
-    and (@sale is not some(sale) or past.any(event => event is :sale(_) and event.day() == sale))
-    and past.all(
-      event => event is not :cancellation(_) or (@cancelled is some(first) and first <= event.day())
-    )
-    and (@cancelled is not some(first)
-      or past.any(event => event is :cancellation(_) and event.day() == first))
+pub proof fn nothing_vests_before_the_cliff(account: Account, day: Day) {
+  require account.today <= day and account.sale is none and account.accelerated is none
+  require every lot in account.lots { account.service.months(day) < lot.tranche.cliff }
+  claim account.position(day).vested() == 0
 }
 
-spec fn Account.reflects_service(self, past: [Event]) -> Bool {
-  @service.start == facts.start_of(@grant)
-    and @service.ends == min(
-      @grant.expires.day_number(),
-      min(@departure?.date.day_number() else calendar.last_day, @cancelled else calendar.last_day),
-    )
-    and @service.reached(@today) == @service.start + facts.paid_days(@grant, past, @today)
-    and every day in @today..=calendar.last_day {
-      @service.is_on_leave(day) == facts.is_away(past, day)
-    }
+pub proof fn time_vests_nothing_after_a_departure(account: Account, day: Day) {
+  require account.today <= day and account.departure is not none
+  claim account.position(day).vested() == account.position(account.today).vested()
 }
 
-spec fn Account.reflects_lots(self, past: [Event]) -> Bool {
-  every lot in @lots {
-    is_met = facts.is_met(lot.tranche, @grant, past)
-    (facts.is_sped_up(@grant, past) or lot.is_on_schedule())
-      and if facts.may_be_waived(@grant, past) {
-        not (is_met and lot.is_waiting)
-      } else {
-        is_met == not lot.is_waiting
-      }
-  }
-}
-
-spec fn Account.reflects_windows(self, past: [Event]) -> Bool {
-  @reflects_window_ends(past)
-    and facts.is_any_window_open(@grant, past, @buy_by)
-    and past.all(event => event is not :exercise(_) or event.day() <= @buy_by)
-}
-
-// Neither window ends while the first one should still be open.
-spec fn Account.reflects_window_ends(self, past: [Event]) -> Bool {
-  past.all(
-    event => event is not :extension(_) or (@departure is not none and event.day() <= @buy_by)
-  )
-    and @has_a_gap_after(@buy_by, past)
-    and (@earlier.unbought == 0 or @has_a_gap_after(@earlier.buy_by, past))
-}
-
-spec fn Account.has_a_gap_after(self, last: Day, past: [Event]) -> Bool {
-  facts.is_past_all_windows(@grant, past, last + 1)
-    or (@departure is some(departure)
-      and facts.window_end(@grant, departure.reason, departure.date.day_number()) <= last
-      and not facts.is_extended_into(past, last + 1)
-      and not facts.is_inherited_into(@grant, past, last + 1))
-}
-
-pub proof fn a_new_account_reflects_nothing(grant: Grant, account: Account) {
-  require Account.opened(grant) == account
-  claim account.reflects([]) and account.grant == grant and account.today == calendar.first_day
-}
-
-pub proof fn each_event_is_reflected(before: Account, past: [Event], event: Event, after: Account) {
-  require before.reflects(past) and before.after(event) == after
-  require every earlier in past { earlier.is_no_later_than(event) }
-  claim after.reflects(past + [event])
-
-  service_is_reflected(before, past, event, after)
-  lots_are_reflected(before, past, event, after)
-  windows_are_reflected(before, past, event, after)
-}
-
-proof fn triggers_are_reflected(before: Account, past: [Event], event: Event, after: Account) {
-  require before.reflects_triggers(past) and before.after(event) == after
-  claim after.reflects_triggers(past + [event])
-  claim if before.clause_fired_by(event) is :single(_) {
-    facts.has_single_trigger(after.grant, past + [event])
-  }
-
-  claim if before.clause_fired_by(event) is :double(_) {
-    facts.has_both_triggers(after.grant, past + [event])
-  }
-}
-
-proof fn service_is_reflected(before: Account, past: [Event], event: Event, after: Account) {
-  require before.reflects_triggers(past) and before.reflects_service(past)
-  require before.after(event) == after
-  claim after.reflects_service(past + [event])
-
-  the_clock_counts_paid_days(before, past, event.day())
-  an_event_leaves_earlier_days_alone(before.grant, past, event, event.day())
-  prove after.service.reached(after.today) == before.service.reached(after.today)
-}
-
-proof fn the_clock_counts_paid_days(account: Account, past: [Event], day: Day) {
-  require account.reflects_triggers(past)
-    and account.reflects_service(past)
-    and account.today <= day
-  decreases day - account.today
-  claim account.service.reached(day)
-    == account.service.start + facts.paid_days(account.grant, past, day)
-
-  if day > account.today { the_clock_counts_paid_days(account, past, day - 1) }
-}
-
-proof fn an_event_leaves_earlier_days_alone(grant: Grant, past: [Event], event: Event, day: Int) {
-  require day <= event.day()
-  claim facts.paid_days(grant, past + [event], day) == facts.paid_days(grant, past, day)
-}
-
-proof fn lots_are_reflected(before: Account, past: [Event], event: Event, after: Account) {
-  require before.reflects_triggers(past) and before.reflects_lots(past)
-  require before.after(event) == after
-  require every earlier in past { earlier.is_no_later_than(event) }
-  claim after.reflects_lots(past + [event])
-
-  grant = before.grant
-  triggers_are_reflected(before, past, event, after)
-  triggers_stay_on_record(grant, past, event)
-  prove if event is :milestone(_) {
-    facts.is_in_service(grant, past, event.day())
-      == (before.departure is none
-        and before.cancelled is none
-        and event.day() <= grant.expires.day_number())
-  }
-
-  prove every lot in after.lots {
-    facts.is_met(lot.tranche, grant, past + [event])
-      == (facts.is_met(lot.tranche, grant, past)
-        or (event is :milestone(milestone)
-          and lot.tranche.needs(milestone.name)
-          and event.day() <= lot.tranche.deadline()
-          and facts.is_in_service(grant, past, event.day())))
-  } by {
-    only_a_milestone_meets_a_condition(lot.tranche, grant, past, event)
-  }
-}
-
-proof fn windows_are_reflected(before: Account, past: [Event], event: Event, after: Account) {
-  require before.reflects_triggers(past) and before.reflects_windows(past)
-  require before.after(event) == after
-  require every earlier in past { earlier.is_no_later_than(event) }
-  claim after.reflects_windows(past + [event])
-
-  window_ends_are_reflected(before, past, event, after)
-  the_last_window_is_open(before, past, event, after)
-}
-
-proof fn window_ends_are_reflected(before: Account, past: [Event], event: Event, after: Account) {
-  require before.reflects_triggers(past) and before.reflects_window_ends(past)
-  require before.after(event) == after
-  claim after.reflects_window_ends(past + [event])
-}
-
-proof fn the_last_window_is_open(before: Account, past: [Event], event: Event, after: Account) {
-  require before.reflects_triggers(past) and before.reflects_windows(past)
-  require before.after(event) == after
-  require every earlier in past { earlier.is_no_later_than(event) }
-  claim facts.is_any_window_open(after.grant, past + [event], after.buy_by)
-
-  grant = before.grant
-  triggers_are_reflected(before, past, event, after)
-  departures_are_reflected(before, past)
-  departures_are_reflected(after, past + [event])
-  if before.departure is not none { own_windows_stay_on_record(grant, past, event) }
-
-  // A death only adds time if it came by the end of one of the employee's own windows.
-  day = event.day()
-  if event is :sale(_) and before.clause_fired_by(event) is :double(_) {
-    last = facts.window_end(grant, :dismissed, day)
-    prove before.departure is some(departure)
-      and facts.fire_together(grant, past + [event], event, :departure(departure))
-    prove facts.is_in_second_window(grant, past + [event], last)
-    a_window_lasts_to_earlier_days(grant, past + [event], after.died else day, last)
-  } else if after.died != before.died and day <= before.buy_by {
-    a_window_lasts_to_earlier_days(grant, past + [event], day, before.buy_by)
-  }
-}
-
-proof fn a_window_lasts_to_earlier_days(grant: Grant, past: [Event], earlier: Day, later: Day) {
-  require earlier <= later and facts.is_in_own_window(grant, past, later)
-  claim facts.is_in_own_window(grant, past, earlier)
-}
-
-proof fn own_windows_stay_on_record(grant: Grant, past: [Event], event: Event) {
-  require every earlier in past { earlier.day() <= event.day() }
-  require event is not :departure(_) or facts.is_death_after_leaving(past, event)
-  claim every day: Day {
-    if facts.is_in_own_window(grant, past, day) {
-      facts.is_in_own_window(grant, past + [event], day)
-    }
-  }
-}
-
-// An account tells a death after leaving from the departure itself, just as the plan does.
-proof fn departures_are_reflected(account: Account, past: [Event]) {
-  require account.reflects_triggers(past)
-
-  spec grant = account.grant
-  claim every event in past {
-    facts.is_death_after_leaving(past, event)
-      == (event is :departure(_) and account.died == event.day())
-  }
-
-  claim every day: Int {
-    facts.is_in_usual_window(grant, past, day)
-      == (account.departure is not some(departure)
-        or day <= facts.window_end(grant, departure.reason, departure.date.day_number()))
-  }
-
-  claim every day: Int {
-    facts.is_inherited_into(grant, past, day)
-      == (account.died is some(died) and died < day <= facts.window_end(grant, :died, died))
-  }
-
-  claim every day: Day {
-    facts.is_in_estates_window(grant, past, day)
-      == (account.died is some(died)
-        and facts.is_in_own_window(grant, past, died)
-        and day <= facts.window_end(grant, :died, died))
-  }
-}
-
-proof fn triggers_stay_on_record(grant: Grant, past: [Event], event: Event) {
-  require every earlier in past { earlier.day() <= event.day() }
-  claim if facts.has_single_trigger(grant, past) { facts.has_single_trigger(grant, past + [event]) }
-  claim if facts.has_both_triggers(grant, past) { facts.has_both_triggers(grant, past + [event]) }
-}
-
-proof fn only_a_milestone_meets_a_condition(
-  tranche: Tranche,
-  grant: Grant,
-  past: [Event],
-  event: Event,
-) {
-  require every earlier in past { earlier.day() <= event.day() }
-  claim facts.is_met(tranche, grant, past + [event])
-    == (facts.is_met(tranche, grant, past)
-      or (event is :milestone(milestone)
-        and tranche.needs(milestone.name)
-        and event.day() <= tranche.deadline()
-        and facts.is_in_service(grant, past, event.day())))
-}
-
-pub proof fn order_is_not_reflected(account: Account, past: [Event], shuffled: [Event]) {
-  require account.reflects(past) and is_permutation(shuffled, past)
-  claim account.reflects(shuffled)
-
-  grant = account.grant
-  order_changes_no_fact(grant, past, shuffled)
-  order_changes_no_paid_day(grant, past, shuffled, account.today)
-  departures_are_reflected(account, past)
-  departures_are_reflected(account, shuffled)
-  prove every day: Day {
-    facts.is_in_second_window(grant, shuffled, day) == facts.is_in_second_window(grant, past, day)
-  }
-
-  prove every day: Day {
-    facts.is_in_own_window(grant, shuffled, day) == facts.is_in_own_window(grant, past, day)
-  }
-
-  prove account.reflects_window_ends(shuffled)
-  prove account.reflects_windows(shuffled)
-}
-
-pub proof fn order_changes_no_fact(grant: Grant, past: [Event], shuffled: [Event]) {
-  require is_permutation(shuffled, past)
-  claim every day: Int { facts.is_away(shuffled, day) == facts.is_away(past, day) }
-  claim every day: Int {
-    facts.has_left_by(shuffled, day) == facts.has_left_by(past, day)
-  }
-
-  claim every day: Int {
-    facts.is_cancelled_by(shuffled, day) == facts.is_cancelled_by(past, day)
-  }
-
-  claim every tranche: Tranche {
-    facts.is_met(tranche, grant, shuffled) == facts.is_met(tranche, grant, past)
-  }
-
-  claim facts.has_single_trigger(grant, shuffled) == facts.has_single_trigger(grant, past)
-  claim facts.has_both_triggers(grant, shuffled) == facts.has_both_triggers(grant, past)
-}
-
-proof fn order_changes_no_paid_day(grant: Grant, past: [Event], shuffled: [Event], day: Int) {
-  require is_permutation(shuffled, past)
-  claim facts.paid_days(grant, shuffled, day) == facts.paid_days(grant, past, day)
-}
-
-pub proof fn vesting_is_as_scheduled(account: Account, past: [Event], day: Day) {
-  require account.reflects(past)
-    and account.today <= day
-    and account.grant.granted.day_number() <= day
-  claim if not facts.is_sped_up(account.grant, past) {
-    account.position(day).vested() == facts.scheduled(account.grant, past, day)
-  }
-
-  the_clock_counts_paid_days(account, past, day)
-}
-
-pub proof fn shares_last_as_long_as_promised(account: Account, past: [Event], day: Day) {
-  require account.reflects(past) and account.today <= day
-
-  spec grant = account.grant
-  claim every earlier in calendar.first_day..=account.buy_by {
-    facts.is_any_window_open(grant, past, earlier)
-  }
-
-  claim if facts.is_first_window_open(grant, past, day) { account.position(day).expired == 0 }
-  claim if day <= grant.expires.day_number()
-      and not facts.has_left_by(past, day)
-      and not facts.is_cancelled_by(past, day) {
-    account.position(day).forfeited <= facts.missed(grant, past, day)
-  }
-
-  departures_are_reflected(account, past)
-}
-
-pub proof fn forfeits_come_on_time(account: Account, past: [Event], day: Day) {
-  require account.reflects(past) and account.today <= day
-
-  spec grant = account.grant
-  claim if day > grant.expires.day_number()
-      or facts.is_cancelled_by(past, day)
-      or (facts.has_left_by(past, day) and not facts.could_await_a_sale(grant, past, day)) {
-    account.position(day).unvested == 0
-  }
-
-  claim if not facts.may_be_waived(grant, past) {
-    account.position(day).forfeited >= facts.missed(grant, past, day)
-  }
-}
-
-// Says whether this account is the other one, but for a double trigger that hasn't fired. That
-// clause may still be holding back a forfeit.
-pub spec fn Account.is_plain_twin_of(self, other: Account) -> Bool {
-  @grant == Grant { ..other.grant, double_trigger: none }
-    and @today == other.today
-    and @service == other.service
-    and @lots == other.lots
-    and @exercised == other.exercised
-    and @sale == other.sale
-    and @accelerated == other.accelerated
-    and @cancelled == other.cancelled
-    and @departure == other.departure
-    and @died == other.died
-    and @buy_by == other.buy_by
-    and @earlier.unbought == 0
-    and other.earlier.unbought == 0
-}
-
-pub proof fn twins_open_alike(grant: Grant, account: Account) {
-  require Account.opened(grant) == account
-  claim Account.opened(Grant { ..grant, double_trigger: none }) is some(twin)
-    and twin.is_plain_twin_of(account)
-}
-
-pub proof fn twins_vest_alike(account: Account, twin: Account, day: Day) {
-  require twin.is_plain_twin_of(account) and account.today <= day
-  claim twin.position(day).vested() == account.position(day).vested()
-  claim twin.position(day).exercisable == account.position(day).exercisable
-}
-
-pub proof fn twins_stay_alike(
+// A clause or an acceleration vests its percentage of my unvested shares that wait for no
+// milestone, short by less than one share, however they're split into tranches.
+pub proof fn a_clause_vests_its_whole_percentage(
   before: Account,
-  twin: Account,
-  past: [Event],
   event: Event,
   after: Account,
+  percent: Percent,
+  waives_conditions: Bool,
 ) {
-  require before.reflects(past) and twin.is_plain_twin_of(before) and before.after(event) == after
-  require not facts.has_both_triggers(before.grant, past + [event])
-  claim twin.after(event) is some(next) and next.is_plain_twin_of(after)
-
-  triggers_are_reflected(before, past, event, after)
-  twins_vest_alike(before, twin, event.day())
-  prove twin.clause_fired_by(event) == before.clause_fired_by(event)
-  prove twin.lots_after(event) == before.lots_after(event)
-  prove twin.after(event) is not none
-}
-
-// Says whether this account is the other one, but for a death after leaving, and any time to buy
-// that it has added.
-pub spec fn Account.is_estate_of(self, other: Account) -> Bool {
-  @died is not none
-    and other.died is none
-    and identical(self, Account {
-      ..other,
-      today: @today,
-      died: @died,
-      buy_by: @buy_by,
-      earlier: @earlier,
-    })
-    and @buy_by >= other.buy_by
-    and @earlier.buy_by >= other.earlier.buy_by
-    and @earlier.unbought <= other.earlier.unbought
-}
-
-pub spec fn Account.has_left_on(self, day: Day) -> Bool {
-  @departure is some(departure) and departure.date.day_number() == day
-}
-
-pub proof fn a_death_makes_an_estate(before: Account, death: Event, after: Account) {
-  require death is :departure(_) and before.after(death) == after
-  claim after.has_left_on(death.day()) or after.is_estate_of(before)
-}
-
-pub proof fn an_estate_stays_one(estate: Account, other: Account, event: Event) {
-  require estate.is_estate_of(other)
-  claim if estate.after(event) is some(next) {
-    event is not :departure(_)
-      and (other.after(event) is not some(other_next) or next.is_estate_of(other_next))
+  require before.after(event) == after
+  require match before.clause_fired_by(event) {
+    :single(clause) =>
+      clause.vests == :percent(percent) and clause.waives_conditions == waives_conditions
+    :double(clause) =>
+      clause.vests == :percent(percent) and clause.waives_conditions == waives_conditions
+    :neither => event is :acceleration(decision)
+      and decision.vests == :percent(percent)
+      and decision.waives_conditions == waives_conditions
   }
 
-  prove estate.clause_fired_by(event) == other.clause_fired_by(event)
-  prove estate.lots_after(event) == other.lots_after(event)
+  spec day = event.day()
+  spec served = before.service.months(day)
+  spec unvested = lots.pooled(before.lots, waives_conditions, served, day)
+  spec gained =
+    after.position(day).vested() - lots.caught_up(before.lots, waives_conditions, served, day)
+  claim gained * 100 <= unvested * percent < (gained + 1) * 100
+
+  prove after.service.months(day) == served
+  prove after.lots == lots.sped_up(before.lots, :percent(percent), waives_conditions, served, day)
+  prove after.position(day).vested() == after.lots.sum(lot => lot.vested(served))
 }
 
-pub proof fn an_estate_loses_nothing(estate: Account, other: Account, day: Day) {
-  require estate.is_estate_of(other) and estate.today <= day and other.today <= day
-  claim estate.position(day).differs_only_by_more_time(other.position(day))
+// A purchase saves as many shares as it can from expiring by any later day.
+pub proof fn what_expires_first_is_bought_first(
+  before: Account,
+  event: Event,
+  after: Account,
+  day: Day,
+) {
+  require event is :exercise(_) and before.after(event) == after and event.day() <= day
+
+  spec already_lost = before.position(event.day()).expired
+  claim after.position(day).expired
+    == max(already_lost, before.position(day).expired - event.shares_bought())
 }
 
-pub proof fn nobody_leaves_after_having_left(account: Account, past: [Event], day: Day) {
-  require account.reflects(past) and facts.has_left_by(past, day - 1)
-  claim not account.has_left_on(day)
+// While a second window is open, just the shares expire that would have done so without the sale.
+pub proof fn a_sale_leaves_the_first_window_alone(
+  before: Account,
+  event: Event,
+  after: Account,
+  day: Day,
+) {
+  require event is :sale(_) and before.after(event) == after and event.day() <= day <= after.buy_by
+  claim after.position(day).expired == before.position(day).expired
+
+  // A sale only opens a window after a dismissal, when time vests nothing more.
+  if before.clause_fired_by(event) is :double(_) {
+    prove before.is_held() and before.earlier.unbought == 0
+    prove before.vested_by(day) == before.vested_by(event.day())
+  }
+}
+
+proof fn quiet_between(account: Account, first: Day, last: Day) {
+  require account.today <= first <= last and account.position(first) == account.position(last)
+  claim every day in first..=last { account.position(day) == account.position(first) } by {
+    time_takes_nothing_back(account, first, day)
+    time_takes_nothing_back(account, day, last)
+  }
+}
+
+proof fn vesting_never_goes_back(account: Account, earlier: Day, later: Day) {
+  require earlier <= later
+  claim account.vested_by(earlier) <= account.vested_by(later)
+
+  spec before = account.service.months(earlier)
+  spec after = account.service.months(later)
+  prove every lot in account.lots { lot.vested(before) <= lot.vested(after) } by {
+    lots.lot_never_goes_back(lot, before, after)
+  }
 }

@@ -1,12 +1,12 @@
 // A death after leaving, as a caller of the library sees it.
-import ./clauses { DoubleTrigger }
-import ./ledgers { ledger_of, next_change, on, refusal, rehired_with }
-import ./samples {
+import ../clauses { DoubleTrigger }
+import ../ledgers { ledger_of, next_change, on, refusal, rehired_with }
+import ../samples {
   cancellation, date, death, departure, exercise, extension, grant_of, resignation, sale,
   usual_grant,
 }
-import ./terms { Grant, Windows }
-import ../vesting { Ledger }
+import ../terms { Grant, Windows }
+import ../../vesting { Ledger }
 
 test "the estate can buy for a year from the death" {
   var ledger = ledger_of([death(), resignation(), exercise("2026-06-01", 1500)])

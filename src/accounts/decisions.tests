@@ -1,13 +1,13 @@
 // The board's decisions, as a caller of the library sees them.
-import ./clauses { DoubleTrigger, SingleTrigger }
-import ./events { Event }
-import ./ledgers { ledger_of, next_change, on, refusal }
-import ./samples {
+import ../clauses { DoubleTrigger, SingleTrigger }
+import ../events { Event }
+import ../ledgers { ledger_of, next_change, on, refusal }
+import ../samples {
   acceleration, cancellation, date, departure, exercise, extension, grant_of, launch_grant, leave,
   milestone, sale, usual_grant,
 }
-import ./terms { Condition, Grant, Tranche }
-import ../vesting { Ledger, Refused }
+import ../terms { Condition, Grant, Tranche }
+import ../../vesting { Ledger, Refused }
 
 fn half_at_a_sale() -> Grant {
   Grant { ..usual_grant(), single_trigger: SingleTrigger { vests: :percent(50) } }
