@@ -17,8 +17,9 @@ import ./refusals { Refusal }
 import ./service { Service }
 import ./terms { Grant, Shares, SomeShares, Tranche }
 
-// Shares that had vested before a sale gave a dismissed employee more. They keep their old window.
-type Batch { unbought: Shares = 0, buy_by: Day = calendar.first_day }
+// A sale after a dismissal can vest more shares, which get a second purchase window. These are the
+// shares that had vested before it, and so keep the first. Until such a sale, there are none.
+type FirstWindow { unbought: Shares = 0, buy_by: Day = calendar.first_day }
 
 pub type Account {
   pub readonly grant: Grant,
@@ -34,7 +35,7 @@ pub type Account {
   died: Day? = none,      // This is the day of a death that came after the departure.
   forfeits_on: DayAfter,  // Whatever is unvested on this day is forfeited.
   buy_by: Day,            // Whatever is exercisable after this day expires.
-  earlier: Batch = Batch {},
+  first_window: FirstWindow = FirstWindow {},
 }
   claim @lots.map(lot => lot.tranche) == @grant.tranches
   claim @lots.sum(lot => lot.tranche.shares) == @grant.shares
@@ -43,7 +44,7 @@ pub type Account {
   }
 
   // Nobody exercises more than has vested.
-  claim @exercised + @earlier.unbought <= @vested_by(@today)
+  claim @exercised + @first_window.unbought <= @vested_by(@today)
 
   // Vesting has stopped by the time that shares are forfeited or expire.
   claim max(@granted, @service.ends) <= min(@forfeits_on, @buy_by)
@@ -70,7 +71,7 @@ pub type Account {
     if @last_day_for_a_sale() is some(last) { @forfeits_on == last + 1 } else { not @is_held() }
   }
 
-  claim if @today < @forfeits_on { @earlier.unbought == 0 }
+  claim if @today < @forfeits_on { @first_window.unbought == 0 }
   claim if @sale is some(sale) { @granted <= sale <= @today }
 
 pub fn Account.open(take grant: Grant) -> Account fails Refusal {
@@ -143,8 +144,8 @@ pub fn Account.position(self, day: Day) -> Position {
   (vested, missed) = @totals(day)
   expired = if day > @buy_by {
     vested - @exercised
-  } else if day > @earlier.buy_by {
-    @earlier.unbought
+  } else if day > @first_window.buy_by {
+    @first_window.unbought
   } else {
     0
   }
@@ -263,16 +264,18 @@ pub fn Account.apply(edit self, event: Event) fails Refusal {
   // The shares that had vested before such a sale keep their old window, and are bought first.
   // An extension or a death only lengthens that window while it's open.
   claim if event is :sale(_) and (old self).clause_fired_by(event) is :double(_) {
-    @earlier.buy_by == old @buy_by
-      and @earlier.unbought == (old self).vested_by(@today) - @exercised
-  } else if event is :extension(extension) and succeeds and @today <= old @earlier.buy_by {
-    @earlier == Batch { ..old @earlier, buy_by: @extended(old @earlier.buy_by, extension) }
+    @first_window.buy_by == old @buy_by
+      and @first_window.unbought == (old self).vested_by(@today) - @exercised
+  } else if event is :extension(extension) and succeeds and @today <= old @first_window.buy_by {
+    @first_window
+      == FirstWindow { ..old @first_window, buy_by: @extended(old @first_window.buy_by, extension) }
   } else if @died != old @died {
-    @earlier == Batch { ..old @earlier, buy_by: @inherited(old @earlier.buy_by, @today) }
+    @first_window
+      == FirstWindow { ..old @first_window, buy_by: @inherited(old @first_window.buy_by, @today) }
   } else {
-    bought = if @today <= @earlier.buy_by { @exercised - old @exercised } else { 0 }
-    @earlier.buy_by == old @earlier.buy_by
-      and @earlier.unbought == max(0, old @earlier.unbought - bought)
+    bought = if @today <= @first_window.buy_by { @exercised - old @exercised } else { 0 }
+    @first_window.buy_by == old @first_window.buy_by
+      and @first_window.unbought == max(0, old @first_window.unbought - bought)
   }
 
   proof vesting_never_goes_back(self, @today, event.day())
@@ -282,7 +285,11 @@ pub fn Account.apply(edit self, event: Event) fails Refusal {
     :milestone(milestone) => @reach(milestone.name)
     :sale(sale) => @sell(sale)
     :acceleration(acceleration) => @accelerate(acceleration)
-    :departure(departure) => @depart(departure)
+    :departure(departure) => if @departure is none {
+      @end_service(departure)
+    } else {
+      @die_after_leaving(departure)
+    }
     :extension(extension) => @extend(extension)
     :cancellation(cancellation) => @cancel(cancellation)
     :exercise(exercise) => @exercise(exercise.shares)

@@ -1,4 +1,5 @@
 // What each kind of event does to an account. `Account.apply` has already made its date `today`.
+// The handlers are in the order of a day's events, and the helpers that they share come last.
 part of accounts
 
 // Only the schedule waits for the employee. Every deadline keeps its date.
@@ -8,11 +9,6 @@ fn Account.take_leave(edit self, through: Day) fails Refusal {
 
   if @service.is_on_leave(@today) { fail :already_on_leave }
   @service.pause(@today, through)
-}
-
-// Someone on leave is still in service, but no service counts for a grant that has been cancelled.
-fn Account.is_in_service(self) -> Bool {
-  @departure is none and @cancelled is none and @today <= @service.ends
 }
 
 fn Account.reach(edit self, milestone: Str) {
@@ -35,30 +31,29 @@ fn Account.sell(edit self, sale: Sale) {
   claim @position(@today).can_follow((old self).position(@today))
 
   if @today < @granted { return }
-  if @grant.double_trigger is some(clause) and @departure is some(departure) and @is_held() {
-    // The dismissal's purchase window may be over, so the shares that vest now get their own.
-    // That lasts at least as long as the old one, which may have been extended, and as the
-    // estate's.
-    @earlier = Batch { unbought: @totals(@today).0 - @exercised, buy_by: @buy_by }
-    @buy_by = max(@buy_by, @grant.last_day_to_buy(departure.reason, @today))
-    if @died is some(died) { @buy_by = max(@buy_by, @grant.last_day_to_buy(:died, died)) }
-    @forfeits_on = @today
+  if @grant.double_trigger is some(clause) and @is_held() {
+    @open_second_window()
+    @speed_up(clause.vests, clause.waives_conditions)
+  } else {
+    is_first = @sale is none
     @sale = @today
-    @speed_up(clause.vests, clause.waives_conditions)
-    return
-  }
-
-  is_first = @sale is none
-  @sale = @today
-  if @grant.single_trigger is some(clause) and is_first and @is_in_service() {
-    @speed_up(clause.vests, clause.waives_conditions)
+    if @grant.single_trigger is some(clause) and is_first and @is_in_service() {
+      @speed_up(clause.vests, clause.waives_conditions)
+    }
   }
 }
 
-// The board can only decide about a grant between its date and its expiry.
-fn Account.check_decision_date(self) fails Refusal {
-  if @today < @granted { fail :decided_before_grant(@grant.granted) }
-  if @today > @grant.expires.day_number() { fail :decided_after_expiry(@grant.expires) }
+// Records the sale that a dismissed employee's shares were held for. The dismissal's purchase
+// window may be over, so the shares that vest now get their own. That lasts at least as long as the
+// first, which may have been extended, and as the estate's.
+fn Account.open_second_window(edit self) {
+  require @is_held()
+
+  @first_window = FirstWindow { unbought: @totals(@today).0 - @exercised, buy_by: @buy_by }
+  @buy_by = max(@buy_by, @grant.last_day_to_buy(:dismissed, @today))
+  if @died is some(died) { @buy_by = max(@buy_by, @grant.last_day_to_buy(:died, died)) }
+  @forfeits_on = @today
+  @sale = @today
 }
 
 fn Account.accelerate(edit self, acceleration: Acceleration) fails Refusal {
@@ -76,35 +71,12 @@ fn Account.accelerate(edit self, acceleration: Acceleration) fails Refusal {
   @speed_up(acceleration.vests, acceleration.waives_conditions)
 }
 
-fn Account.speed_up(edit self, by: SpeedUp, waives_conditions: Bool) {
-  require @sale is not none or @accelerated is not none
-  claim identical(self, Account { ..old self, lots: @lots })
-  claim @lots == lots.sped_up(old @lots, by, waives_conditions, @service.months(@today), @today)
-  claim @vested_by(@today) >= (old self).vested_by(@today)
-  claim @missed_by(@today) == (old self).missed_by(@today)
-
-  served = @service.months(@today)
-  @lots = lots.sped_up(@lots, by, waives_conditions, served, @today)
-}
-
-fn Account.depart(edit self, departure: Departure) fails Refusal {
-  require departure.date.day_number() == @today
+fn Account.end_service(edit self, departure: Departure) fails Refusal {
+  require departure.date.day_number() == @today and @departure is none
   claim succeeds == (old self).accepts(departure)
   claim @position(@today).can_follow((old self).position(@today))
   claim if succeeds { @buy_by == (old self).buy_by_after(:departure(departure)) }
   claim if succeeds { @lots == (old self).lots_after(:departure(departure)) }
-
-  if @departure is some(first) {
-    has_died = first.reason is :died or @died is not none
-    if departure.reason is not :died or departure.date == first.date or has_died {
-      fail :already_left
-    }
-
-    // The estate gets more time to buy. The reason for leaving stays what it was.
-    @died = @today
-    @lengthen_open_windows(@grant.last_day_to_buy(:died, @today))
-    return
-  }
 
   if @today < @granted { fail :left_before_grant }
 
@@ -123,6 +95,23 @@ fn Account.depart(edit self, departure: Departure) fails Refusal {
   @buy_by = min(@buy_by, @grant.last_day_to_buy(departure.reason, @today))
 }
 
+// The only departure that can follow another is a death, which gives the estate more time to buy.
+// Service had already ended, and the reason for leaving stays what it was.
+fn Account.die_after_leaving(edit self, departure: Departure) fails Refusal {
+  require departure.date.day_number() == @today and @departure is not none
+  claim succeeds == (old self).accepts(departure)
+  claim @position(@today).can_follow((old self).position(@today))
+  claim if succeeds { @buy_by == (old self).buy_by_after(:departure(departure)) }
+  claim if succeeds { @lots == (old self).lots_after(:departure(departure)) }
+
+  left = @departure else never
+  has_died = left.reason is :died or @died is not none
+  if departure.reason is not :died or departure.date == left.date or has_died { fail :already_left }
+
+  @died = @today
+  @lengthen_open_windows(@grant.last_day_to_buy(:died, @today))
+}
+
 fn Account.extend(edit self, extension: Extension) fails Refusal {
   claim @position(@today) == (old self).position(@today)
 
@@ -132,14 +121,6 @@ fn Account.extend(edit self, extension: Extension) fails Refusal {
   if extension.through < extension.date { fail :extension_ends_before_its_date }
 
   @lengthen_open_windows(min(extension.through, @grant.expires).day_number())
-}
-
-// Shares whose window has closed stay expired.
-fn Account.lengthen_open_windows(edit self, through: Day) {
-  require @departure is not none and through <= @grant.expires.day_number()
-
-  if @today <= @buy_by { @buy_by = max(@buy_by, through) }
-  if @today <= @earlier.buy_by { @earlier.buy_by = max(@earlier.buy_by, through) }
 }
 
 fn Account.cancel(edit self, cancellation: Cancellation) fails Refusal {
@@ -165,5 +146,37 @@ fn Account.exercise(edit self, shares: SomeShares) fails Refusal {
   @exercised += shares
 
   // The shares that would expire first are bought first.
-  if @today <= @earlier.buy_by { @earlier.unbought -= min(shares, @earlier.unbought) }
+  if @today <= @first_window.buy_by {
+    @first_window.unbought -= min(shares, @first_window.unbought)
+  }
+}
+
+// Someone on leave is still in service, but no service counts for a grant that has been cancelled.
+fn Account.is_in_service(self) -> Bool {
+  @departure is none and @cancelled is none and @today <= @service.ends
+}
+
+// The board can only decide about a grant between its date and its expiry.
+fn Account.check_decision_date(self) fails Refusal {
+  if @today < @granted { fail :decided_before_grant(@grant.granted) }
+  if @today > @grant.expires.day_number() { fail :decided_after_expiry(@grant.expires) }
+}
+
+fn Account.speed_up(edit self, by: SpeedUp, waives_conditions: Bool) {
+  require @sale is not none or @accelerated is not none
+  claim identical(self, Account { ..old self, lots: @lots })
+  claim @lots == lots.sped_up(old @lots, by, waives_conditions, @service.months(@today), @today)
+  claim @vested_by(@today) >= (old self).vested_by(@today)
+  claim @missed_by(@today) == (old self).missed_by(@today)
+
+  served = @service.months(@today)
+  @lots = lots.sped_up(@lots, by, waives_conditions, served, @today)
+}
+
+// Shares whose window has closed stay expired.
+fn Account.lengthen_open_windows(edit self, through: Day) {
+  require @departure is not none and through <= @grant.expires.day_number()
+
+  if @today <= @buy_by { @buy_by = max(@buy_by, through) }
+  if @today <= @first_window.buy_by { @first_window.buy_by = max(@first_window.buy_by, through) }
 }

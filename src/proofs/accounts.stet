@@ -77,7 +77,7 @@ pub proof fn a_sale_leaves_the_first_window_alone(
 
   // A sale only opens a window after a dismissal, when time vests nothing more.
   if before.clause_fired_by(event) is :double(_) {
-    prove before.is_held() and before.earlier.unbought == 0
+    prove before.is_held() and before.first_window.unbought == 0
     prove before.vested_by(day) == before.vested_by(event.day())
   }
 }

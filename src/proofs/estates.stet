@@ -11,11 +11,11 @@ pub spec fn Account.is_estate_of(self, other: Account) -> Bool {
       today: @today,
       died: @died,
       buy_by: @buy_by,
-      earlier: @earlier,
+      first_window: @first_window,
     })
     and @buy_by >= other.buy_by
-    and @earlier.buy_by >= other.earlier.buy_by
-    and @earlier.unbought <= other.earlier.unbought
+    and @first_window.buy_by >= other.first_window.buy_by
+    and @first_window.unbought <= other.first_window.unbought
 }
 
 pub spec fn Account.has_left_on(self, day: Day) -> Bool {

@@ -15,8 +15,8 @@ pub spec fn Account.is_plain_twin_of(self, other: Account) -> Bool {
     and @departure == other.departure
     and @died == other.died
     and @buy_by == other.buy_by
-    and @earlier.unbought == 0
-    and other.earlier.unbought == 0
+    and @first_window.unbought == 0
+    and other.first_window.unbought == 0
 }
 
 pub proof fn twins_open_alike(grant: Grant, account: Account) {

@@ -67,7 +67,7 @@ spec fn Account.reflects_window_ends(self, past: [Event]) -> Bool {
     event => event is not :extension(_) or (@departure is not none and event.day() <= @buy_by)
   )
     and @has_a_gap_after(@buy_by, past)
-    and (@earlier.unbought == 0 or @has_a_gap_after(@earlier.buy_by, past))
+    and (@first_window.unbought == 0 or @has_a_gap_after(@first_window.buy_by, past))
 }
 
 spec fn Account.has_a_gap_after(self, last: Day, past: [Event]) -> Bool {
