@@ -66,7 +66,7 @@ pub type Account {
   claim if @cancelled is some(cancelled) { @forfeits_on <= cancelled <= @today }
 
   // Unvested shares outlast a departure only while a sale could still fire the double trigger.
-  claim if @is_held() { @has_both_triggers(sale: @forfeits_on - 1) }
+  claim if @is_held() { @dismissal_pairs_with(sale: @forfeits_on - 1) }
   claim if @departure is not none and @cancelled is none {
     if @last_day_for_a_sale() is some(last) { @forfeits_on == last + 1 } else { not @is_held() }
   }
@@ -226,7 +226,7 @@ pub fn Account.apply(edit self, event: Event) fails Refusal {
 
   // The double trigger never fires without both a sale and a dismissal within its window.
   claim if succeeds and (old self).clause_fired_by(event) is :double(_) {
-    @sale is some(sale) and @has_both_triggers(sale)
+    @sale is some(sale) and @dismissal_pairs_with(sale)
   }
 
   // Those triggers are the events that were recorded, and no others.

@@ -30,7 +30,7 @@ pub spec fn is_used(grants: [Grant], kind: NameKind, name: Str) -> Bool {
   grants.any(grant => has_name(grant, kind, name))
 }
 
-// Says whether no two ids, no two employees and no two milestones differ but look the same.
+// Twins are two ids, two employees or two milestones that differ but look the same.
 pub spec fn have_no_twins(grants: [Grant]) -> Bool {
   every kind: NameKind { look_different(grants, kind) }
 }

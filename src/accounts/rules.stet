@@ -105,7 +105,9 @@ spec fn Account.inherited(self, buy_by: Day, died: Day) -> Day {
   if died <= buy_by { max(buy_by, @grant.last_day_to_buy(:died, died)) } else { buy_by }
 }
 
-spec fn Account.has_both_triggers(self, sale: Day) -> Bool {
+// Says whether the employee was dismissed without cause, within the double trigger's window of a
+// sale on this day.
+spec fn Account.dismissal_pairs_with(self, sale: Day) -> Bool {
   clause = @grant.double_trigger else return false
   departure = @departure else return false
   left = departure.date.day_number()

@@ -122,23 +122,23 @@ pub proof fn ledger_ignores_an_idle_clause(grant: Grant, events: [Event], day: D
   spec entries = history_of(grant, events)
   claim if Account.opened(grant) is some(opened)
       and position_on(opened, entries, day) is some(position) {
-    Account.opened(Grant { ..grant, double_trigger: none }) is some(plain)
-      and position_on(plain, entries, day) is some(other)
+    Account.opened(Grant { ..grant, double_trigger: none }) is some(opened_plain)
+      and position_on(opened_plain, entries, day) is some(other)
       and other.vested() == position.vested()
   }
 
   if Account.opened(grant) is some(opened) {
     accounts.a_new_account_reflects_nothing(grant, opened)
-    accounts.twins_open_alike(grant, opened)
+    accounts.opening_ignores_an_idle_clause(grant, opened)
     history_is_in_order(grant, events)
     history_has_the_past(grant, events, day)
     accounts.order_changes_no_fact(grant, events_by(entries, day), past_of(grant, events, day))
-    if Account.opened(Grant { ..grant, double_trigger: none }) is some(plain) {
-      history_ignores_an_idle_clause(opened, plain, entries, day)
+    if Account.opened(Grant { ..grant, double_trigger: none }) is some(opened_plain) {
+      history_ignores_an_idle_clause(opened, opened_plain, entries, day)
       if account_on(opened, entries, day) is some(account)
-          and account_on(plain, entries, day) is some(twin)
+          and account_on(opened_plain, entries, day) is some(plain)
           and account.today <= day {
-        accounts.twins_vest_alike(account, twin, day)
+        accounts.vesting_ignores_an_idle_clause(account, plain, day)
       }
     }
   }
@@ -146,27 +146,33 @@ pub proof fn ledger_ignores_an_idle_clause(grant: Grant, events: [Event], day: D
 
 proof fn history_ignores_an_idle_clause(
   opened: Account,
-  plain: Account,
+  opened_plain: Account,
   entries: [Entry],
   day: Day,
 ) {
-  require opened.reflects([]) and is_in_order(entries) and plain.is_plain_twin_of(opened)
+  require opened.reflects([]) and is_in_order(entries) and opened_plain.is_plain_version_of(opened)
   require not facts.has_both_triggers(opened.grant, events_by(entries, day))
   claim if account_on(opened, entries, day) is some(account) {
-    account_on(plain, entries, day) is some(twin) and twin.is_plain_twin_of(account)
+    account_on(opened_plain, entries, day) is some(plain) and plain.is_plain_version_of(account)
   }
 
   if entries.last() is some(last) {
     rest = entries[..entries.size - 1]
     prove events_by(entries, day)
       == events_by(rest, day) + if last.event.day() <= day { [last.event] } else { [] }
-    history_ignores_an_idle_clause(opened, plain, rest, day)
+    history_ignores_an_idle_clause(opened, opened_plain, rest, day)
     account_reflects_its_history(opened, rest, day)
     if last.event.day() <= day
         and account_on(opened, rest, day) is some(before)
         and before.after(last.event) is some(after)
-        and account_on(plain, rest, day) is some(twin) {
-      accounts.twins_stay_alike(before, twin, events_by(rest, day), last.event, after)
+        and account_on(opened_plain, rest, day) is some(plain) {
+      accounts.an_event_ignores_an_idle_clause(
+        before,
+        plain,
+        events_by(rest, day),
+        last.event,
+        after,
+      )
     }
   }
 }
