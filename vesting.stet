@@ -8,6 +8,7 @@ import ./src/calendar
 import ./src/clauses
 import ./src/events
 import ./src/history
+import ./src/jobs
 import ./src/names
 import ./src/position
 import ./src/refusals
@@ -110,8 +111,9 @@ pub fn Ledger.statement(self, as_of: Date) -> Statement fails Refused {
 
   check_ids(@grants)
   names.check_twins(@grants)
-  topics.check_deaths(@grants, @events)
-  index = topics.Index(@grants, @events)
+  departures = jobs.Departures.of(@events)
+  topics.check_deaths(@grants, departures)
+  index = topics.Index(@grants, @events, departures)
   index.check_endless_leaves(@grants, @events)
   var standings = List<Standing>(), changes = List<Date>()
   for at, grant in @grants {
