@@ -5,16 +5,15 @@ import json { Json }
 import time { Date }
 import ./src/accounts { Account }
 import ./src/calendar
+import ./src/checks
 import ./src/clauses
 import ./src/events
 import ./src/history
-import ./src/jobs
 import ./src/names
 import ./src/position
 import ./src/refusals
 import ./src/routing { concerns, has_died_before, has_job_begun, history_of, is_death_of }
 import ./src/terms
-import ./src/topics
 import ./src/units
 
 // What a ledger is made of.
@@ -72,7 +71,8 @@ pub fn Ledger.from_json(source: [u8]) -> Ledger fails json.Error {
 }
 
 // Says where every share stands at the end of `as_of`. If any grant or event is refused, even a
-// later one, there's no statement.
+// later one, there's no statement. Of several mistakes, one that src/checks.stet finds is named
+// first, and otherwise the first grant's that has one.
 pub fn Ledger.statement(self, as_of: Date) -> Statement fails Refused {
   // No grant that has been made is left out, and each one's shares are all accounted for.
   claim if succeeds {
@@ -109,12 +109,7 @@ pub fn Ledger.statement(self, as_of: Date) -> Statement fails Refused {
   claim never panics
   claim terminates
 
-  check_ids(@grants)
-  names.check_twins(@grants)
-  departures = jobs.Departures.of(@events)
-  topics.check_deaths(@grants, departures)
-  index = topics.Index(@grants, @events, departures)
-  index.check_endless_leaves(@grants, @events)
+  index = checks.checked_index(@grants, @events)
   var standings = List<Standing>(), changes = List<Date>()
   for at, grant in @grants {
     spec made = @grants[..at].filter(each => each.granted <= as_of)
@@ -183,19 +178,4 @@ pub spec fn Ledger.is_valid(self) -> Bool {
 spec fn Ledger.can_replay(self, grant: Grant) -> Bool {
   Account.opened(grant) is some(opened)
     and history.account_on(opened, history_of(grant, @events), calendar.last_day) is not none
-}
-
-fn check_ids(grants: [Grant]) fails Refused {
-  claim succeeds == grants.all_distinct(grant => grant.id)
-
-  var seen = Set<Text>()
-  for at, grant in grants {
-    invariant every id: Text { seen.has(id) == grants[..at].any(each => each.id == id) }
-
-    if seen.has(grant.id) {
-      fail Refused { place: :grant(at), grant: grant.id, reason: :id_taken }
-    }
-
-    seen.add(grant.id)
-  }
 }

@@ -1,12 +1,10 @@
 // Finds the events that concern each grant. Every event is about one topic, and every grant
-// follows a few.
-import time { Date }
-import ./calendar { Day }
+// follows a few. An event whose topic no grant follows is refused, as one step of checks.stet.
 import ./events { Event, rank_in_day }
 import ./history { Entry }
 import ./jobs { Departures, Job }
 import ./refusals { Refusal, Refused }
-import ./routing { concerns, has_died_before, has_job_begun, numbered }
+import ./routing { concerns, numbered }
 import ./terms { Grant }
 
 type Topic = grant(id: Text) | job(Job) | death(employee: Text) | milestone(name: Text) | company
@@ -22,7 +20,7 @@ fn Topic.refusal(self) -> Refusal? {
   }
 }
 
-pub type Index { departures: Departures, entries: Map<Topic, List<Entry>> }
+pub type Index { pub readonly departures: Departures, entries: Map<Topic, List<Entry>> }
   claim every topic, entries in @entries {
     entries
       == numbered(@departures.events).filter(entry => topic_of(entry.event, @departures) == topic)
@@ -98,33 +96,6 @@ pub fn Index.new(grants: [Grant], events: [Event], take departures: Departures) 
   Index { departures, entries }
 }
 
-// A leave counts for every grant of its job, however much later that is made. So one with no end
-// has to wait for the job's first day, or a stray date would stop the whole job from ever vesting.
-pub fn Index.check_endless_leaves(self, grants: [Grant], events: [Event]) fails Refused {
-  proved require @events() == events
-  proved require every event in events {
-    event is :sale(_) or grants.any(grant => concerns(event, grant, events))
-  }
-
-  claim succeeds == every event in events {
-    if event is :leave(leave) and leave.through is none {
-      has_job_begun(grants, events, leave.employee, event.day())
-    }
-  }
-
-  first_days = @departures.first_days(grants)
-  for at, event in events {
-    if event is :leave(leave) and leave.through is none {
-      job = @departures.job(leave.employee, event.day())
-      first_day = first_days.get(job) else panic("every leave's job has a grant")
-      if event.day() < first_day {
-        reason: Refusal = :endless_leave_before_job(Date.from_day_number(first_day))
-        fail Refused { place: :event(at), reason }
-      }
-    }
-  }
-}
-
 fn topics_of(grant: Grant, departures: Departures) -> Set<Topic> {
   claim every topic: Topic { result.has(topic) == follows(grant, topic, departures) }
   claim every event: Event {
@@ -167,20 +138,6 @@ fn topic_of(event: Event, departures: Departures) -> Topic {
     :extension(extension) => :grant(extension.grant)
     :cancellation(cancellation) => :grant(cancellation.grant)
     :exercise(exercise) => :grant(exercise.grant)
-  }
-}
-
-// A later grant would count as a new job, in which someone who has died would go on earning shares.
-pub fn check_deaths(grants: [Grant], departures: Departures) fails Refused {
-  claim succeeds == every grant in grants {
-    not has_died_before(departures.events, grant.employee, grant.granted.day_number())
-  }
-
-  for at, grant in grants {
-    if departures.first_death(grant.employee) is some(died) and died < grant.granted.day_number() {
-      reason: Refusal = :granted_after_death(Date.from_day_number(died))
-      fail Refused { place: :grant(at), grant: grant.id, reason }
-    }
   }
 }
 
