@@ -366,7 +366,7 @@ test "a percentage is of the tranches together, and is shared out by a running t
     12, 24, 36, 48,
   ])))
   expect account.on("2024-01-20") == [753, 251, 0, 0, 0]
-  expect account.lots.map(lot => lot.vested(0)) == [62, 63, 63, 63]
+  expect account.lots.map(lot => lot.vested(:months(0))) == [62, 63, 63, 63]
   expect account.on("2025-01-15")[1] == 440
   expect account.on("2026-01-15")[1] == 628
 }

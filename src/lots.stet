@@ -1,7 +1,7 @@
 // A tranche, together with what has happened to it.
 import ./calendar { Day, Months }
 import ./clauses { Percent, SpeedUp }
-import ./service { Served, not_started }
+import ./service { Served }
 import ./terms { Shares, Tranche }
 
 pub type Lot {
@@ -19,15 +19,22 @@ pub fn Lot.new(take tranche: Tranche) -> Lot {
 
 pub spec fn Lot.is_on_schedule(self) -> Bool { @extra_months == 0 and @extra_shares == 0 }
 
-// Nothing is due before the vesting start, unless there are extra months. Those count from it.
+// Returns how many months along its schedule the lot is. Before the vesting start that's none,
+// unless there are extra months. Those count from it.
+fn Lot.progress(self, served: Served) -> Size? {
+  match served {
+    :months(months) => months + @extra_months
+    :not_started => if @extra_months > 0 { @extra_months } else { none }
+  }
+}
+
 fn Lot.scheduled(self, served: Served) -> Shares {
-  claim if served != not_started { result == @tranche.scheduled(served + @extra_months) }
-  claim if served == not_started {
+  claim if served is :months(months) { result == @tranche.scheduled(months + @extra_months) }
+  claim if served is :not_started {
     result == if @extra_months > 0 { @tranche.scheduled(@extra_months) } else { 0 }
   }
 
-  if served == not_started and @extra_months == 0 { return 0 }
-  @tranche.scheduled(max(served, 0) + @extra_months)
+  if @progress(served) is some(months) { @tranche.scheduled(months) } else { 0 }
 }
 
 // Returns the shares that need no more service.
@@ -46,7 +53,7 @@ pub fn Lot.vested(self, served: Served) -> Shares {
   claim result <= @tranche.shares
   claim if @is_waiting { result == 0 }
   claim if not @is_waiting and @is_on_schedule() {
-    result == if served == not_started { 0 } else { @tranche.scheduled(served) }
+    result == if served is :months(months) { @tranche.scheduled(months) } else { 0 }
   }
 
   // What a clause has added does vest, and no more than that.
@@ -198,10 +205,7 @@ fn Lot.sped_up(
     :months(months) => {
       // No schedule is longer than the calendar, so more months than that would add nothing.
       extra_months = min(@extra_months + months, calendar.all_months)
-
-      // More months of service can only release more shares.
-      spec from = max(served, 0)
-      proof terms.schedule_never_goes_back(@tranche, from + @extra_months, from + extra_months)
+      proof more_months_release_no_less(self, extra_months, served)
       Lot { ..self, is_waiting, extra_months }
     }
   }
@@ -212,13 +216,21 @@ fn percent_of(shares: Shares, percent: Percent) -> Shares {
 }
 
 pub proof fn lot_never_goes_back(lot: Lot, earlier: Served, later: Served) {
-  require earlier <= later
+  require earlier.is_at_most(later)
   claim lot.vested(earlier) <= lot.vested(later)
 
-  // A clause shifts both ends of the schedule by the same months.
-  terms.schedule_never_goes_back(
-    lot.tranche,
-    max(earlier, 0) + lot.extra_months,
-    max(later, 0) + lot.extra_months,
-  )
+  if lot.progress(earlier) is some(from) and lot.progress(later) is some(to) {
+    terms.schedule_never_goes_back(lot.tranche, from, to)
+  }
+}
+
+proof fn more_months_release_no_less(lot: Lot, extra_months: Months, served: Served) {
+  require lot.extra_months <= extra_months
+
+  spec ahead = Lot { ..lot, extra_months }
+  claim lot.scheduled(served) <= ahead.scheduled(served)
+
+  if lot.progress(served) is some(from) and ahead.progress(served) is some(to) {
+    terms.schedule_never_goes_back(lot.tranche, from, to)
+  }
 }

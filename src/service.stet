@@ -1,9 +1,12 @@
 // The clock that a grant's schedules run on. It stands still during unpaid leave.
-import ./calendar { Day, DayAfter, whole_months }
+import ./calendar { Day, DayAfter, Months, whole_months }
 
 // Whole months of service. Even 0 are only served by someone who has reached the vesting start.
-pub const not_started = -1
-pub type Served = Int where not_started <= it <= calendar.all_months
+pub type Served = not_started | months(Months)
+
+pub spec fn Served.is_at_most(self, other: Served) -> Bool {
+  self is not :months(own) or (other is :months(others) and own <= others)
+}
 
 pub type Service {
   pub readonly start: Day,
@@ -23,7 +26,7 @@ pub fn Service.reached(self, day: Day) -> Day {
 }
 
 pub fn Service.months(self, day: Day) -> Served {
-  if min(day, @ends) < @start { not_started } else { whole_months(@start, @reached(day)) }
+  if min(day, @ends) < @start { :not_started } else { :months(whole_months(@start, @reached(day))) }
 }
 
 pub fn Service.is_on_leave(self, day: Day) -> Bool { day < @back_on }
@@ -61,6 +64,6 @@ pub spec fn Service.stopped(self, last: Day) -> Service {
 
 pub proof fn service_never_goes_back(service: Service, earlier: Day, later: Day) {
   require earlier <= later
-  claim service.months(earlier) <= service.months(later)
+  claim service.months(earlier).is_at_most(service.months(later))
   claim if service.ends <= earlier { service.months(earlier) == service.months(later) }
 }

@@ -10,7 +10,10 @@ pub proof fn time_takes_nothing_back(account: Account, earlier: Day, later: Day)
 
 pub proof fn nothing_vests_before_the_cliff(account: Account, day: Day) {
   require account.today <= day and account.sale is none and account.accelerated is none
-  require every lot in account.lots { account.service.months(day) < lot.tranche.cliff }
+  require every lot in account.lots {
+    if account.service.months(day) is :months(served) { served < lot.tranche.cliff }
+  }
+
   claim account.position(day).vested() == 0
 }
 
