@@ -8,7 +8,7 @@ part proofs/accounts, proofs/estates, proofs/idle_clauses, proofs/reflection
 
 import time { Date }
 import ./calendar { Day, DayAfter }
-import ./clauses { DoubleTrigger, Percent, SingleTrigger, SpeedUp }
+import ./clauses { Boost, Percent }
 import ./events { Acceleration, Cancellation, Departure, Event, Extension, Sale }
 import ./facts
 import ./lots { Lot }

@@ -1,4 +1,4 @@
-import ./clauses { DoubleTrigger, SingleTrigger }
+import ./clauses { DoubleTrigger, SingleTrigger, SpeedUp }
 import ./samples {
   counts, date, day, departure, exercise, launch_grant, leave, milestone, sale, usual_grant,
 }

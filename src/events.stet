@@ -2,7 +2,7 @@
 import json { Json }
 import time { Date }
 import ./calendar { Day }
-import ./clauses { SpeedUp }
+import ./clauses { Boost, SpeedUp }
 import ./terms { Name, Reason, SomeShares }
 
 pub type Event =
@@ -32,6 +32,12 @@ pub data Sale { date: Date }
 
 // The board vests what a clause on these terms would by firing on `date`.
 pub data Acceleration { date: Date, grant: Name, vests: SpeedUp, waives_conditions: Bool = false }
+
+internal fn Acceleration.boost(self) -> Boost {
+  claim result.vests == @vests and result.waives_conditions == @waives_conditions
+
+  Boost { vests: @vests, waives_conditions: @waives_conditions }
+}
 
 // The date is the last day of service, or the day on which someone died after leaving.
 pub data Departure { date: Date, employee: Name, reason: Reason }

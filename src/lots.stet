@@ -1,14 +1,15 @@
-// A tranche, together with what has happened to it.
+// A tranche, together with what has happened to it: its milestone, and any boosts that clauses and
+// accelerations have given it.
 import ./calendar { Day, Months }
-import ./clauses { Percent, SpeedUp }
+import ./clauses { Boost, Percent }
 import ./service { Served }
 import ./terms { Shares, Tranche }
 
 pub type Lot {
   pub readonly tranche: Tranche,
   pub readonly is_waiting: Bool,  // This is true until the tranche's condition is met or waived.
-  extra_months: Months = 0,  // Clauses have added these to the employee's service.
-  extra_shares: Shares = 0,  // Clauses have brought these forward, from the end of the schedule.
+  extra_months: Months = 0,  // Boosts have added these to the employee's service.
+  extra_shares: Shares = 0,  // Boosts have brought these forward, from the end of the schedule.
 }
 
 pub fn Lot.new(take tranche: Tranche) -> Lot {
@@ -56,7 +57,7 @@ pub fn Lot.vested(self, served: Served) -> Shares {
     result == if served is :months(months) { @tranche.scheduled(months) } else { 0 }
   }
 
-  // What a clause has added does vest, and no more than that.
+  // What a boost has added does vest, and no more than that.
   claim if not @is_waiting {
     result == min(@tranche.shares, @scheduled(served) + @extra_shares)
   }
@@ -66,7 +67,7 @@ pub fn Lot.vested(self, served: Served) -> Shares {
 
 // Returns the shares that are lost by `day` because their milestone wasn't reached in time.
 pub fn Lot.missed(self, day: Day) -> Shares {
-  // A speed-up doesn't save a tranche that is still waiting, or cost one that isn't.
+  // A boost doesn't save a tranche that is still waiting, or cost one that isn't.
   spec is_late = @tranche.condition?.deadline is some(deadline) and day > deadline.day_number()
   claim result == if @is_waiting and is_late { @tranche.shares } else { 0 }
 
@@ -90,69 +91,60 @@ pub spec fn Lot.reached(self, milestone: Str, day: Day) -> Lot {
   if is_met { Lot { ..self, is_waiting: false } } else { self }
 }
 
-fn Lot.keeps_waiting(self, waives_conditions: Bool, day: Day) -> Bool {
-  @is_waiting and not (waives_conditions and day <= @tranche.deadline())
+fn Lot.keeps_waiting(self, boost: Boost, day: Day) -> Bool {
+  @is_waiting and not (boost.waives_conditions and day <= @tranche.deadline())
 }
 
-// Adds up the vested shares that a clause finds, once any lots that it waives have caught up.
-pub spec fn caught_up(lots: [Lot], waives_conditions: Bool, served: Served, day: Day) -> Int {
-  lots.sum(lot => if lot.keeps_waiting(waives_conditions, day) { 0 } else { lot.earned(served) })
+// Adds up the vested shares that a boost finds, once any lots that it waives have caught up.
+pub spec fn caught_up(lots: [Lot], boost: Boost, served: Served, day: Day) -> Int {
+  lots.sum(lot => if lot.keeps_waiting(boost, day) { 0 } else { lot.earned(served) })
 }
 
 // Adds up the shares that are then unvested, and wait for no milestone.
-pub spec fn pooled(lots: [Lot], waives_conditions: Bool, served: Served, day: Day) -> Int {
-  lots.sum(lot => if lot.keeps_waiting(waives_conditions, day) {
+pub spec fn pooled(lots: [Lot], boost: Boost, served: Served, day: Day) -> Int {
+  lots.sum(lot => if lot.keeps_waiting(boost, day) {
     0
   } else {
     lot.tranche.shares - lot.earned(served)
   })
 }
 
-// Returns a grant's lots as they are once a clause has fired on `day`.
-pub fn sped_up(
-  lots: [Lot],
-  by: SpeedUp,
-  waives_conditions: Bool,
-  served: Served,
-  day: Day,
-) -> List<Lot> {
+// Returns a grant's lots as they are once a clause or an acceleration has boosted them on `day`.
+pub fn sped_up(lots: [Lot], boost: Boost, served: Served, day: Day) -> List<Lot> {
   proved require lots.sum(lot => lot.tranche.shares) <= Int.max_value()
   claim never panics
   claim result.size == lots.size
   claim every at, lot in lots {
-    before = pooled(lots[..at], waives_conditions, served, day)
-    result[at] == lot.sped_up(by, waives_conditions, served, day, before)
+    before = pooled(lots[..at], boost, served, day)
+    result[at] == lot.sped_up(boost, served, day, before)
   }
 
-  // A clause takes nothing back, and only its waiver ends a wait.
+  // A boost takes nothing back, and only its waiver ends a wait.
   claim result.map(lot => lot.tranche) == lots.map(lot => lot.tranche)
   claim result.sum(lot => lot.missed(day)) == lots.sum(lot => lot.missed(day))
   claim result.sum(lot => lot.vested(served)) >= lots.sum(lot => lot.vested(served))
-  claim every at, lot in result {
-    lot.is_waiting == lots[at].keeps_waiting(waives_conditions, day)
-  }
+  claim every at, lot in result { lot.is_waiting == lots[at].keeps_waiting(boost, day) }
 
   // A percentage is rounded down just once.
-  claim if by is :percent(percent) {
+  claim if boost.vests is :percent(percent) {
     result.sum(lot => lot.vested(served))
-      == caught_up(lots, waives_conditions, served, day)
-        + pooled(lots, waives_conditions, served, day) * percent / 100
+      == caught_up(lots, boost, served, day) + pooled(lots, boost, served, day) * percent / 100
   }
 
   var after = List<Lot>(), total: Shares = 0
   for at, lot in lots {
-    invariant total == pooled(lots[..at], waives_conditions, served, day)
+    invariant total == pooled(lots[..at], boost, served, day)
     invariant total <= lots[..at].sum(each => each.tranche.shares)
     invariant after.map(each => each.tranche) == lots[..at].map(each => each.tranche)
     invariant after.sum(each => each.missed(day)) == lots[..at].sum(each => each.missed(day))
     invariant after.sum(each => each.vested(served)) >= lots[..at].sum(each => each.vested(served))
-    invariant if by is :percent(percent) {
+    invariant if boost.vests is :percent(percent) {
       after.sum(each => each.vested(served))
-        == caught_up(lots[..at], waives_conditions, served, day) + total * percent / 100
+        == caught_up(lots[..at], boost, served, day) + total * percent / 100
     }
 
-    after.push(lot.sped_up(by, waives_conditions, served, day, total))
-    if not lot.keeps_waiting(waives_conditions, day) { total += lot.unearned(served) }
+    after.push(lot.sped_up(boost, served, day, total))
+    if not lot.keeps_waiting(boost, day) { total += lot.unearned(served) }
   }
 
   after
@@ -160,19 +152,12 @@ pub fn sped_up(
 
 // `pooled_before` is the running total of the unvested shares in the lots that are listed before
 // this one, and wait for no milestone.
-fn Lot.sped_up(
-  self,
-  by: SpeedUp,
-  waives_conditions: Bool,
-  served: Served,
-  day: Day,
-  pooled_before: Shares,
-) -> Lot {
+fn Lot.sped_up(self, boost: Boost, served: Served, day: Day, pooled_before: Shares) -> Lot {
   require pooled_before <= Int.max_value() - @tranche.shares
   claim never panics
   claim result.tranche == @tranche and result.missed(day) == @missed(day)
   claim result.vested(served) >= @vested(served)
-  claim if by is :percent(percent) {
+  claim if boost.vests is :percent(percent) {
     left = @tranche.shares - @earned(served)
     gained = result.earned(served) - @earned(served)
     if result.is_waiting {
@@ -182,18 +167,19 @@ fn Lot.sped_up(
     }
   }
 
-  claim if by is :months(months) {
+  claim if boost.vests is :months(months) {
     result.extra_months == min(@extra_months + months, calendar.all_months)
       and result.extra_shares == @extra_shares
   } else {
     result.extra_months == @extra_months
   }
 
-  // The tranche goes on waiting for its milestone, unless the clause waives that in time.
-  claim result.is_waiting == (@is_waiting and (not waives_conditions or day > @tranche.deadline()))
+  // The tranche goes on waiting for its milestone, unless the boost waives that in time.
+  claim result.is_waiting
+    == (@is_waiting and (not boost.waives_conditions or day > @tranche.deadline()))
 
-  is_waiting = @keeps_waiting(waives_conditions, day)
-  match by {
+  is_waiting = @keeps_waiting(boost, day)
+  match boost.vests {
     :percent(percent) => {
       // It's the running total that is rounded down, so fractions of a share aren't lost along the
       // way. A lot that may never vest stays out of it.

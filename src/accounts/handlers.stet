@@ -33,12 +33,12 @@ fn Account.sell(edit self, sale: Sale) {
   if @today < @granted { return }
   if @grant.double_trigger is some(clause) and @is_held() {
     @open_second_window()
-    @speed_up(clause.vests, clause.waives_conditions)
+    @speed_up(clause.boost())
   } else {
     is_first = @sale is none
     @sale = @today
     if @grant.single_trigger is some(clause) and is_first and @is_in_service() {
-      @speed_up(clause.vests, clause.waives_conditions)
+      @speed_up(clause.boost())
     }
   }
 }
@@ -68,7 +68,7 @@ fn Account.accelerate(edit self, acceleration: Acceleration) fails Refusal {
   // Two in one day would vest more or less according to which of them was listed first.
   if @accelerated == @today { fail :already_accelerated }
   @accelerated = @today
-  @speed_up(acceleration.vests, acceleration.waives_conditions)
+  @speed_up(acceleration.boost())
 }
 
 fn Account.end_service(edit self, departure: Departure) fails Refusal {
@@ -83,7 +83,7 @@ fn Account.end_service(edit self, departure: Departure) fails Refusal {
   var forfeits_on: DayAfter = @today
   if @grant.double_trigger is some(clause) and departure.reason is :dismissed and @is_in_service() {
     if @sale is some(sale) and @today <= clause.after_sale.end(sale) {
-      @speed_up(clause.vests, clause.waives_conditions)
+      @speed_up(clause.boost())
     } else if clause.before_sale is some(window) {
       forfeits_on = window.end(@today) + 1
     }
@@ -162,15 +162,15 @@ fn Account.check_decision_date(self) fails Refusal {
   if @today > @grant.expires.day_number() { fail :decided_after_expiry(@grant.expires) }
 }
 
-fn Account.speed_up(edit self, by: SpeedUp, waives_conditions: Bool) {
+fn Account.speed_up(edit self, boost: Boost) {
   require @sale is not none or @accelerated is not none
   claim identical(self, Account { ..old self, lots: @lots })
-  claim @lots == lots.sped_up(old @lots, by, waives_conditions, @service.months(@today), @today)
+  claim @lots == lots.sped_up(old @lots, boost, @service.months(@today), @today)
   claim @vested_by(@today) >= (old self).vested_by(@today)
   claim @missed_by(@today) == (old self).missed_by(@today)
 
   served = @service.months(@today)
-  @lots = lots.sped_up(@lots, by, waives_conditions, served, @today)
+  @lots = lots.sped_up(@lots, boost, served, @today)
 }
 
 // Shares whose window has closed stay expired.

@@ -11,7 +11,7 @@ spec fn Account.accepts(self, departure: Departure) -> Bool {
     and @died is none
 }
 
-spec type Fired = single(SingleTrigger) | double(DoubleTrigger) | neither
+spec type Fired = single(Boost) | double(Boost) | neither
 
 // Says which clause this event fires, if it comes next and isn't refused.
 spec fn Account.clause_fired_by(self, event: Event) -> Fired {
@@ -22,7 +22,7 @@ spec fn Account.clause_fired_by(self, event: Event) -> Fired {
 
   is_first_sale = event is :sale(_) and @sale is none
   if @grant.single_trigger is some(clause) and is_first_sale and @departure is none {
-    return :single(clause)
+    return :single(clause.boost())
   }
 
   clause = @grant.double_trigger else return :neither
@@ -33,7 +33,7 @@ spec fn Account.clause_fired_by(self, event: Event) -> Fired {
     else => false
   }
 
-  if is_second_trigger { :double(clause) } else { :neither }
+  if is_second_trigger { :double(clause.boost()) } else { :neither }
 }
 
 // After a dismissal that no sale has matched yet, returns the last day on which one would.
@@ -47,24 +47,23 @@ spec fn Account.last_day_for_a_sale(self) -> Int? {
   min(window.end(left), @grant.expires.day_number())
 }
 
+// Returns the boost that this event gives, by firing a clause or as an acceleration.
+spec fn Account.boost_from(self, event: Event) -> Boost? {
+  match @clause_fired_by(event) {
+    :single(boost) | :double(boost) => boost
+    :neither => if event is :acceleration(decision) { decision.boost() } else { none }
+  }
+}
+
 spec fn Account.lots_after(self, event: Event) -> [Lot] {
   day = event.day()
-  served = @service.months(day)
-  if event is :acceleration(decision) {
-    return lots.sped_up(@lots, decision.vests, decision.waives_conditions, served, day)
-  }
-
-  match @clause_fired_by(event) {
-    :single(clause) => lots.sped_up(@lots, clause.vests, clause.waives_conditions, served, day)
-    :double(clause) => lots.sped_up(@lots, clause.vests, clause.waives_conditions, served, day)
-    :neither => if event is :milestone(milestone)
-        and @departure is none
-        and @cancelled is none
-        and day <= @grant.expires.day_number() {
-      @lots.map(lot => lot.reached(milestone.name, day))
-    } else {
-      @lots
-    }
+  is_serving = @departure is none and @cancelled is none and day <= @grant.expires.day_number()
+  if @boost_from(event) is some(boost) {
+    lots.sped_up(@lots, boost, @service.months(day), day)
+  } else if event is :milestone(milestone) and is_serving {
+    @lots.map(lot => lot.reached(milestone.name, day))
+  } else {
+    @lots
   }
 }
 

@@ -28,29 +28,20 @@ pub proof fn a_clause_vests_its_whole_percentage(
   before: Account,
   event: Event,
   after: Account,
+  boost: Boost,
   percent: Percent,
-  waives_conditions: Bool,
 ) {
   require before.after(event) == after
-  require match before.clause_fired_by(event) {
-    :single(clause) =>
-      clause.vests == :percent(percent) and clause.waives_conditions == waives_conditions
-    :double(clause) =>
-      clause.vests == :percent(percent) and clause.waives_conditions == waives_conditions
-    :neither => event is :acceleration(decision)
-      and decision.vests == :percent(percent)
-      and decision.waives_conditions == waives_conditions
-  }
+  require before.boost_from(event) == boost and boost.vests == :percent(percent)
 
   spec day = event.day()
   spec served = before.service.months(day)
-  spec unvested = lots.pooled(before.lots, waives_conditions, served, day)
-  spec gained =
-    after.position(day).vested() - lots.caught_up(before.lots, waives_conditions, served, day)
+  spec unvested = lots.pooled(before.lots, boost, served, day)
+  spec gained = after.position(day).vested() - lots.caught_up(before.lots, boost, served, day)
   claim gained * 100 <= unvested * percent < (gained + 1) * 100
 
   prove after.service.months(day) == served
-  prove after.lots == lots.sped_up(before.lots, :percent(percent), waives_conditions, served, day)
+  prove after.lots == lots.sped_up(before.lots, boost, served, day)
   prove after.position(day).vested() == after.lots.sum(lot => lot.vested(served))
 }
 
