@@ -261,6 +261,12 @@ pub fn Account.apply(edit self, event: Event) fails Refusal {
   // Only the board or a death can move its end.
   claim if succeeds { @buy_by == (old self).buy_by_after(event) }
 
+  // Shares that were held for such a sale, and that it doesn't vest, are forfeited that day.
+  claim if event is :sale(_) {
+    @forfeits_on
+      == if (old self).clause_fired_by(event) is :double(_) { @today } else { old @forfeits_on }
+  }
+
   // The shares that had vested before such a sale keep their old window, and are bought first.
   // An extension or a death only lengthens that window while it's open.
   claim if event is :sale(_) and (old self).clause_fired_by(event) is :double(_) {

@@ -28,6 +28,11 @@ fn Account.reach(edit self, milestone: Str) {
 fn Account.sell(edit self, sale: Sale) {
   require sale.date.day_number() == @today
   claim @lots == (old self).lots_after(:sale(sale))
+  claim @buy_by == (old self).buy_by_after(:sale(sale))
+  claim if (old self).clause_fired_by(:sale(sale)) is :double(_) {
+    @sale == @today and @dismissal_pairs_with(sale: @today)
+  }
+
   claim @position(@today).can_follow((old self).position(@today))
 
   if @today < @granted { return }
