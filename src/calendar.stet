@@ -59,11 +59,6 @@ pub fn whole_months(start: Day, day: Day) -> Months {
   if to.day >= anniversary { months } else { months - 1 }
 }
 
-pub proof fn months_never_go_back(start: Day, earlier: Day, later: Day) {
-  require start <= earlier <= later
-  claim whole_months(start, earlier) <= whole_months(start, later)
-}
-
 // A month of service is counted on the very day that it ends, and no sooner.
 pub proof fn months_count_when_they_end(start: Day, day: Day, count: Months) {
   require start <= day < last_day

@@ -62,6 +62,7 @@ pub spec fn Service.stopped(self, last: Day) -> Service {
   Service { ..self, ends: min(@ends, last) }
 }
 
+// Months of service are never lost, and none is added once it has ended. No other proof uses this.
 pub proof fn service_never_goes_back(service: Service, earlier: Day, later: Day) {
   require earlier <= later
   claim service.months(earlier).is_at_most(service.months(later))

@@ -8,6 +8,8 @@ pub proof fn time_takes_nothing_back(account: Account, earlier: Day, later: Day)
   vesting_never_goes_back(account, earlier, later)
 }
 
+// This rule stands on its own, and no other proof uses it. Unlike the promise that vesting follows
+// paid service, it doesn't rest on the schedule's formula.
 pub proof fn nothing_vests_before_the_cliff(account: Account, day: Day) {
   require account.today <= day and account.sale is none and account.accelerated is none
   require every lot in account.lots {
@@ -17,6 +19,8 @@ pub proof fn nothing_vests_before_the_cliff(account: Account, day: Day) {
   claim account.position(day).vested() == 0
 }
 
+// This rule stands on its own too. Unlike that promise, it also holds after a clause or an
+// acceleration, and while shares are held for a sale.
 pub proof fn time_vests_nothing_after_a_departure(account: Account, day: Day) {
   require account.today <= day and account.departure is not none
   claim account.position(day).vested() == account.position(account.today).vested()
