@@ -1,7 +1,7 @@
 // Tells an employee's jobs apart, by the departures between them.
 import ./calendar { Day }
 import ./events { Event }
-import ./routing { has_died_before, is_death_of, jobs_left }
+import ./routing { has_died_before, is_death_of, jobs_left, max_list_size }
 import ./terms { Grant }
 
 // Someone who is hired again has a new job, which the old one's leaves and departure don't touch.
@@ -16,7 +16,7 @@ pub type Departures {
   deaths: Map<Text, Day>,
   pub readonly events: ProofOnly<List<Event>>,
 }
-  claim @events.size <= 1 << 48
+  claim @events.size <= max_list_size
   claim every _, days in @days { days.is_sorted() }
   claim every employee: Text {
     every day: Day {

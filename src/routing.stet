@@ -5,6 +5,11 @@ import ./events { Event, rank_in_day }
 import ./history { Entry }
 import ./terms { Grant }
 
+// This is the most items that Stet lets a list hold, so every ledger's events are within it. A
+// proof's own lists have no limit, so it has to state this one before it can number them as the
+// code does.
+pub const max_list_size = 1 << 48
+
 // Counts the jobs that an employee had left before this day.
 pub spec fn jobs_left(events: [Event], employee: Str, day: Day) -> Int {
   events.count(
@@ -64,7 +69,7 @@ pub spec fn concerns(event: Event, grant: Grant, events: [Event]) -> Bool {
 }
 
 pub spec fn numbered(events: [Event]) -> [Entry] {
-  require events.size <= 1 << 48
+  require events.size <= max_list_size
   claim result.size == events.size
   claim every at, entry in result { entry.index == at and entry.event == events[at] }
 
@@ -73,7 +78,7 @@ pub spec fn numbered(events: [Event]) -> [Entry] {
 }
 
 pub spec fn history_of(grant: Grant, events: [Event]) -> [Entry] {
-  require events.size <= 1 << 48
+  require events.size <= max_list_size
 
   numbered(events)
     .filter(entry => concerns(entry.event, grant, events))
@@ -85,7 +90,7 @@ pub spec fn comes_before(a: Entry, b: Entry) -> Bool {
 }
 
 pub proof fn only_one_order(grant: Grant, events: [Event], entries: [Entry]) {
-  require events.size <= 1 << 48
+  require events.size <= max_list_size
   require is_permutation(
     entries,
     numbered(events).filter(entry => concerns(entry.event, grant, events)),

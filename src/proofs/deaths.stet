@@ -5,7 +5,7 @@ import ../calendar { Day }
 import ../events { Event }
 import ../facts { past_of }
 import ../history { Entry, position_on }
-import ../routing { concerns, first_day_of, history_of, is_death_of, jobs_left }
+import ../routing { concerns, first_day_of, history_of, is_death_of, jobs_left, max_list_size }
 import ../terms { Grant }
 import ../../vesting { Ledger }
 import ./replays
@@ -37,7 +37,7 @@ pub spec fn lacks_a_death_after_leaving(
   at: Size,
   struck: [Event],
 ) -> Bool {
-  at < events.size <= 1 << 48
+  at < events.size <= max_list_size
     and struck == events[..at] + events[at + 1..]
     and is_death_of(events[at], grant.employee)
     and not struck.any(event => is_death_of(event, grant.employee))

@@ -4,7 +4,7 @@ import ../calendar { Day }
 import ../events { Event }
 import ../facts { past_of }
 import ../history { Entry, account_on, is_in_date_order, position_on }
-import ../routing { concerns, history_of, numbered }
+import ../routing { concerns, history_of, max_list_size, numbered }
 import ../terms { Grant }
 
 pub spec fn events_by(entries: [Entry], day: Day) -> [Event] {
@@ -19,21 +19,21 @@ spec fn is_in_order(entries: [Entry]) -> Bool {
   }
 }
 
+// Returns a grant's account at the end of `day`, or none if it or one of its events is refused.
 pub spec fn account_of(grant: Grant, events: [Event], day: Day) -> Account? {
-  require events.size <= 1 << 48
+  require events.size <= max_list_size
 
   account_on(try Account.opened(grant), history_of(grant, events), day)
 }
 
 pub proof fn account_reflects_the_ledger(grant: Grant, events: [Event], day: Day) {
-  require events.size <= 1 << 48
-  claim if Account.opened(grant) is some(opened)
-      and account_on(opened, history_of(grant, events), day) is some(account) {
+  require events.size <= max_list_size
+  claim if account_of(grant, events, day) is some(account) {
     account.grant == grant and account.reflects(past_of(grant, events, day))
   }
 
   entries = history_of(grant, events)
-  if Account.opened(grant) is some(opened) and account_on(opened, entries, day) is some(account) {
+  if Account.opened(grant) is some(opened) and account_of(grant, events, day) is some(account) {
     accounts.a_new_account_reflects_nothing(grant, opened)
     history_is_in_order(grant, events)
     history_has_the_past(grant, events, day)
@@ -43,12 +43,12 @@ pub proof fn account_reflects_the_ledger(grant: Grant, events: [Event], day: Day
 }
 
 pub proof fn history_is_in_order(grant: Grant, events: [Event]) {
-  require events.size <= 1 << 48
+  require events.size <= max_list_size
   claim is_in_order(history_of(grant, events)) and is_in_date_order(history_of(grant, events))
 }
 
 proof fn history_has_the_past(grant: Grant, events: [Event], day: Day) {
-  require events.size <= 1 << 48
+  require events.size <= max_list_size
   claim is_permutation(past_of(grant, events, day), events_by(history_of(grant, events), day))
 
   wanted = numbered(events).filter(entry => concerns(entry.event, grant, events))
@@ -116,7 +116,7 @@ proof fn later_days_add_nothing(opened: Account, entries: [Entry], earlier: Day,
 }
 
 pub proof fn ledger_ignores_an_idle_clause(grant: Grant, events: [Event], day: Day) {
-  require events.size <= 1 << 48
+  require events.size <= max_list_size
   require not facts.has_both_triggers(grant, past_of(grant, events, day))
 
   spec entries = history_of(grant, events)

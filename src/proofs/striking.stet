@@ -3,7 +3,7 @@ import ../accounts { Account }
 import ../calendar { Day }
 import ../events { Event }
 import ../history { Entry, account_on }
-import ../routing { comes_before, concerns, history_of, jobs_left, numbered }
+import ../routing { comes_before, concerns, history_of, jobs_left, max_list_size, numbered }
 import ../terms { Grant }
 import ./replays { events_by }
 
@@ -16,14 +16,14 @@ spec fn renumbered(entry: Entry, struck_at: Size) -> Entry {
 }
 
 pub spec fn history_by(grant: Grant, events: [Event], day: Day) -> [Entry] {
-  require events.size <= 1 << 48
+  require events.size <= max_list_size
 
   history_of(grant, events).filter(entry => entry.event.day() <= day)
 }
 
 // Says whether `struck` lacks just one event, which doesn't decide if others concern this grant.
 pub spec fn is_struck(grant: Grant, events: [Event], at: Size, struck: [Event]) -> Bool {
-  at < events.size <= 1 << 48
+  at < events.size <= max_list_size
     and struck == events[..at] + events[at + 1..]
     and every event in struck {
       concerns(event, grant, events) == concerns(event, grant, struck)
@@ -36,7 +36,7 @@ pub spec fn without(entries: [Entry], at: Size) -> [Entry] {
 
 // A departure is the only event that decides which grants the others concern.
 pub proof fn only_departures_route(grant: Grant, events: [Event], at: Size, struck: [Event]) {
-  require at < events.size <= 1 << 48 and struck == events[..at] + events[at + 1..]
+  require at < events.size <= max_list_size and struck == events[..at] + events[at + 1..]
   require events[at] is not :departure(_)
   claim is_struck(grant, events, at, struck)
 
@@ -126,7 +126,7 @@ proof fn striking_keeps_the_order(
 }
 
 pub proof fn history_sorts_what_counts(grant: Grant, events: [Event], day: Day) {
-  require events.size <= 1 << 48
+  require events.size <= max_list_size
 
   spec entries = history_by(grant, events, day)
   claim entries.sorted(comes_before)
