@@ -41,7 +41,7 @@ test "a statement is printed as a table" with scenarios {
   })
 }
 
-test "the README's example" with scenarios {
+test "the example with three employees" with scenarios {
   stdout = """
     As of 2026-01-01
     Grant  Employee  Granted  Vested  Unvested  Exercisable  Exercised  Expired  Forfeited  Next change
