@@ -216,6 +216,7 @@ proof fn more_months_release_no_less(lot: Lot, extra_months: Months, served: Ser
   spec ahead = Lot { ..lot, extra_months }
   claim lot.scheduled(served) <= ahead.scheduled(served)
 
+  // The lot is only further along the same schedule.
   if lot.progress(served) is some(from) and ahead.progress(served) is some(to) {
     terms.schedule_never_goes_back(lot.tranche, from, to)
   }

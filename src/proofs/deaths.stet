@@ -106,6 +106,8 @@ pub proof fn a_death_only_adds_time(
     replays.account_reflects_the_ledger(grant, events, day)
     prove facts.has_left_by(past_of(grant, events, day), death.day() - 1)
     accounts.nobody_leaves_after_having_left(account, past_of(grant, events, day), death.day())
+
+    // So either the two accounts are the same, or one is the other's estate.
     if account.is_estate_of(other) { accounts.an_estate_loses_nothing(account, other, day) }
   }
 }

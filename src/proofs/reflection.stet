@@ -182,7 +182,6 @@ proof fn the_last_window_is_open(before: Account, past: [Event], event: Event, a
   claim facts.is_any_window_open(after.grant, past + [event], after.buy_by)
 
   grant = before.grant
-  triggers_are_reflected(before, past, event, after)
   departures_are_reflected(before, past)
   departures_are_reflected(after, past + [event])
   if before.departure is not none { own_windows_stay_on_record(grant, past, event) }

@@ -46,13 +46,6 @@ pub proof fn only_departures_route(grant: Grant, events: [Event], at: Size, stru
     }
   }
 
-  prove every employee: Text {
-    every each: Day {
-      routing.has_died_before(events, employee, each)
-        == routing.has_died_before(struck, employee, each)
-    }
-  }
-
   // So each death concerns the same grants as it did.
   prove every employee: Text {
     routing.dies_after_leaving(events, employee) == routing.dies_after_leaving(struck, employee)
